@@ -1,0 +1,54 @@
+fn at(x: Int, y: Int) -> Point { Point { x, y } }
+
+const tripod = [at(-100, -100), at(100, -100), at(0, 100)]
+
+test "the slab's own weight draws the load toward its middle" {
+  expect load_of([]) == at(0, 0)
+  expect load_of([Weight { at: at(200, -100), kilograms: 70 }]) == at(140, -70)
+}
+
+test "a second weight can balance the first" {
+  boot = Weight { at: at(200, 0), kilograms: 70 }
+  wheel = Weight { at: at(-280, 0), kilograms: 50 }
+  expect tip(tripod, load_of([boot])) is not none
+  expect tip(tripod, load_of([boot, wheel])) is none
+}
+
+test "a load right on the edge is held, and a millimeter more tips the slab" {
+  expect tip(tripod, at(30, -100)) is none
+  hinge = tip(tripod, at(30, -101)) else panic("it stayed level")
+  expect hinge.sinking.x == 0 and hinge.sinking.y < 0 and hinge.pivot.y == -100
+  expect hinge.overhang(at(30, -101)) == 1.0
+}
+
+test "a load beyond a corner turns the slab on that one support" {
+  expect tip(tripod, at(10, 200)) == Hinge { pivot: at(0, 100), sinking: at(10, 100) }
+}
+
+fn turn(a: Point, b: Point, c: Point) -> Int {
+  (b.x - a.x) * (c.y - a.y) - (b.y - a.y) * (c.x - a.x)
+}
+
+// The bounds matter when the three corners are in a line.
+fn is_in_triangle(p: Point, a: Point, b: Point, c: Point) -> Bool {
+  turns = [turn(a, b, p), turn(b, c, p), turn(c, a, p)]
+  (turns.all(t => t >= 0) or turns.all(t => t <= 0))
+    and min(a.x, min(b.x, c.x)) <= p.x <= max(a.x, max(b.x, c.x))
+    and min(a.y, min(b.y, c.y)) <= p.y <= max(a.y, max(b.y, c.y))
+}
+
+test "on any of nine supports, a slab tips exactly when no three surround the load" {
+  for chosen in 1..512 {
+    var supports = List<Point>()
+    for i in 0..9 {
+      if ((chosen >> i) & 1) == 1 { supports.push(at((i % 3 - 1) * 180, (i / 3 - 1) * 180)) }
+    }
+
+    for i in 0..81 {
+      load = at((i % 9 - 4) * 60, (i / 9 - 4) * 60)
+      is_held =
+        supports.any(a => supports.any(b => supports.any(c => is_in_triangle(load, a, b, c))))
+      expect (tip(supports, load) is none) == is_held
+    }
+  }
+}
