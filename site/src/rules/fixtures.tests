@@ -1,0 +1,22 @@
+// Slabs and sidewalks for tests, drawn by hand.
+import ./grid { cell_count }
+import ./slab { Slab }
+
+// Three rows of three heaps, as in "#.. .#. ..#". A # has 14 grains, and a dot has 4.
+pub fn slab_on(picture: Str) -> Slab {
+  var slab = Slab { id: 0, heaps: [4; 9] }
+  for i, mark in picture.replace(" ", "").bytes {
+    if mark == '#' { slab.heaps[i] = 14 }
+  }
+
+  slab.water = slab.capacity()
+  slab
+}
+
+// Every slab that isn't listed lies on nine high heaps, and the gap is in the last cell.
+pub fn sidewalk_with(pictures: [(Int, Str)]) -> List<Slab?> {
+  var slabs: List<Slab?> = List.filled(cell_count - 1, some(slab_on("### ### ###")))
+  slabs.push(none)
+  for (cell, picture) in pictures { slabs[cell] = slab_on(picture) }
+  slabs
+}

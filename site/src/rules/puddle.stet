@@ -1,0 +1,111 @@
+// Where the water under a slab can get to. The hollows of one slab are all one pool, and water
+// crosses a joint wherever two hollows face each other.
+import ./grid { Cell, Point, Side, cell_count, column_of, row_of }
+import ./slab { Slab, Spot }
+
+// What's in each cell.
+pub type Layout = List<Slab?> where it.size == cell_count
+
+pub fn is_hollow(layout: Layout, cell: Cell, spot: Spot) -> Bool {
+  layout[cell] is some(found) and found.is_hollow(spot)
+}
+
+fn is_open(layout: Layout, from: Cell, side: Side, to: Cell) -> Bool {
+  Spot.all.any(
+    spot => spot.is_along(side)
+      and is_hollow(layout, from, spot)
+      and is_hollow(layout, to, spot.mirrored(side))
+  )
+}
+
+// Taken together, the heaps form a grid that's three times as fine as the slabs' own.
+spec fn are_linked(layout: Layout, a: Cell, b: Cell) -> Bool {
+  any here: Spot {
+    any there: Spot {
+      is_hollow(layout, a, here)
+        and is_hollow(layout, b, there)
+        and (3 * column_of(a) + here.dx - 3 * column_of(b) - there.dx).abs()
+            + (3 * row_of(a) + here.dy - 3 * row_of(b) - there.dy).abs()
+          == 1
+    }
+  }
+}
+
+fn flows_to(layout: Layout, from: Cell, side: Side) -> Cell? {
+  claim if result is some(to) { are_linked(layout, from, to) }
+
+  to = try grid.neighbor(from, side)
+  if is_open(layout, from, side, to) { to } else { none }
+}
+
+// The cells that water passes under, from the first to the last.
+pub type Route = List<Cell> where it.size > 0
+
+spec fn is_passable(layout: Layout, source: Cell, route: Route) -> Bool {
+  route[0] == source and every i in 1..route.size { are_linked(layout, route[i - 1], route[i]) }
+}
+
+// A shortest route to each cell of the puddle that `source` is part of.
+pub fn routes_from(layout: Layout, source: Cell) -> List<Route> {
+  claim every route in result { is_passable(layout, source, route) }
+
+  var routes: List<Route> = [[source]]
+  var done = 0
+  while done < routes.size {
+    route = copy routes[done]
+    for side in Side.all {
+      next = flows_to(layout, end_of(route), side) else continue
+      if not routes.any(other => end_of(other) == next) { routes.push(route + [next]) }
+    }
+
+    done += 1
+  }
+
+  routes
+}
+
+pub fn end_of(route: Route) -> Cell { route[route.size - 1] }
+
+// A place where water can come up: the stretch of a joint beside a hollow at the end of a route.
+pub data Outlet { route: Route, side: Side, spot: Spot }
+
+pub fn Outlet.cell(self) -> Cell { end_of(@route) }
+
+// How many slabs away from the squeezed one it is, as the water runs.
+pub fn Outlet.distance(self) -> Int { @route.size - 1 }
+
+pub fn Outlet.position(self) -> Point {
+  (heap, half) = (@spot.offset(), grid.pitch / 2)
+  edge = if @side.dx == 0 {
+    Point { ..heap, y: @side.dy * half }
+  } else {
+    Point { ..heap, x: @side.dx * half }
+  }
+
+  grid.center_of(@cell()).plus(edge)
+}
+
+pub spec fn is_connected(layout: Layout, source: Cell, outlet: Outlet) -> Bool {
+  is_passable(layout, source, outlet.route)
+    and outlet.spot.is_along(outlet.side)
+    and is_hollow(layout, outlet.cell(), outlet.spot)
+}
+
+// Every outlet of the puddle. The side of a slab that faces the gap isn't a joint, so it has none.
+pub fn outlets(layout: Layout, source: Cell) -> List<Outlet> {
+  claim every outlet in result { is_connected(layout, source, outlet) }
+
+  var found = List<Outlet>()
+  for route in routes_from(layout, source) {
+    for side in Side.all {
+      if grid.neighbor(end_of(route), side) is some(next) and layout[next] is none { continue }
+      for spot in Spot.all {
+        if spot.is_along(side) and is_hollow(layout, end_of(route), spot) {
+          found.push(Outlet { route, side, spot })
+        }
+      }
+    }
+  }
+
+  found
+}
