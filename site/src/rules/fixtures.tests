@@ -1,5 +1,6 @@
 // Slabs and sidewalks for tests, drawn by hand.
 import ./grid { cell_count }
+import ./pavement { Pavement }
 import ./slab { Slab }
 
 // Three rows of three heaps, as in "#.. .#. ..#". A # has 14 grains, and a dot has 4.
@@ -19,4 +20,15 @@ pub fn sidewalk_with(pictures: [(Int, Str)]) -> List<Slab?> {
   slabs.push(none)
   for (cell, picture) in pictures { slabs[cell] = slab_on(picture) }
   slabs
+}
+
+pub fn pavement_with(pictures: [(Int, Str)]) -> Pavement {
+  Pavement.of(sidewalk_with(pictures)) else panic("the gap was paved over")
+}
+
+// Slab 7 tips to the west, and a channel runs east from it under 8 and 9 to end under 10. Slab 0 is
+// next to it, but has a puddle of its own.
+pub fn channel() -> Pavement {
+  pipe = "### .#. ###"
+  pavement_with([(7, ".## .#. .##"), (8, pipe), (9, pipe), (10, pipe), (0, "... .#. ###")])
 }

@@ -28,6 +28,10 @@ pub fn center_of(cell: Cell) -> Point {
 
 pub fn is_on_sidewalk(point: Point) -> Bool { 0 <= point.x < width and 0 <= point.y < depth }
 
+pub fn nearest_on_sidewalk(point: Point) -> Point {
+  Point { x: point.x.clamp(0, width - 1), y: point.y.clamp(0, depth - 1) }
+}
+
 pub fn cell_at(point: Point) -> Cell? {
   claim (result is not none) == is_on_sidewalk(point)
   claim if result is some(cell) {

@@ -1,0 +1,81 @@
+// Which of a puddle's outlets squirt, how hard, and what they wear away.
+import random { Rng }
+import ./balance { Hinge }
+import ./grid { Cell, Point }
+import ./puddle { Layout, Outlet }
+import ./slab { Drops, Spot }
+
+const most_jets = 3
+const drops_for_another_jet = 24
+const drops_per_grain = 6
+const least_spacing = 500.0
+
+pub data Jet { outlet: Outlet, drops: Drops }
+
+pub fn Jet.grains(self) -> Int { @drops / drops_per_grain }
+
+// Where one of its grains comes down.
+pub fn Jet.landing(self, edit rng: Rng) -> Point {
+  spread = 60.0 + 2.0 * F64(@drops)
+  x = (rng.normal() * spread).to_int_clamped(-grid.pitch, grid.pitch)
+  y = (rng.normal() * spread).to_int_clamped(-grid.pitch, grid.pitch)
+  grid.nearest_on_sidewalk(@outlet.position().plus(Point { x, y }))
+}
+
+// The further past the hinge a load falls, the more of the water it drives out.
+pub fn drops_pumped(water: Drops, overhang: F64) -> Drops {
+  claim result <= water
+
+  percent = (25.0 + overhang / 2.0).to_int_clamped(25, 75)
+  water * percent / 100
+}
+
+// Shares the drops between the few outlets that the water is pushed toward the hardest.
+pub fn share(drops: Drops, outlets: [Outlet], hinge: Hinge, edit rng: Rng) -> List<Jet> {
+  claim every jet in result { outlets.has(jet.outlet) }
+
+  wanted = min(drops.ceil_div(drops_for_another_jet), most_jets)
+  pulls = outlets.map(outlet => pull(outlet, hinge) + rng.below(350))
+  var chosen = List<Outlet>()
+  for i in List.filled_by(outlets.size, n => n).sorted_by(n => -pulls[n]) {
+    position = outlets[i].position()
+    is_apart = chosen.all(other => other.position().minus(position).length() >= least_spacing)
+    if is_apart and chosen.size < wanted { chosen.push(outlets[i]) }
+  }
+
+  chosen.map(outlet => Jet { outlet, drops: drops / chosen.size })
+}
+
+// Water runs on as far as it can, and away from the edge that's coming down on it.
+fn pull(outlet: Outlet, hinge: Hinge) -> Int {
+  away = outlet.position().minus(grid.center_of(outlet.route[0]))
+  alignment = -F64(away.dot(hinge.sinking)) / (away.length() * hinge.sinking.length())
+  100 * min(outlet.distance(), 3) + (150.0 * alignment).to_int_clamped(-150, 150)
+}
+
+// A jet first wears down the heap that dams it, which lets the puddle under the next slab. After
+// that it takes from the tallest heap on either side of its joint.
+pub fn heap_to_scour(layout: Layout, outlet: Outlet) -> (Cell, Spot)? {
+  claim if result is some((cell, spot)) { spot != :middle and grains_at(layout, cell, spot) > 0 }
+
+  across = grid.neighbor(outlet.cell(), outlet.side)
+  var banks = List<(Cell, Spot)>()
+  for spot in Spot.all {
+    if not spot.is_along(outlet.side) { continue }
+    banks.push((outlet.cell(), spot))
+    next = across else continue
+    facing = spot.mirrored(outlet.side)
+    if spot == outlet.spot and grains_at(layout, next, facing) >= slab.high_mark {
+      return (next, facing)
+    }
+
+    banks.push((next, facing))
+  }
+
+  tallest = try banks.max_by(((cell, spot)) => grains_at(layout, cell, spot))
+  if grains_at(layout, tallest.0, tallest.1) > 0 { tallest } else { none }
+}
+
+fn grains_at(layout: Layout, cell: Cell, spot: Spot) -> Int {
+  if layout[cell] is some(found) { found.heap(spot) } else { 0 }
+}
