@@ -22,6 +22,10 @@ pub type Cell = Int where 0 <= it < cell_count
 pub fn column_of(cell: Cell) -> Int { cell % columns }
 pub fn row_of(cell: Cell) -> Int { cell / columns }
 
+pub fn steps_between(a: Cell, b: Cell) -> Int {
+  (column_of(a) - column_of(b)).abs() + (row_of(a) - row_of(b)).abs()
+}
+
 pub fn center_of(cell: Cell) -> Point {
   Point { x: column_of(cell) * pitch + pitch / 2, y: row_of(cell) * pitch + pitch / 2 }
 }

@@ -1,7 +1,7 @@
 // The whole sidewalk. Only the functions in this file can move its sand, water or slabs.
 import random { Rng }
 import ./balance { Weight }
-import ./grid { Cell, Point, cell_count }
+import ./grid { Cell, Point, Side, cell_count }
 import ./jets { Jet }
 import ./puddle { Layout }
 import ./slab { Slab, Spot }
@@ -92,4 +92,83 @@ fn Pavement.wash_out(edit self, cell: Cell, spot: Spot, take grain: Grain) {
     found.heaps[Int(spot)] -= 1
     @surface.push(grain)
   }
+}
+
+// Slides a slab into the gap, if it's next to it. The slab drags its own sand and water along, and
+// is packed with the sand that was lying in the gap, as far as it has room.
+pub fn Pavement.slide(edit self, cell: Cell) -> Bool {
+  claim result == (grid.steps_between(cell, old @gap) == 1)
+  claim if result {
+    @gap == cell and @slabs[old @gap]?.id == (old @slabs)[cell]?.id
+  }
+
+  claim if not result { identical(self, old self) }
+  claim every other in 0..cell_count {
+    other == cell or other == old @gap or @slabs[other] == (old @slabs)[other]
+  }
+
+  claim @sand == old @sand
+
+  if grid.steps_between(cell, @gap) != 1 { return false }
+  var moved = replace(edit @slabs[cell], none) else panic("only the gap is empty")
+  pack(edit moved, edit @surface, @gap)
+  carry(edit @surface, cell, @gap)
+  @slabs[@gap] = moved
+  @gap = cell
+  true
+}
+
+fn pack(edit packed: Slab, edit surface: List<Grain>, cell: Cell) {
+  claim packed.grains() + surface.size == old packed.grains() + old surface.size
+  claim packed.id == old packed.id
+
+  while surface.find_last_where(grain => grid.cell_at(grain.at) == cell) is some(index) {
+    spot = packed.neediest_spot() else return
+    _ = surface.swap_remove(index)
+    packed.heaps[Int(spot)] += 1
+  }
+}
+
+fn carry(edit surface: List<Grain>, from: Cell, to: Cell) {
+  shift = grid.center_of(to).minus(grid.center_of(from))
+  for edit grain in surface {
+    if grid.cell_at(grain.at) == from { grain = Grain { ..grain, at: grain.at.plus(shift) } }
+  }
+}
+
+// The slabs that move when `cell` is pushed toward the gap, starting with the one next to it. There
+// are none unless the two share a row or a column.
+pub fn Pavement.slabs_to_gap(self, cell: Cell) -> List<Cell> {
+  for side in Side.all {
+    var line = List<Cell>()
+    while grid.neighbor(line.last() else @gap, side) is some(next) {
+      line.push(next)
+      if next == cell { return line }
+    }
+  }
+
+  []
+}
+
+pub const broom_reach = 260.0
+
+// One short stroke of a broom, which takes along the grains within its reach and bunches them up.
+// It passes over any that have dropped into the gap.
+pub fn Pavement.sweep(edit self, from: Point, to: Point) {
+  claim @slabs == old @slabs and @surface.size == old @surface.size and @sand == old @sand
+
+  gap = @gap
+  for edit grain in @surface {
+    offset = grain.at.minus(from)
+    if offset.length() > broom_reach or grid.cell_at(grain.at) == gap { continue }
+    bunched = Point { x: offset.x - offset.x / 90 * 4, y: offset.y - offset.y / 60 * 4 }
+    grain = Grain { ..grain, at: settle(grid.nearest_on_sidewalk(to.plus(bunched)), gap) }
+  }
+}
+
+// A grain that's pushed over the edge of the gap rolls halfway to its middle.
+fn settle(point: Point, gap: Cell) -> Point {
+  if grid.cell_at(point) != gap { return point }
+  middle = grid.center_of(gap)
+  Point { x: (point.x + middle.x) / 2, y: (point.y + middle.y) / 2 }
 }
