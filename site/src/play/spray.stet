@@ -1,0 +1,69 @@
+// The water above ground, from the moment that it leaves a joint until it has dried.
+import math { pi, tau }
+import random { Rng }
+import ./vector { Vector }
+
+// Gravity is weaker than life, so that a jet hangs in the air long enough to enjoy.
+pub const gravity = 6000.0
+pub const drying_seconds = 8.0
+const squirt_seconds = 0.5
+const droplets_a_second = 260.0
+const most_splashes = 500
+
+pub data Fountain { at: Vector, velocity: Vector, width: F64, age: F64 = 0.0 }
+pub data Droplet { at: Vector, velocity: Vector, size: F64 }
+pub data Splash { at: Vector, size: F64, age: F64 = 0.0 }
+
+// How hard it's running, from 1 at first to 0 as it ends.
+pub fn Fountain.flow(self) -> F64 { max((@age / squirt_seconds * pi / 2.0).cos(), 0.0) }
+
+pub type Spray {
+  pub readonly fountains: List<Fountain> = [],
+  pub readonly droplets: List<Droplet> = [],
+  pub readonly splashes: List<Splash> = [],
+}
+
+pub fn Spray.new() -> Spray { Spray {} }
+
+pub fn Spray.squirt(edit self, at: Vector, drops: Int, edit rng: Rng) {
+  height = 260.0 + 36.0 * F64(drops)
+  lean = Vector.heading(rng.float() * tau) * (120.0 + 260.0 * rng.float())
+  velocity = lean.raised((2.0 * gravity * height).sqrt())
+  @fountains.push(Fountain { at, velocity, width: 18.0 + F64(drops) })
+  @splashes.push(Splash { at, size: 70.0 + 3.0 * F64(drops) })
+}
+
+pub fn Spray.advance(edit self, seconds: F64, edit rng: Rng) {
+  for edit fountain in @fountains {
+    thrown = (fountain.age * droplets_a_second).to_int_clamped()
+    fountain.age += seconds
+    for _ in thrown..(fountain.age * droplets_a_second).to_int_clamped() {
+      @droplets.push(droplet_from(fountain, edit rng))
+    }
+  }
+
+  for edit droplet in @droplets {
+    droplet.velocity.z -= gravity * seconds
+    droplet.at += droplet.velocity * seconds
+    if droplet.at.z < 0.0 and rng.chance(0.3) {
+      @splashes.push(Splash { at: Vector { ..droplet.at, z: 0.0 }, size: 12.0 + droplet.size })
+    }
+  }
+
+  for edit splash in @splashes { splash.age += seconds }
+  @fountains.retain(fountain => fountain.age < squirt_seconds)
+  @droplets.retain(droplet => droplet.at.z >= 0.0)
+  @splashes.retain(splash => splash.age < drying_seconds)
+  if @splashes.size > most_splashes { @splashes.remove_range(0, @splashes.size - most_splashes) }
+}
+
+// Large droplets keep together in a column, and small ones stray from it as mist.
+fn droplet_from(fountain: Fountain, edit rng: Rng) -> Droplet {
+  is_mist = rng.chance(0.4)
+  stray = Vector(rng.normal(), rng.normal(), rng.normal()) * (if is_mist { 190.0 } else { 34.0 })
+  Droplet {
+    at: fountain.at,
+    velocity: fountain.velocity * (0.35 + 0.65 * fountain.flow()) + stray,
+    size: fountain.width * (if is_mist { 0.25 } else { 0.45 + 0.55 * rng.float() }),
+  }
+}

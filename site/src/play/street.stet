@@ -1,0 +1,125 @@
+// Everything that moves, as one plain value. It knows nothing of the page or the canvas.
+import random { Rng }
+import ../rules/balance { Weight }
+import ../rules/grid { Cell, Point, cell_count }
+import ../rules/jets { Jet }
+import ../rules/pavement { Pavement }
+import ./boot { Boot }
+import ./rocker { Rocker }
+import ./spray { Spray }
+import ./vector { Vector }
+
+pub const gap_depth = 60.0
+const longest_step = 1.0 / 110.0
+const seeps_a_second = 45.0
+const surge_slabs_a_second = 9.0
+
+// What the sounds and the captions are told about.
+pub type Happening = knocked(at: Vector, speed: F64) | squirted(Jet)
+
+// Water on its way to a joint. `progress` counts the slabs that it has passed under.
+pub data Surge { jet: Jet, progress: F64 = 0.0 }
+
+pub type Street {
+  pub readonly pavement: Pavement,
+  pub readonly rockers: List<Rocker> = List.filled(cell_count, Rocker()),
+  pub readonly surges: List<Surge> = [],
+  pub readonly spray: Spray = Spray(),
+  pub readonly time: F64 = 0.0,
+  // Where on the ground the player is pointing.
+  pub readonly hand: Vector = Vector { x: 760.0, y: 1400.0 },
+  pub readonly is_pressing: Bool = false,
+  pub readonly boot: Boot = Boot(),
+  happenings: List<Happening> = [],
+  rng: Rng = random.new(7),
+}
+
+pub fn Street.new(take pavement: Pavement) -> Street { Street { pavement } }
+
+// The same place, at the height of whatever there is to stand on.
+pub fn Street.ground(self, at: Vector) -> Vector {
+  cell = grid.cell_at(at.point()) else return Vector { ..at, z: 0.0 }
+  if cell == @pavement.gap { return Vector { ..at, z: -gap_depth } }
+  Vector { ..at, z: @rockers[cell].height_at(at - Vector.at(grid.center_of(cell))) }
+}
+
+pub fn Street.point_at(edit self, at: Vector) {
+  @hand = Vector.at(grid.nearest_on_sidewalk(at.point()))
+}
+
+pub fn Street.press(edit self) {
+  @is_pressing = true
+  @boot.stamp()
+}
+
+pub fn Street.release(edit self) { @is_pressing = false }
+
+// Lets time pass, and returns all that has happened since the last call.
+pub fn Street.advance(edit self, seconds: F64) -> List<Happening> {
+  steps = (seconds / longest_step).ceil()
+  for _ in 0..steps.to_int_clamped() { @step(seconds / steps) }
+  replace(edit @happenings, [])
+}
+
+fn Street.step(edit self, seconds: F64) {
+  seeps_before = (@time * seeps_a_second).floor()
+  @time += seconds
+  if (@time * seeps_a_second).floor() > seeps_before { @pavement.seep() }
+
+  @boot.advance(seconds, @is_pressing)
+  weights = @weights()
+  for cell in 0..cell_count {
+    @load_slab(cell, weights)
+    if @rockers[cell].advance(seconds) is some(speed) {
+      @happenings.push(:knocked(Vector.at(grid.center_of(cell)), speed))
+    }
+  }
+
+  @advance_surges(seconds)
+  @spray.advance(seconds, edit @rng)
+}
+
+// All that's standing on the sidewalk, measured from its corner.
+fn Street.weights(self) -> List<Weight> {
+  var weights = List<Weight>()
+  if @boot.is_down() {
+    weights.push(Weight { at: @hand.point(), kilograms: boot.kilograms })
+  }
+
+  weights
+}
+
+fn Street.load_slab(edit self, cell: Cell, all_weights: [Weight]) {
+  weights = all_weights
+    .filter(weight => grid.cell_at(weight.at) == cell)
+    .map(weight => Weight { ..weight, at: weight.at.minus(grid.center_of(cell)) })
+
+  // A bare slab rests on its middle heap, which no jet can reach, so it needs no weighing again.
+  if weights.is_empty() and @rockers[cell].load == Point {} { return }
+
+  supports = @pavement.slabs[cell]?.supports() else return
+  if @rockers[cell].bear(supports, weights) {
+    for jet in @pavement.squeeze(cell, weights, edit @rng) { @surges.push(Surge { jet }) }
+  }
+}
+
+// A surge lifts each slab that it passes under, and then comes up through its joint.
+fn Street.advance_surges(edit self, seconds: F64) {
+  for surge in replace(edit @surges, []) {
+    route = surge.jet.outlet.route
+    progress = surge.progress + surge_slabs_a_second * seconds
+    reached = route.get(progress.to_int_clamped()) else {
+      @erupt(surge.jet)
+      continue
+    }
+
+    if progress.floor() > surge.progress.floor() { @rockers[reached].heave(surge.jet.drops) }
+    @surges.push(Surge { ..surge, progress })
+  }
+}
+
+fn Street.erupt(edit self, jet: Jet) {
+  @pavement.scour(jet, @time, edit @rng)
+  @spray.squirt(Vector.at(jet.outlet.position()), jet.drops, edit @rng)
+  @happenings.push(:squirted(jet))
+}

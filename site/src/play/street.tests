@@ -1,0 +1,53 @@
+import ../rules/fixtures { channel }
+
+// The west edge of slab 7, which tips that way.
+const loose_edge = Vector { x: 50.0, y: 900.0 }
+
+fn tap(edit street: Street, at: Vector) {
+  street.point_at(at)
+  street.press()
+  street.release()
+}
+
+fn jets_in(happenings: [Happening]) -> List<Jet> {
+  happenings.filter_map(happening => if happening is :squirted(jet) { some(jet) } else { none })
+}
+
+test "a tap tips the slab, lifts its neighbors, and squirts from their joints" {
+  var street = Street(channel())
+  tap(edit street, loose_edge)
+  early = street.advance(0.25)
+  expect street.ground(loose_edge).z < -30.0
+  expect street.rockers[8].lift > 10.0 and street.rockers[8].hinge is none
+  expect street.rockers[0].lift == 0.0 and street.rockers[14].lift == 0.0
+
+  squirts = jets_in(early + street.advance(0.3))
+  expect squirts.size == 3 and street.pavement.surface.size == 12
+  expect street.spray.fountains.map(fountain => fountain.at.point())
+    == squirts.map(jet => jet.outlet.position())
+}
+
+test "a tap over the supports moves nothing" {
+  var street = Street(channel())
+  tap(edit street, Vector { x: 400.0, y: 900.0 })
+  expect jets_in(street.advance(0.25)).is_empty() and street.surges.is_empty()
+  expect street.ground(loose_edge).z == 0.0
+}
+
+test "a boot that's held down squirts once, and then everything comes to rest and dries" {
+  var street = Street(channel())
+  street.point_at(loose_edge)
+  street.press()
+  expect jets_in(street.advance(3.0)).size == 3
+  street.release()
+  _ = street.advance(9.0)
+  expect street.rockers.all(rocker => rocker == Rocker()) and street.spray == Spray()
+}
+
+test "two quick taps pump twice" {
+  var street = Street(channel())
+  tap(edit street, loose_edge)
+  first = street.advance(0.15)
+  tap(edit street, loose_edge)
+  expect jets_in(first + street.advance(1.0)).size > 3
+}
