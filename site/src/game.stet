@@ -1,0 +1,11 @@
+// The page's state, and all that the player can do to it.
+import ./play/street { Street }
+import ./play/vector { Vector }
+import ./rules/laying
+
+pub var street = Street(laying.lay(0))
+
+pub fn advance(seconds: F64) { _ = @street.advance(seconds) }
+pub fn point_at(at: Vector) { @street.point_at(at) }
+pub fn press() { @street.press() }
+pub fn release() { @street.release() }

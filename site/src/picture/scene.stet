@@ -1,0 +1,26 @@
+// One frame of everything that moves, painted from the ground up.
+import browser
+import ../play/street { Street }
+import ../play/vector { Vector }
+import ./camera
+import ./painter { Painter }
+import ./slabs
+import ./stone { Stones }
+
+pub fn draw(paint: Painter, street: Street, stones: Stones) {
+  paint.pen.clear_rect(0, 0, paint.camera.width, paint.camera.height)
+  in_trench(paint, () => { slabs.draw(paint, street, stones) })
+}
+
+// The slabs lie in a trench, whose near edges hide whatever dips below them.
+fn in_trench(paint: Painter, contents: fn()) {
+  size = camera.footprint(paint.camera.is_turned)
+  stage = Painter { ..paint, camera: paint.camera.unturned() }
+  (right, front) = (Vector { x: size.x }, Vector { y: size.y })
+  stage.face("#262a31", [Vector {}, right, size, front])
+  paint.pen.save()
+  stage.trace([right, size, front, Vector(-900.0, 0.0, 900.0), right.raised(900.0)])
+  paint.pen.clip()
+  contents()
+  paint.pen.restore()
+}
