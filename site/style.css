@@ -27,3 +27,19 @@ h1 {
   rotate: -2deg;
   pointer-events: none;
 }
+
+.dock {
+  display: grid;
+  grid-template: "caption caption caption" "tally tools options" / 1fr auto 1fr;
+  align-items: center;
+  gap: 0.6rem 1.5rem;
+  padding: 0.4rem 1.5rem 1rem;
+  background: #1b2029;
+  color: #e9edf3;
+}
+
+.tally { grid-area: tally; display: flex; gap: 1.4rem; margin: 0 }
+.tally div { display: flex; flex-direction: column-reverse }
+.tally dt { color: #a3adbd; font-size: 0.78rem; font-weight: 400; white-space: nowrap }
+.tally dd { margin: 0; color: #f7d488; font-size: 1.3rem; font-weight: 700; line-height: 1.2; font-variant-numeric: tabular-nums; white-space: nowrap }
+.tally div:last-child dd { color: #9fdcfa }

@@ -1,3 +1,4 @@
+import ./dock { Dock }
 import ./stage { Stage }
 
 view Page() {
@@ -6,5 +7,6 @@ view Page() {
       <h1>"The Loose Paving Stones"</h1>
       <Stage/>
     </div>
+    <Dock/>
   </main>
 }

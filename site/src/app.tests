@@ -1,9 +1,46 @@
-import test_tabs { css, open_tab, wait }
+import test_tabs { TestColor, css, wait }
+import ./player { Player }
 
 with test_tabs
 
-test "the sidewalk is drawn" {
-  tab = open_tab("/")
-  wait(100ms)
-  expect tab.color_at(css("#sidewalk"), 640.0, 450.0).a == 255
+const untouched: List<Text> = ["3,188", "0", "15 of 27"]
+
+fn is_yellow(color: TestColor) -> Bool { color.r > 220 and color.g > 150 and color.b < 80 }
+
+// Slab 15 holds 120 drops, so a hard step makes three jets of 30, which carry five grains each.
+test "a step on a damp corner moves grains from under the slabs to the surface" {
+  player = Player()
+  expect player.tally() == untouched
+  player.tap(680, 1720)
+  wait(1s)
+  expect player.tally()[..2] == ["3,173", "15"]
+}
+
+test "a step in the middle of a firm slab, or in the gap, washes nothing out" {
+  player = Player()
+  player.tap(300, 300)
+  wait(500ms)
+  player.tap(2700, 2100)
+  wait(1s)
+  expect player.tally() == untouched
+}
+
+test "the boot is drawn where the pointer is" {
+  player = Player()
+  expect not is_yellow(player.color(2920, 900, z: 400))
+  player.point(3000, 900)
+  wait(200ms)
+  expect is_yellow(player.color(2920, 900, z: 400))
+}
+
+test "the far edge of a slab is drawn raised for as long as the boot is on the near one" {
+  player = Player()
+  expect player.color(800, 20, z: 55).a < 100
+  player.hold(1100, 560)
+  wait(300ms)
+  expect player.color(800, 20, z: 55).a == 255
+  player.tab.pointer_up()
+  player.point(4000, 2000)  // The raised boot would cover the pixel.
+  wait(2s)
+  expect player.color(800, 20, z: 55).a < 100
 }

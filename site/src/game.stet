@@ -5,6 +5,10 @@ import ./rules/laying
 
 pub var street = Street(laying.lay(0))
 
+pub live buried = @street.pavement.buried()
+pub live washed_out = @street.pavement.surface.size
+pub live wobbly = @street.pavement.wobbly_count()
+
 pub fn advance(seconds: F64) { _ = @street.advance(seconds) }
 pub fn point_at(at: Vector) { @street.point_at(at) }
 pub fn press() { @street.press() }

@@ -4,12 +4,18 @@ import ../play/street { Street }
 import ../play/vector { Vector }
 import ./camera
 import ./painter { Painter }
+import ./sand
 import ./slabs
 import ./stone { Stones }
+import ./tools
+import ./water
 
 pub fn draw(paint: Painter, street: Street, stones: Stones) {
   paint.pen.clear_rect(0, 0, paint.camera.width, paint.camera.height)
   in_trench(paint, () => { slabs.draw(paint, street, stones) })
+  tools.draw_boot(paint, street)
+  water.draw_spray(paint, street.spray)
+  sand.draw_flying(paint, street.pavement.surface, street.time)
 }
 
 // The slabs lie in a trench, whose near edges hide whatever dips below them.

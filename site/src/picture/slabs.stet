@@ -2,27 +2,70 @@
 import browser
 import ../play/street { Street }
 import ../play/vector { Vector }
-import ../rules/grid { Cell, cell_count }
+import ../rules/grid { Cell, Point, cell_count }
 import ../rules/slab { Slab, Spot }
 import ./painter { Painter, Plane }
+import ./sand
 import ./stone { Stones, half }
+import ./water
 
 const thickness = 62.0
 const bevel = 14.0
 
 pub fn draw(paint: Painter, street: Street, stones: Stones) {
+  grains = sand.landed(street.pavement.surface, street.time)
   cells = List.filled_by(cell_count, cell => cell)
   for cell in cells.sorted_by(cell => paint.camera.nearness(Vector.at(grid.center_of(cell)))) {
     found = street.pavement.slabs[cell] else continue
     top = top_of(street, cell, found.id)
-    corners = top.corners(half - 3.0, half - 3.0)
-    paint.sides("220 18%", 25.0, corners, thickness)
-    paint.sides("218 11%", 44.0, corners, bevel)
-    paint.on(top, () => {
-      paint.pen.draw_image(stones.faces[found.id], -half, -half, 2.0 * half, 2.0 * half)
-      draw_damp(paint, found, stones)
-    })
+    draw_stone(paint, top, found, stones)
+    paint.on(top, () => draw_litter(paint, street, cell, grains[cell]))
   }
+}
+
+fn draw_stone(paint: Painter, top: Plane, found: Slab, stones: Stones) {
+  corners = top.corners(half - 3.0, half - 3.0)
+  paint.rod("#1c222ca0", 22.0, corners + [corners[0]])
+  paint.sides("220 18%", 25.0, corners, thickness)
+  paint.sides("218 11%", 44.0, corners, bevel)
+  paint.on(top, () => {
+    paint.pen.draw_image(stones.faces[found.id], -half, -half, 2.0 * half, 2.0 * half)
+    draw_damp(paint, found, stones)
+    draw_light(paint, top)
+  })
+}
+
+// The edge that's raised catches the light, and the edge that has sunk is awash.
+fn draw_light(paint: Painter, top: Plane) {
+  slope = Vector { x: top.across.z, y: top.down.z }
+  if slope.length() < 0.005 { return }
+  high = slope.with_length(half * 1.2)
+  light = paint.pen.create_linear_gradient(high.x, high.y, -high.x, -high.y)
+  light.add_color_stop(0, "rgb(255 250 235 / {2.8 * slope.length()})")
+  light.add_color_stop(0.55, "rgb(150 180 200 / 0)")
+  light.add_color_stop(1, "rgb(14 62 110 / {4.2 * slope.length()})")
+  paint.pen.fill_style = light
+  paint.pen.fill_rect(-half, -half, 2.0 * half, 2.0 * half)
+}
+
+// A splash on a joint wets the slabs on both sides, and each draws its own part of it.
+fn draw_litter(paint: Painter, street: Street, cell: Cell, grains: [Point]) {
+  center = Vector.at(grid.center_of(cell))
+  paint.pen.translate(-center.x, -center.y)
+  splashes = street.spray.splashes.filter(
+    splash => max((splash.at.x - center.x).abs(), (splash.at.y - center.y).abs())
+      < half + splash.size
+  )
+  if not splashes.is_empty() {
+    paint.pen.save()
+    paint.pen.begin_path()
+    paint.pen.rect(center.x - half, center.y - half, 2.0 * half, 2.0 * half)
+    paint.pen.clip()
+    water.draw_splashes(paint, splashes)
+    paint.pen.restore()
+  }
+
+  sand.draw_landed(paint, grains)
 }
 
 // Each slab was laid a little askew, and a little too high or too low.

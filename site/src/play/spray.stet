@@ -7,7 +7,7 @@ import ./vector { Vector }
 pub const gravity = 6000.0
 pub const drying_seconds = 8.0
 const squirt_seconds = 0.5
-const droplets_a_second = 260.0
+const droplets_a_second = 300.0
 const most_splashes = 500
 
 pub data Fountain { at: Vector, velocity: Vector, width: F64, age: F64 = 0.0 }
@@ -26,7 +26,7 @@ pub type Spray {
 pub fn Spray.new() -> Spray { Spray {} }
 
 pub fn Spray.squirt(edit self, at: Vector, drops: Int, edit rng: Rng) {
-  height = 260.0 + 36.0 * F64(drops)
+  height = (240.0 + 26.0 * F64(drops)) * (0.8 + 0.4 * rng.float())
   lean = Vector.heading(rng.float() * tau) * (120.0 + 260.0 * rng.float())
   velocity = lean.raised((2.0 * gravity * height).sqrt())
   @fountains.push(Fountain { at, velocity, width: 18.0 + F64(drops) })
@@ -60,10 +60,10 @@ pub fn Spray.advance(edit self, seconds: F64, edit rng: Rng) {
 // Large droplets keep together in a column, and small ones stray from it as mist.
 fn droplet_from(fountain: Fountain, edit rng: Rng) -> Droplet {
   is_mist = rng.chance(0.4)
-  stray = Vector(rng.normal(), rng.normal(), rng.normal()) * (if is_mist { 190.0 } else { 34.0 })
+  stray = Vector(rng.normal(), rng.normal(), rng.normal()) * (if is_mist { 240.0 } else { 60.0 })
   Droplet {
     at: fountain.at,
     velocity: fountain.velocity * (0.35 + 0.65 * fountain.flow()) + stray,
-    size: fountain.width * (if is_mist { 0.25 } else { 0.45 + 0.55 * rng.float() }),
+    size: fountain.width * (if is_mist { 0.28 } else { 0.35 + 0.65 * rng.float() }),
   }
 }

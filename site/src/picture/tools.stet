@@ -1,0 +1,26 @@
+// What the player holds.
+import browser
+import ../play/street { Street }
+import ./painter { Painter }
+
+const sole = "M-98-26 H168 Q172 6 150 6 H-8 L-20-8 H-34 V6 H-92 Q-100 0-98-26"
+const upper = "M-96-22 Q-104-90-88-140 L-104-350 H52 L40-160 Q50-116 112-104 Q172-92 166-22 Z"
+const shading = "M-96-22 Q-104-90-88-140 L-104-350 H-62 L-52-130 Q-60-50 20-46 H166 V-22 Z"
+
+// A yellow rain boot, which lifts its toe while it's in the air.
+pub fn draw_boot(paint: Painter, street: Street) {
+  height = street.boot.height
+  paint.standing(street.ground(street.hand), () => {
+    paint.oval("#101a2c55", 0.0, 4.0, 135.0 - height * 0.45, 42.0 - height * 0.1)
+    paint.pen.translate(-32, -height)
+    paint.pen.rotate(-height / 620.0)
+    paint.pen.scale(0.92, 0.86 + height / 1800.0)
+    paint.line("#6b4300", 12.0, upper)
+    paint.shape("#ffcc2e", upper)
+    paint.shape("#eda614", shading)
+    paint.shape("#33302f", sole)
+    paint.line("#fff3b8", 13.0, "M20-290 L13-180 M84-88 Q130-82 142-62")
+    paint.oval("#e2483d", -26.0, -346.0, 86.0, 30.0)
+    paint.oval("#5c1f1d", -26.0, -352.0, 68.0, 17.0)
+  })
+}

@@ -1,0 +1,55 @@
+// Jets in the air, and the marks that they leave.
+import browser
+import math { tau }
+import ../play/spray { Droplet, Fountain, Splash, Spray, drying_seconds }
+import ../play/vector { Vector }
+import ./painter { Painter, Plane }
+
+const ripple_seconds = 0.4
+
+pub fn draw_spray(paint: Painter, spray: Spray) {
+  for fountain in spray.fountains { draw_froth(paint, fountain) }
+
+  // All the blue goes on before any white, so that droplets which touch merge into one stream.
+  draw_droplets(paint, spray.droplets, "#9fdcfa90", 1.0)
+  draw_droplets(paint, spray.droplets, "#ffffffc8", 0.34)
+}
+
+fn draw_froth(paint: Painter, fountain: Fountain) {
+  flow = fountain.flow()
+  paint.on(Plane { origin: fountain.at }, () => {
+    paint.ring("rgb(225 245 255 / {flow})", 0.0, 0.0, 50.0 + 420.0 * fountain.age, 12.0)
+    for i in 0..9 {
+      at = Vector.heading(F64(i) * 2.4 + fountain.age * 9.0) * (fountain.width + 6.0 * F64(i))
+      paint.oval("#dff4ffc0", at.x, at.y, 34.0 * flow, 34.0 * flow)
+    }
+  })
+}
+
+// Each droplet is a streak along its flight, which never reaches back below the ground.
+fn draw_droplets(paint: Painter, droplets: [Droplet], color: Str, share: F64) {
+  for droplet in droplets {
+    tail = droplet.at - droplet.velocity * 0.018
+    paint.rod(color, droplet.size * share, [Vector { ..tail, z: max(tail.z, 0.0) }, droplet.at])
+  }
+}
+
+// The pen is on the ground. A splash ripples, leaves a dark spot, and shrinks as it dries.
+pub fn draw_splashes(paint: Painter, splashes: [Splash]) {
+  pen = paint.pen
+  pen.begin_path()
+  for splash in splashes {
+    radius = splash.size * min(splash.age * 12.0, 1.0) * (1.0 - splash.age / drying_seconds).sqrt()
+    pen.move_to(splash.at.x + radius, splash.at.y)
+    pen.arc(splash.at.x, splash.at.y, radius, 0, tau)
+  }
+
+  pen.fill_style = "#1b3a5e4a"
+  pen.fill()
+  for splash in splashes {
+    spread = splash.age / ripple_seconds
+    if spread >= 1.0 { continue }
+    color = "rgb(235 248 255 / {0.8 - 0.8 * spread})"
+    paint.ring(color, splash.at.x, splash.at.y, splash.size * 0.5 + 60.0 * spread, 6.0)
+  }
+}

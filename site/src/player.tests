@@ -1,0 +1,45 @@
+// Helpers for page tests, which take places on the sidewalk in millimeters.
+import test_tabs { BrowserTab, TestColor, css, open_blank_tab, wait }
+import ./picture/camera { Camera, Pixel }
+import ./play/vector { Vector }
+
+pub data Player { tab: BrowserTab, camera: Camera }
+
+// The page always starts with the same sidewalk, which is the first plan in rules/laying.stet.
+pub fn Player.new(width: Int = 1000, height: Int = 700) -> Player {
+  tab = open_blank_tab()
+  tab.resize(width, height)
+  tab.visit("/")
+  tab.set_frame_rate(10)
+  wait(100ms)
+  box = tab.bounding_box(sidewalk())
+  Player { tab, camera: Camera(box.width.round(), box.height.round()) }
+}
+
+pub fn sidewalk() -> Text { css("#sidewalk") }
+
+pub fn Player.pixel(self, x: Int, y: Int, z: Int = 0) -> Pixel {
+  @camera.project(Vector(F64(x), F64(y), F64(z)))
+}
+
+pub fn Player.point(self, x: Int, y: Int) {
+  @tab.point_at(sidewalk(), @pixel(x, y).x, @pixel(x, y).y)
+}
+
+pub fn Player.hold(self, x: Int, y: Int) {
+  @point(x, y)
+  @tab.pointer_down()
+}
+
+pub fn Player.tap(self, x: Int, y: Int) {
+  @hold(x, y)
+  @tab.pointer_up()
+}
+
+pub fn Player.color(self, x: Int, y: Int, z: Int = 0) -> TestColor {
+  @tab.color_at(sidewalk(), @pixel(x, y, z: z).x, @pixel(x, y, z: z).y)
+}
+
+// The grains under the slabs, those washed out, and the slabs that are wobbly.
+pub fn Player.tally(self) -> List<Text> { @tab.texts(css(".tally dd")) }
+pub fn Player.washed_out(self) -> Int { @tally()[1].to_int() else panic("it isn't a number") }
