@@ -44,3 +44,11 @@ test "the far edge of a slab is drawn raised for as long as the boot is on the n
   wait(2s)
   expect player.color(800, 20, z: 55).a < 100
 }
+
+test "the street is painted again to fill a window that has grown" {
+  player = Player()
+  player.tab.resize(1900, 600)
+  wait(200ms)
+  brick = player.tab.color_at(css("#backdrop"), 1890.0, 20.0)
+  expect brick.a == 255 and brick.r > brick.b
+}

@@ -1,6 +1,7 @@
 // The canvas, with its frame loop and the pointer and keys that work on it.
 import browser
 import ./game
+import ./picture/backdrop
 import ./picture/camera { Camera, Pixel }
 import ./picture/painter { Painter }
 import ./picture/scene
@@ -12,6 +13,7 @@ var camera = Camera(0.0, 0.0)
 var holder: Int? = none
 
 pub view Stage() {
+  <canvas id="backdrop" aria-hidden="true"></canvas>
   <canvas
     id="sidewalk"
     role="img"
@@ -45,6 +47,7 @@ fn let_go(id: Int) {
 
 fn animate(canvas: HTMLCanvasElement) {
   pen = canvas.get_context("2d") else return
+  backdrop_pen = document.element("canvas#backdrop").get_context("2d") else return
   stones = Stones()
   var last_frame: F64? = none
   loop {
@@ -52,6 +55,8 @@ fn animate(canvas: HTMLCanvasElement) {
     if width != @camera.width or height != @camera.height {
       @camera = Camera(width, height)
       fit(pen)
+      fit(backdrop_pen)
+      backdrop.draw(Painter { pen: backdrop_pen, camera: @camera })
     }
 
     scene.draw(Painter { pen, camera: @camera }, game.street, stones)

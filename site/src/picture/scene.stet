@@ -2,6 +2,7 @@
 import browser
 import ../play/street { Street }
 import ../play/vector { Vector }
+import ./backdrop
 import ./camera
 import ./painter { Painter }
 import ./sand
@@ -13,6 +14,7 @@ import ./water
 pub fn draw(paint: Painter, street: Street, stones: Stones) {
   paint.pen.clear_rect(0, 0, paint.camera.width, paint.camera.height)
   in_trench(paint, () => { slabs.draw(paint, street, stones) })
+  backdrop.draw_reflections(paint)
   tools.draw_boot(paint, street)
   water.draw_spray(paint, street.spray)
   sand.draw_flying(paint, street.pavement.surface, street.time)
