@@ -43,3 +43,9 @@ h1 {
 .tally dt { color: #a3adbd; font-size: 0.78rem; font-weight: 400; white-space: nowrap }
 .tally dd { margin: 0; color: #f7d488; font-size: 1.3rem; font-weight: 700; line-height: 1.2; font-variant-numeric: tabular-nums; white-space: nowrap }
 .tally div:last-child dd { color: #9fdcfa }
+
+.options { grid-area: options; display: flex; justify-content: end; gap: 0.4rem }
+
+.dock button { border: 1px solid #3a4354; background: #262d3a; color: inherit; white-space: nowrap }
+.dock button:hover { background: #323b4c }
+.options button[aria-pressed="true"] { border-color: #9fdcfa; background: #1f4460 }

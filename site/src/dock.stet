@@ -1,10 +1,16 @@
 // The strip below the sidewalk.
+import icons { Icon }
 import ./game
 import ./rules/grid
 
 pub view Dock() {
   <footer class="dock">
     <Tally/>
+    <div class="options">
+      <button aria-pressed={game.is_peeking} on.click={game.toggle_peek()}>
+        <Icon name={icons.eye}/>"Peek under"
+      </button>
+    </div>
   </footer>
 }
 

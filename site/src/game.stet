@@ -4,6 +4,7 @@ import ./play/vector { Vector }
 import ./rules/laying
 
 pub var street = Street(laying.lay(0))
+pub var is_peeking = false
 
 pub live buried = @street.pavement.buried()
 pub live washed_out = @street.pavement.surface.size
@@ -13,3 +14,4 @@ pub fn advance(seconds: F64) { _ = @street.advance(seconds) }
 pub fn point_at(at: Vector) { @street.point_at(at) }
 pub fn press() { @street.press() }
 pub fn release() { @street.release() }
+pub fn toggle_peek() { @is_peeking = not @is_peeking }

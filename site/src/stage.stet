@@ -49,7 +49,7 @@ fn animate(canvas: HTMLCanvasElement) {
   pen = canvas.get_context("2d") else return
   backdrop_pen = document.element("canvas#backdrop").get_context("2d") else return
   stones = Stones()
-  var last_frame: F64? = none
+  var last_frame: F64? = none, peek = 0.0
   loop {
     (width, height) = (F64(canvas.client_width), F64(canvas.client_height))
     if width != @camera.width or height != @camera.height {
@@ -59,12 +59,14 @@ fn animate(canvas: HTMLCanvasElement) {
       backdrop.draw(Painter { pen: backdrop_pen, camera: @camera })
     }
 
-    scene.draw(Painter { pen, camera: @camera }, game.street, stones)
+    scene.draw(Painter { pen, camera: @camera }, game.street, stones, peek)
 
     // A hidden tab gets no frames, so a long gap counts as a short one.
     now = await Window.next_frame()
-    game.advance(min(now - (last_frame else now), 100.0) / 1000.0)
+    seconds = min(now - (last_frame else now), 100.0) / 1000.0
     last_frame = now
+    game.advance(seconds)
+    peek = (peek + seconds * (if game.is_peeking { 5.0 } else { -5.0 })).clamp(0.0, 1.0)
   }
 }
 

@@ -50,6 +50,14 @@ pub fn Painter.standing(self, at: Vector, paint: fn()) {
   @pen.restore()
 }
 
+pub fn Painter.faded(self, opacity: F64, paint: fn()) {
+  if opacity <= 0.0 { return }
+  @pen.save()
+  @pen.global_alpha = @pen.global_alpha * opacity
+  paint()
+  @pen.restore()
+}
+
 pub fn Painter.oval(
   self,
   color: Str,

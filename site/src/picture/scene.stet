@@ -9,13 +9,20 @@ import ./sand
 import ./slabs
 import ./stone { Stones }
 import ./tools
+import ./underside
 import ./water
 
-pub fn draw(paint: Painter, street: Street, stones: Stones) {
+// `peek` goes from 0 to 1 as the slabs turn to glass.
+pub fn draw(paint: Painter, street: Street, stones: Stones, peek: F64) {
   paint.pen.clear_rect(0, 0, paint.camera.width, paint.camera.height)
-  in_trench(paint, () => { slabs.draw(paint, street, stones) })
-  backdrop.draw_reflections(paint)
-  tools.draw_boot(paint, street)
+  in_trench(paint, () => {
+    paint.faded(peek, () => underside.draw(paint, street))
+    slabs.draw(paint, street, stones, 1.0 - 0.84 * peek)
+  })
+
+  paint.faded(1.0 - peek, () => backdrop.draw_reflections(paint))
+  paint.faded(1.0 - 0.4 * peek, () => tools.draw_boot(paint, street))
+  paint.faded(peek, () => underside.draw_balance(paint, street))
   water.draw_spray(paint, street.spray)
   sand.draw_flying(paint, street.pavement.surface, street.time)
 }

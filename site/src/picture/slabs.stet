@@ -1,6 +1,6 @@
 // The slabs, and the sand and splashes that lie on them.
 import browser
-import ../play/street { Street }
+import ../play/street { Street, gap_depth }
 import ../play/vector { Vector }
 import ../rules/grid { Cell, Point, cell_count }
 import ../rules/slab { Slab, Spot }
@@ -12,15 +12,29 @@ import ./water
 const thickness = 62.0
 const bevel = 14.0
 
-pub fn draw(paint: Painter, street: Street, stones: Stones) {
+pub fn draw(paint: Painter, street: Street, stones: Stones, opacity: F64) {
   grains = sand.landed(street.pavement.surface, street.time)
+  draw_gap(paint, street, grains[street.pavement.gap])
+  paint.faded(opacity, () => {
+    for cell in back_to_front(paint) {
+      found = street.pavement.slabs[cell] else continue
+      top = top_of(street, cell, found.id)
+      draw_stone(paint, top, found, stones)
+      paint.on(top, () => draw_litter(paint, street, cell, grains[cell]))
+    }
+  })
+}
+
+fn back_to_front(paint: Painter) -> List<Int> {
   cells = List.filled_by(cell_count, cell => cell)
-  for cell in cells.sorted_by(cell => paint.camera.nearness(Vector.at(grid.center_of(cell)))) {
-    found = street.pavement.slabs[cell] else continue
-    top = top_of(street, cell, found.id)
-    draw_stone(paint, top, found, stones)
-    paint.on(top, () => draw_litter(paint, street, cell, grains[cell]))
-  }
+  cells.sorted_by(cell => paint.camera.nearness(Vector.at(grid.center_of(cell))))
+}
+
+fn draw_gap(paint: Painter, street: Street, grains: [Point]) {
+  paint.on(Plane { origin: Vector { z: -gap_depth } }, () => {
+    water.draw_open_puddle(paint, Vector.at(grid.center_of(street.pavement.gap)), street.time)
+    sand.draw_landed(paint, grains)
+  })
 }
 
 fn draw_stone(paint: Painter, top: Plane, found: Slab, stones: Stones) {

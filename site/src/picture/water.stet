@@ -53,3 +53,14 @@ pub fn draw_splashes(paint: Painter, splashes: [Splash]) {
     paint.ring(color, splash.at.x, splash.at.y, splash.size * 0.5 + 60.0 * spread, 6.0)
   }
 }
+
+// The pen is on the ground. The gap has filled with rain, and rings spread slowly across it.
+pub fn draw_open_puddle(paint: Painter, center: Vector, time: F64) {
+  paint.block("#24608f", center.x - 300.0, center.y - 300.0, 600.0, 600.0, round: 40.0)
+  paint.glow("150 215 250", 0.55, center.x, center.y, 300.0)
+  for i in 0..3 {
+    spread = (time * 0.3 + F64(i) / 3.0).floor_mod(1.0)
+    color = "rgb(225 245 255 / {2.0 * spread * (1.0 - spread)})"
+    paint.ring(color, center.x, center.y, 50.0 + 230.0 * spread, 7.0)
+  }
+}

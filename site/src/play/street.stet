@@ -43,6 +43,10 @@ pub fn Street.ground(self, at: Vector) -> Vector {
   Vector { ..at, z: @rockers[cell].height_at(at - Vector.at(grid.center_of(cell))) }
 }
 
+pub fn Street.cell_in_hand(self) -> Cell {
+  grid.cell_at(@hand.point()) else panic("the hand stays on the sidewalk")
+}
+
 pub fn Street.point_at(edit self, at: Vector) {
   @hand = Vector.at(grid.nearest_on_sidewalk(at.point()))
 }
