@@ -27,15 +27,15 @@ pub fn draw(paint: Painter, street: Street, stones: Stones, peek: F64) {
   sand.draw_flying(paint, street.pavement.surface, street.time)
 }
 
-// The slabs lie in a trench, whose near edges hide whatever dips below them.
+// The slabs lie in a trench, whose near edges hide whatever dips below them. Rubbing that out
+// afterward is much quicker than clipping every slab to a slanted outline.
 fn in_trench(paint: Painter, contents: fn()) {
   size = camera.footprint(paint.camera.is_turned)
   stage = Painter { ..paint, camera: paint.camera.unturned() }
-  (right, front) = (Vector { x: size.x }, Vector { y: size.y })
-  stage.face("#262a31", [Vector {}, right, size, front])
-  paint.pen.save()
-  stage.trace([right, size, front, Vector(-900.0, 0.0, 900.0), right.raised(900.0)])
-  paint.pen.clip()
+  near_edges = [Vector { x: size.x }, size, Vector { y: size.y }]
+  stage.face("#262a31", near_edges + [Vector {}])
   contents()
-  paint.pen.restore()
+  paint.pen.global_composite_operation = :destination_out
+  stage.face("black", near_edges + near_edges.reversed().map(corner => corner.raised(-200.0)))
+  paint.pen.global_composite_operation = :source_over
 }
