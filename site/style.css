@@ -49,3 +49,7 @@ h1 {
 .dock button { border: 1px solid #3a4354; background: #262d3a; color: inherit; white-space: nowrap }
 .dock button:hover { background: #323b4c }
 .options button[aria-pressed="true"] { border-color: #9fdcfa; background: #1f4460 }
+
+.tools { grid-area: tools; display: flex; gap: 0.4rem }
+.tools button { flex: 1; height: 2.9rem; padding-inline: 1.1rem; font-size: 1rem; font-weight: 600 }
+.tools button[aria-pressed="true"] { border-color: #ffcc2e; background: #ffcc2e; color: #2a2105 }

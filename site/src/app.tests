@@ -85,3 +85,14 @@ test "the load is green inside its supports, and red outside" {
   wait(200ms)
   expect player.color(760, 1640) == TestColor { r: 255, g: 59, b: 59, a: 255 }
 }
+
+test "the cart rolls to where it's sent, and squirts on the way" {
+  player = Player()
+  player.tab.click("Cart")
+  expect player.tab.attribute("Cart", "aria-pressed") == "true"
+  expect player.tab.attribute("Boot", "aria-pressed") == "false"
+  player.tap(1500, 1250)
+  wait(2500ms)
+  side = player.color(1250, 1400, z: 260)
+  expect side.r > side.g + 80 and player.washed_out() > 0
+}

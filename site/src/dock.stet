@@ -1,17 +1,26 @@
 // The strip below the sidewalk.
 import icons { Icon }
 import ./game
+import ./play/street { Tool }
 import ./rules/grid
 
 pub view Dock() {
   <footer class="dock">
     <Tally/>
+    <div class="tools" role="group" aria-label="Tools">
+      <ToolButton tool={:boot}><Icon name={icons.footprints}/>"Boot"</ToolButton>
+      <ToolButton tool={:cart}><Icon name={icons.shopping_cart}/>"Cart"</ToolButton>
+    </div>
     <div class="options">
       <button aria-pressed={game.is_peeking} on.click={game.toggle_peek()}>
         <Icon name={icons.eye}/>"Peek under"
       </button>
     </div>
   </footer>
+}
+
+view ToolButton(tool: Tool, children: view()) {
+  <button aria-pressed={game.tool == tool} on.click={game.pick_up(tool)}>children()</button>
 }
 
 view Tally() {

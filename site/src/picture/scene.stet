@@ -4,6 +4,7 @@ import ../play/street { Street }
 import ../play/vector { Vector }
 import ./backdrop
 import ./camera
+import ./cart
 import ./painter { Painter }
 import ./sand
 import ./slabs
@@ -21,10 +22,25 @@ pub fn draw(paint: Painter, street: Street, stones: Stones, peek: F64) {
   })
 
   paint.faded(1.0 - peek, () => backdrop.draw_reflections(paint))
-  paint.faded(1.0 - 0.4 * peek, () => tools.draw_boot(paint, street))
+  paint.faded(1.0 - 0.4 * peek, () => draw_figures(paint, street))
   paint.faded(peek, () => underside.draw_balance(paint, street))
   water.draw_spray(paint, street.spray)
   sand.draw_flying(paint, street.pavement.surface, street.time)
+}
+
+type Figure = tool | cart
+
+fn draw_figures(paint: Painter, street: Street) {
+  places: List<(Figure, Vector)> = [
+    (:tool, street.hand),
+    (:cart, (street.cart.front + street.cart.rear) / 2.0),
+  ]
+  for (figure, _) in places.sorted_by(((_, at)) => paint.camera.nearness(at)) {
+    match figure {
+      :tool => tools.draw(paint, street)
+      :cart => cart.draw(paint, street)
+    }
+  }
 }
 
 // The slabs lie in a trench, whose near edges hide whatever dips below them. Rubbing that out

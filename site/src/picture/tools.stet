@@ -1,14 +1,29 @@
 // What the player holds.
 import browser
 import ../play/street { Street }
-import ./painter { Painter }
+import ./painter { Painter, Plane }
 
 const sole = "M-98-26 H168 Q172 6 150 6 H-8 L-20-8 H-34 V6 H-92 Q-100 0-98-26"
 const upper = "M-96-22 Q-104-90-88-140 L-104-350 H52 L40-160 Q50-116 112-104 Q172-92 166-22 Z"
 const shading = "M-96-22 Q-104-90-88-140 L-104-350 H-62 L-52-130 Q-60-50 20-46 H166 V-22 Z"
 
+pub fn draw(paint: Painter, street: Street) {
+  match street.tool {
+    :boot => draw_boot(paint, street)
+    :cart => draw_target(paint, street)
+  }
+}
+
+fn draw_target(paint: Painter, street: Street) {
+  paint.on(Plane { origin: street.ground(street.hand) }, () => {
+    paint.ring("#1b202980", 0.0, 0.0, 85.0, 34.0)
+    paint.ring("#ffcc2e", 0.0, 0.0, 85.0, 18.0)
+    paint.oval("#ffcc2e", 0.0, 0.0, 22.0, 22.0)
+  })
+}
+
 // A yellow rain boot, which lifts its toe while it's in the air.
-pub fn draw_boot(paint: Painter, street: Street) {
+fn draw_boot(paint: Painter, street: Street) {
   height = street.boot.height
   paint.standing(street.ground(street.hand), () => {
     paint.oval("#101a2c55", 0.0, 4.0, 135.0 - height * 0.45, 42.0 - height * 0.1)

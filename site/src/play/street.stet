@@ -5,6 +5,7 @@ import ../rules/grid { Cell, Point, cell_count }
 import ../rules/jets { Jet }
 import ../rules/pavement { Pavement }
 import ./boot { Boot }
+import ./cart { Cart }
 import ./rocker { Rocker }
 import ./spray { Spray }
 import ./vector { Vector }
@@ -13,6 +14,8 @@ pub const gap_depth = 60.0
 const longest_step = 1.0 / 110.0
 const seeps_a_second = 45.0
 const surge_slabs_a_second = 9.0
+
+pub type Tool = boot | cart
 
 // What the sounds and the captions are told about.
 pub type Happening = knocked(at: Vector, speed: F64) | squirted(Jet)
@@ -29,7 +32,9 @@ pub type Street {
   // Where on the ground the player is pointing.
   pub readonly hand: Vector = Vector { x: 760.0, y: 1400.0 },
   pub readonly is_pressing: Bool = false,
+  pub readonly tool: Tool = :boot,
   pub readonly boot: Boot = Boot(),
+  pub readonly cart: Cart = Cart(),
   happenings: List<Happening> = [],
   rng: Rng = random.new(7),
 }
@@ -49,11 +54,22 @@ pub fn Street.cell_in_hand(self) -> Cell {
 
 pub fn Street.point_at(edit self, at: Vector) {
   @hand = Vector.at(grid.nearest_on_sidewalk(at.point()))
+  if @is_pressing and @tool == :cart { @cart.send_to(@hand) }
+}
+
+// Changing tools ends the press that the last one was making.
+pub fn Street.pick_up(edit self, tool: Tool) {
+  @tool = tool
+  @is_pressing = false
+  @boot = Boot()
 }
 
 pub fn Street.press(edit self) {
   @is_pressing = true
-  @boot.stamp()
+  match @tool {
+    :boot => @boot.stamp()
+    :cart => @cart.send_to(@hand)
+  }
 }
 
 pub fn Street.release(edit self) { @is_pressing = false }
@@ -70,7 +86,8 @@ fn Street.step(edit self, seconds: F64) {
   @time += seconds
   if (@time * seeps_a_second).floor() > seeps_before { @pavement.seep() }
 
-  @boot.advance(seconds, @is_pressing)
+  @boot.advance(seconds, @is_pressing and @tool == :boot)
+  @cart.advance(seconds)
   weights = @weights()
   for cell in 0..cell_count {
     @load_slab(cell, weights)
@@ -85,7 +102,7 @@ fn Street.step(edit self, seconds: F64) {
 
 // All that's standing on the sidewalk, measured from its corner.
 fn Street.weights(self) -> List<Weight> {
-  var weights = List<Weight>()
+  var weights = @cart.wheels().map(at => Weight { at: at.point(), kilograms: cart.wheel_kilograms })
   if @boot.is_down() {
     weights.push(Weight { at: @hand.point(), kilograms: boot.kilograms })
   }

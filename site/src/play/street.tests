@@ -1,4 +1,5 @@
 import ../rules/fixtures { channel }
+import ../rules/laying
 
 // The west edge of slab 7, which tips that way.
 const loose_edge = Vector { x: 50.0, y: 900.0 }
@@ -50,4 +51,23 @@ test "two quick taps pump twice" {
   first = street.advance(0.15)
   tap(edit street, loose_edge)
   expect jets_in(first + street.advance(1.0)).size > 3
+}
+
+test "the cart's wheels pump the slabs that they cross" {
+  var street = Street(laying.lay(0))
+  street.pick_up(:cart)
+  tap(edit street, Vector { x: 4000.0, y: 1250.0 })
+  sources = jets_in(street.advance(5.0)).map(jet => jet.outlet.route[0])
+  expect Set.of(sources).size >= 4 and sources.all(cell => 7 <= cell <= 20)
+}
+
+test "changing tools in the middle of a step lifts the boot, and doesn't move the cart" {
+  var street = Street(channel())
+  street.point_at(loose_edge)
+  street.press()
+  _ = street.advance(0.1)
+  street.pick_up(:cart)
+  street.point_at(loose_edge)
+  _ = street.advance(0.1)
+  expect street.rockers[7].hinge is none and street.cart == Cart()
 }

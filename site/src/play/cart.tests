@@ -1,0 +1,27 @@
+fn drive(edit cart: Cart, goal: Vector) {
+  cart.send_to(goal)
+  while cart.goal is not none {
+    cart.advance(0.01)
+    expect (cart.front - cart.rear).length().is_near(500.0, 0.001)
+    expect cart.wheels().all(wheel => -640.0 < wheel.x < 4330.0 and -130.0 < wheel.y < 2530.0)
+  }
+}
+
+test "the cart stops at its goal, and has straightened out behind" {
+  var cart = Cart()
+  drive(edit cart, Vector { x: 3800.0, y: 1250.0 })
+  expect cart.wheels().map(wheel => (wheel.point().x, wheel.point().y))
+    == [(3800, 1060), (3800, 1440), (3300, 1440), (3300, 1060)]
+}
+
+test "backing straight toward the wall doesn't push the cart through it" {
+  var cart = Cart()
+  drive(edit cart, Vector { x: parking_x })
+}
+
+test "wherever it's sent, the cart stays between the wall and the road" (stops: [(u8, u8); 4]) {
+  var cart = Cart()
+  for (x, y) in stops {
+    drive(edit cart, Vector { x: F64(x) * 16.5, y: F64(y) * 9.5 })
+  }
+}
