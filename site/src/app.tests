@@ -96,3 +96,13 @@ test "the cart rolls to where it's sent, and squirts on the way" {
   side = player.color(1250, 1400, z: 260)
   expect side.r > side.g + 80 and player.washed_out() > 0
 }
+
+test "a slab slides into the gap, and leaves a puddle where it was" {
+  player = Player()
+  expect is_water(player.color(2500, 2250)) and not is_water(player.color(1900, 2250))
+  player.tab.click("Slide")
+  player.tap(2100, 2100)
+  wait(500ms)
+  expect is_water(player.color(1900, 2250)) and not is_water(player.color(2500, 2250))
+  expect player.tally() == untouched
+}

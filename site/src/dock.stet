@@ -10,6 +10,8 @@ pub view Dock() {
     <div class="tools" role="group" aria-label="Tools">
       <ToolButton tool={:boot}><Icon name={icons.footprints}/>"Boot"</ToolButton>
       <ToolButton tool={:cart}><Icon name={icons.shopping_cart}/>"Cart"</ToolButton>
+      <ToolButton tool={:slide}><Icon name={icons.move}/>"Slide"</ToolButton>
+      <ToolButton tool={:broom}><Icon name={icons.brush_cleaning}/>"Broom"</ToolButton>
     </div>
     <div class="options">
       <button aria-pressed={game.is_peeking} on.click={game.toggle_peek()}>

@@ -89,7 +89,8 @@ fn top_of(street: Street, cell: Cell, id: Int) -> Plane {
   across = Vector.heading((F64(id) * 12.9).sin() * 0.024)
   down = Vector { x: -across.y, y: across.x }
   Plane {
-    origin: Vector.at(grid.center_of(cell)).raised(middle + (F64(id) * 7.7).sin() * 7.0),
+    origin: Vector.at(grid.center_of(cell))
+      + rocker.shift.raised(middle + (F64(id) * 7.7).sin() * 7.0),
     across: across.raised(rocker.height_at(across) - middle),
     down: down.raised(rocker.height_at(down) - middle),
   }

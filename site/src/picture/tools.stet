@@ -1,8 +1,11 @@
 // What the player holds.
 import browser
 import ../play/street { Street }
+import ../play/vector { Vector }
+import ../rules/grid
 import ./painter { Painter, Plane }
 
+const arrow = "M-50-110 L65 0 L-50 110"
 const sole = "M-98-26 H168 Q172 6 150 6 H-8 L-20-8 H-34 V6 H-92 Q-100 0-98-26"
 const upper = "M-96-22 Q-104-90-88-140 L-104-350 H52 L40-160 Q50-116 112-104 Q172-92 166-22 Z"
 const shading = "M-96-22 Q-104-90-88-140 L-104-350 H-62 L-52-130 Q-60-50 20-46 H166 V-22 Z"
@@ -11,6 +14,8 @@ pub fn draw(paint: Painter, street: Street) {
   match street.tool {
     :boot => draw_boot(paint, street)
     :cart => draw_target(paint, street)
+    :slide => draw_arrows(paint, street)
+    :broom => draw_broom(paint, street)
   }
 }
 
@@ -37,5 +42,36 @@ fn draw_boot(paint: Painter, street: Street) {
     paint.line("#fff3b8", 13.0, "M20-290 L13-180 M84-88 Q130-82 142-62")
     paint.oval("#e2483d", -26.0, -346.0, 86.0, 30.0)
     paint.oval("#5c1f1d", -26.0, -352.0, 68.0, 17.0)
+  })
+}
+
+// Every slab that's in line with the gap has an arrow, which is bold if a press would move it.
+fn draw_arrows(paint: Painter, street: Street) {
+  pushed = street.pavement.slabs_to_gap(street.cell_in_hand())
+  for cell in 0..grid.cell_count {
+    if street.pavement.slabs_to_gap(cell).is_empty() { continue }
+    center = Vector.at(grid.center_of(cell))
+    way = Vector.at(grid.center_of(street.pavement.gap)) - center
+    paint.on(Plane { origin: center + street.rockers[cell].shift }, () => {
+      paint.pen.rotate(way.y.atan2(way.x))
+      if not pushed.has(cell) { paint.pen.scale(0.6, 0.6) }
+      paint.line("#1b202990", 66.0, arrow)
+      paint.line(if pushed.has(cell) { "#ffcc2e" } else { "#ffffff" }, 42.0, arrow)
+    })
+  }
+}
+
+fn draw_broom(paint: Painter, street: Street) {
+  paint.standing(street.ground(street.hand), () => {
+    paint.oval("#101a2c30", 0.0, 0.0, 250.0, 160.0)
+    paint.pen.translate(0, if street.is_pressing { -30 } else { -110 })
+    for i in -11..=11 {
+      color = if i % 2 == 0 { "#c9443a" } else { "#9c2f2c" }
+      paint.line(color, 20.0, "M{i * 16} -100 L{i * (if street.is_pressing { 21 } else { 18 })} 0")
+    }
+
+    paint.line("#7d5228", 40.0, "M0-130 L210-760")
+    paint.line("#dba866", 24.0, "M0-130 L210-760")
+    paint.block("#b57d40", -200.0, -150.0, 400.0, 62.0, round: 22.0)
   })
 }

@@ -5,6 +5,7 @@ import ./vector { Vector }
 
 const half_slab = F64(grid.pitch / 2)
 const stiffness = 620.0
+const sliding_speed = 2000.0
 const rebound = 0.32
 const sinking_rate = 2600.0
 
@@ -38,13 +39,15 @@ pub type Rocker {
   pub readonly tilt: Tilt = Tilt {},
   // How far the water under the slab has lifted it, which it does without tipping it.
   pub readonly lift: F64 = 0.0,
+  // How far a slab that's sliding still is from its new cell.
+  pub readonly shift: Vector = Vector {},
   aim: Tilt = Tilt {},
   tilt_speed: Tilt = Tilt {},
   lift_speed: F64 = 0.0,
   last_stroke: Tilt? = none,
 }
 
-pub fn Rocker.new() -> Rocker { Rocker {} }
+pub fn Rocker.new(shift: Vector = Vector {}) -> Rocker { Rocker { shift } }
 
 // The height of the slab's top, at an offset from its middle.
 pub fn Rocker.height_at(self, offset: Vector) -> F64 {
@@ -79,6 +82,7 @@ pub fn Rocker.heave(edit self, drops: Int) {
 
 // Moves on by a short step. If the slab knocks against its bed, this returns how fast it was going.
 pub fn Rocker.advance(edit self, seconds: F64) -> F64? {
+  @shift = @shift.toward(Vector {}, sliding_speed * seconds)
   @lift = max(@lift + @lift_speed * seconds, 0.0)
   @lift_speed = if @lift > 0.0 { @lift_speed - sinking_rate * seconds } else { 0.0 }
 

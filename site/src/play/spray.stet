@@ -33,6 +33,8 @@ pub fn Spray.squirt(edit self, at: Vector, drops: Int, edit rng: Rng) {
   @splashes.push(Splash { at, size: 70.0 + 3.0 * F64(drops) })
 }
 
+pub fn Spray.cut_off(edit self) { @fountains.clear() }
+
 pub fn Spray.advance(edit self, seconds: F64, edit rng: Rng) {
   for edit fountain in @fountains {
     thrown = (fountain.age * droplets_a_second).to_int_clamped()

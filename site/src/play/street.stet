@@ -4,6 +4,7 @@ import ../rules/balance { Weight }
 import ../rules/grid { Cell, Point, cell_count }
 import ../rules/jets { Jet }
 import ../rules/pavement { Pavement }
+import ../rules/slab { Slab }
 import ./boot { Boot }
 import ./cart { Cart }
 import ./rocker { Rocker }
@@ -12,13 +13,19 @@ import ./vector { Vector }
 
 pub const gap_depth = 60.0
 const longest_step = 1.0 / 110.0
+const broom_stroke = 50.0
 const seeps_a_second = 45.0
 const surge_slabs_a_second = 9.0
 
-pub type Tool = boot | cart
+pub type Tool = boot | cart | slide | broom
 
 // What the sounds and the captions are told about.
-pub type Happening = knocked(at: Vector, speed: F64) | squirted(Jet)
+pub type Happening =
+  | knocked(at: Vector, speed: F64)
+  | squirted(Jet)
+  | slid(before: Slab, after: Slab)
+  | out_of_line
+  | blocked_by_cart
 
 // Water on its way to a joint. `progress` counts the slabs that it has passed under.
 pub data Surge { jet: Jet, progress: F64 = 0.0 }
@@ -53,7 +60,9 @@ pub fn Street.cell_in_hand(self) -> Cell {
 }
 
 pub fn Street.point_at(edit self, at: Vector) {
-  @hand = Vector.at(grid.nearest_on_sidewalk(at.point()))
+  goal = Vector.at(grid.nearest_on_sidewalk(at.point()))
+  if @is_pressing and @tool == :broom { @sweep_to(goal) }
+  @hand = goal
   if @is_pressing and @tool == :cart { @cart.send_to(@hand) }
 }
 
@@ -69,10 +78,49 @@ pub fn Street.press(edit self) {
   match @tool {
     :boot => @boot.stamp()
     :cart => @cart.send_to(@hand)
+    :slide => @push_slabs()
+    :broom => {}
   }
 }
 
 pub fn Street.release(edit self) { @is_pressing = false }
+
+// However fast the pointer moves, the broom covers all the ground between.
+fn Street.sweep_to(edit self, goal: Vector) {
+  while @hand != goal {
+    next = @hand.toward(goal, broom_stroke)
+    @pavement.sweep(@hand.point(), next.point())
+    @hand = next
+  }
+}
+
+fn Street.push_slabs(edit self) {
+  (line, gap) = (@pavement.slabs_to_gap(@cell_in_hand()), @pavement.gap)
+  under_wheels = @cart.wheels().filter_map(wheel => grid.cell_at(wheel.point()))
+  if line.is_empty() {
+    @happenings.push(:out_of_line)
+  } else if under_wheels.any(cell => cell == gap or line.has(cell)) {
+    @happenings.push(:blocked_by_cart)
+  } else {
+    before = @pavement.slabs[line[0]] else panic("only the gap is empty")
+    for cell in line { @slide(cell) }
+    @happenings.push(:slid(before, @pavement.slabs[gap] else panic("the gap was filled")))
+  }
+}
+
+fn Street.slide(edit self, cell: Cell) {
+  gap = @pavement.gap
+  if not @pavement.slide(cell) {
+    panic("each slab in the line is next to the gap in its turn")
+  }
+
+  @rockers[gap] = Rocker(shift: Vector.at(grid.center_of(cell).minus(grid.center_of(gap))))
+  @rockers[cell] = Rocker()
+
+  // The channels have changed, so water that was on its way may no longer have a route.
+  @surges.clear()
+  @spray.cut_off()
+}
 
 // Lets time pass, and returns all that has happened since the last call.
 pub fn Street.advance(edit self, seconds: F64) -> List<Happening> {

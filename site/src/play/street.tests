@@ -71,3 +71,48 @@ test "changing tools in the middle of a step lifts the boot, and doesn't move th
   _ = street.advance(0.1)
   expect street.rockers[7].hinge is none and street.cart == Cart()
 }
+
+test "a push slides a whole line of slabs, which glide into place" {
+  var street = Street(laying.lay(0))
+  street.pick_up(:slide)
+  tap(edit street, Vector { x: 2700.0, y: 900.0 })
+  expect street.pavement.gap == 11
+  expect street.pavement.slabs[18]?.id == 11 and street.pavement.slabs[25]?.id == 18
+  expect street.rockers[25].shift == Vector { y: -600.0 }
+  _ = street.advance(0.5)
+  expect street.rockers[25].shift == Vector {}
+}
+
+test "water doesn't come up beyond a slab that has been slid out of its way" {
+  var street = Street(laying.lay(0))
+  tap(edit street, Vector { x: 680.0, y: 1720.0 })
+  _ = street.advance(0.1)
+  expect not street.surges.is_empty()
+  street.pick_up(:slide)
+  tap(edit street, Vector { x: 2700.0, y: 900.0 })
+  expect jets_in(street.advance(2.0)).is_empty()
+}
+
+test "a slab can't be slid from under the cart" {
+  var street = Street(channel())
+  street.pick_up(:cart)
+  tap(edit street, Vector { x: 3900.0, y: 900.0 })
+  _ = street.advance(6.0)
+  street.pick_up(:slide)
+  tap(edit street, Vector { x: 3900.0, y: 300.0 })
+  expect street.advance(0.0) == [:blocked_by_cart] and street.pavement.gap == 27
+}
+
+test "one quick flick of the broom moves sand, but only while it's pressed" {
+  var street = Street(channel())
+  tap(edit street, loose_edge)
+  _ = street.advance(3.0)
+  street.pick_up(:broom)
+  grain = street.pavement.surface[0].at
+  street.point_at(Vector.at(grain))
+  street.point_at(Vector.at(Point { ..grain, x: 0 }))
+  expect street.pavement.surface[0].at == grain
+  street.press()
+  street.point_at(Vector.at(Point { ..grain, x: 3500 }))
+  expect street.pavement.surface[0].at.x > 3400
+}
