@@ -3,6 +3,7 @@ import browser
 import ../play/street { Street }
 import ../play/vector { Vector }
 import ./backdrop
+import ./birds
 import ./camera
 import ./cart
 import ./painter { Painter }
@@ -28,17 +29,21 @@ pub fn draw(paint: Painter, street: Street, stones: Stones, peek: F64) {
   sand.draw_flying(paint, street.pavement.surface, street.time)
 }
 
-type Figure = tool | cart
+type Figure = tool | cart | duck | pigeon
 
 fn draw_figures(paint: Painter, street: Street) {
   places: List<(Figure, Vector)> = [
     (:tool, street.hand),
     (:cart, (street.cart.front + street.cart.rear) / 2.0),
+    (:duck, street.duck.trip.position()),
+    (:pigeon, street.pigeon.trip.position()),
   ]
   for (figure, _) in places.sorted_by(((_, at)) => paint.camera.nearness(at)) {
     match figure {
       :tool => tools.draw(paint, street)
       :cart => cart.draw(paint, street)
+      :duck => birds.draw_duck(paint, street)
+      :pigeon => birds.draw_pigeon(paint, street)
     }
   }
 }

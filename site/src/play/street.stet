@@ -5,6 +5,7 @@ import ../rules/grid { Cell, Point, cell_count }
 import ../rules/jets { Jet }
 import ../rules/pavement { Pavement }
 import ../rules/slab { Slab }
+import ./birds { Duck, Pigeon }
 import ./boot { Boot }
 import ./cart { Cart }
 import ./rocker { Rocker }
@@ -26,6 +27,8 @@ pub type Happening =
   | slid(before: Slab, after: Slab)
   | out_of_line
   | blocked_by_cart
+  | soaked_pigeon
+  | squeaked_duck
 
 // Water on its way to a joint. `progress` counts the slabs that it has passed under.
 pub data Surge { jet: Jet, progress: F64 = 0.0 }
@@ -42,11 +45,15 @@ pub type Street {
   pub readonly tool: Tool = :boot,
   pub readonly boot: Boot = Boot(),
   pub readonly cart: Cart = Cart(),
+  pub readonly pigeon: Pigeon = Pigeon(),
+  pub readonly duck: Duck,
   happenings: List<Happening> = [],
   rng: Rng = random.new(7),
 }
 
-pub fn Street.new(take pavement: Pavement) -> Street { Street { pavement } }
+pub fn Street.new(take pavement: Pavement) -> Street {
+  Street { duck: Duck(pavement.gap), pavement }
+}
 
 // The same place, at the height of whatever there is to stand on.
 pub fn Street.ground(self, at: Vector) -> Vector {
@@ -76,7 +83,7 @@ pub fn Street.pick_up(edit self, tool: Tool) {
 pub fn Street.press(edit self) {
   @is_pressing = true
   match @tool {
-    :boot => @boot.stamp()
+    :boot => @stamp()
     :cart => @cart.send_to(@hand)
     :slide => @push_slabs()
     :broom => {}
@@ -84,6 +91,14 @@ pub fn Street.press(edit self) {
 }
 
 pub fn Street.release(edit self) { @is_pressing = false }
+
+fn Street.stamp(edit self) {
+  @boot.stamp()
+  if @cell_in_hand() == @pavement.gap and @duck.trip.is_over() {
+    @duck.hop_to(@pavement.gap)
+    @happenings.push(:squeaked_duck)
+  }
+}
 
 // However fast the pointer moves, the broom covers all the ground between.
 fn Street.sweep_to(edit self, goal: Vector) {
@@ -116,6 +131,7 @@ fn Street.slide(edit self, cell: Cell) {
 
   @rockers[gap] = Rocker(shift: Vector.at(grid.center_of(cell).minus(grid.center_of(gap))))
   @rockers[cell] = Rocker()
+  @duck.hop_to(cell)
 
   // The channels have changed, so water that was on its way may no longer have a route.
   @surges.clear()
@@ -146,6 +162,8 @@ fn Street.step(edit self, seconds: F64) {
 
   @advance_surges(seconds)
   @spray.advance(seconds, edit @rng)
+  @duck.advance(seconds)
+  @pigeon.advance(seconds, @pavement.gap, weights.map(weight => Vector.at(weight.at)))
 }
 
 // All that's standing on the sidewalk, measured from its corner.
@@ -189,6 +207,8 @@ fn Street.advance_surges(edit self, seconds: F64) {
 
 fn Street.erupt(edit self, jet: Jet) {
   @pavement.scour(jet, @time, edit @rng)
-  @spray.squirt(Vector.at(jet.outlet.position()), jet.drops, edit @rng)
+  joint = Vector.at(jet.outlet.position())
+  @spray.squirt(joint, jet.drops, edit @rng)
   @happenings.push(:squirted(jet))
+  if @pigeon.soak(joint) { @happenings.push(:soaked_pigeon) }
 }
