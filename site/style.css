@@ -53,3 +53,31 @@ h1 {
 .tools { grid-area: tools; display: flex; gap: 0.4rem }
 .tools button { flex: 1; height: 2.9rem; padding-inline: 1.1rem; font-size: 1rem; font-weight: 600 }
 .tools button[aria-pressed="true"] { border-color: #ffcc2e; background: #ffcc2e; color: #2a2105 }
+
+.caption { grid-area: caption; max-width: none; margin: 0; font-size: 1.05rem; text-align: center }
+
+/* The dares are a paper note, taped to the wall. */
+.dares {
+  position: absolute;
+  top: 1rem;
+  right: 1.25rem;
+  width: 18.5rem;
+  max-height: calc(100% - 2rem);
+  margin: 0;
+  padding: 0;
+  overflow: auto;
+  border: 0;
+  border-radius: 4px;
+  background: #fbf4df;
+  box-shadow: 0 4px 12px #0008;
+  color: #33291a;
+  font-size: 0.88rem;
+}
+.dares summary { margin: 0; padding: 0.55rem 0.8rem; color: inherit }
+.dares summary span { display: grid; animation: arrive 0.7s }
+.dares small { color: #75623f }
+.dares ul { display: grid; gap: 0.4rem; margin: 0; padding: 0.6rem 0.8rem 0.8rem; border-top: 1px dashed #c9b991 }
+.dares li { display: flex; align-items: center; gap: 0.5rem; margin: 0 }
+.dares .done { color: #27734a; text-decoration: line-through }
+
+@keyframes arrive { from { opacity: 0; translate: 0 0.6rem; color: #27734a } }

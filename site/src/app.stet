@@ -1,3 +1,4 @@
+import ./dare_card { DareCard }
 import ./dock { Dock }
 import ./stage { Stage }
 
@@ -6,6 +7,7 @@ view Page() {
     <div class="stage">
       <h1>"The Loose Paving Stones"</h1>
       <Stage/>
+      <DareCard/>
     </div>
     <Dock/>
   </main>

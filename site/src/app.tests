@@ -106,3 +106,54 @@ test "a slab slides into the gap, and leaves a puddle where it was" {
   expect is_water(player.color(1900, 2250)) and not is_water(player.color(2500, 2250))
   expect player.tally() == untouched
 }
+
+test "a step that does nothing is explained, and then the hint comes back" {
+  player = Player()
+  hint = player.caption()
+  player.tap(300, 300)
+  wait(200ms)
+  expect player.caption().starts_with("That held")
+  wait(4s)
+  expect player.caption() == hint and hint.starts_with("Step on a slab")
+}
+
+test "a slab that's out of line with the gap stays put, and the page says why" {
+  player = Player()
+  player.tab.click("Slide")
+  player.tap(300, 300)
+  wait(500ms)
+  expect player.caption() == "Only a slab that's in line with the gap can slide."
+  expect is_water(player.color(2500, 2250))
+}
+
+test "dares are ticked off in any order, and the card shows the first that's left" {
+  player = Player()
+  player.tab.click("Slide")
+  player.tap(2100, 2100)
+  wait(200ms)
+  player.tab.click(css("summary"))
+  expect player.tab.texts(css("summary small")) == ["Dares: 1 of 8"]
+  expect player.tab.texts(css("summary strong")) == ["Make a joint squirt"]
+  expect player.tab.texts(css(".done")) == ["Slide a slab into the gap"]
+}
+
+test "sand that's swept into the gap goes back under the slab that's slid over it" {
+  player = Player()
+  player.tap(680, 1720)
+  wait(1s)
+  player.tab.click("Broom")
+  for y in [200, 550, 900, 1250] {
+    player.hold(600, y)
+    player.point(2700, y)
+    player.point(2700, 2300)
+    player.tab.pointer_up()
+  }
+
+  player.tab.click("Slide")
+  player.tap(3300, 2100)
+  wait(200ms)
+
+  // Slab 26 has corners of 3, 6 and 5 grains, so it was 22 short.
+  expect player.caption() == "You packed 15 grains under it. It needs 7 more to sit firm."
+  expect player.tally()[..2] == ["3,188", "0"]
+}

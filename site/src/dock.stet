@@ -6,6 +6,7 @@ import ./rules/grid
 
 pub view Dock() {
   <footer class="dock">
+    <p class="caption" role="status">{game.caption}</p>
     <Tally/>
     <div class="tools" role="group" aria-label="Tools">
       <ToolButton tool={:boot}><Icon name={icons.footprints}/>"Boot"</ToolButton>

@@ -1,19 +1,47 @@
 // The page's state, and all that the player can do to it.
+import ./play/captions
+import ./play/dares { Dare }
 import ./play/street { Street, Tool }
 import ./play/vector { Vector }
 import ./rules/laying
 
 pub var street = Street(laying.lay(0))
 pub var is_peeking = false
+pub var done = Set<Dare>()
+var news: Text? = none
 
 pub live tool = @street.tool
+pub live caption: Text = @news else captions.hint(@tool, @is_peeking)
 pub live buried = @street.pavement.buried()
 pub live washed_out = @street.pavement.surface.size
 pub live wobbly = @street.pavement.wobbly_count()
 
-pub fn advance(seconds: F64) { _ = @street.advance(seconds) }
+pub fn advance(seconds: F64) {
+  happenings = @street.advance(seconds)
+  if happenings.filter_map(captions.caption).last() is some(text) { announce(text) }
+  for dare in Dare.all {
+    if not @done.has(dare) and dare.is_met(@street, happenings) { @done.add(dare) }
+  }
+}
+
+action announce(text: Text) {
+  restart if running
+
+  @news = text
+  await sleep(4s)
+  @news = none
+}
+
 pub fn point_at(at: Vector) { @street.point_at(at) }
-pub fn pick_up(chosen: Tool) { @street.pick_up(chosen) }
 pub fn press() { @street.press() }
 pub fn release() { @street.release() }
-pub fn toggle_peek() { @is_peeking = not @is_peeking }
+
+pub fn pick_up(chosen: Tool) {
+  @street.pick_up(chosen)
+  @news = none
+}
+
+pub fn toggle_peek() {
+  @is_peeking = not @is_peeking
+  @news = none
+}

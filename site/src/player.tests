@@ -43,3 +43,4 @@ pub fn Player.color(self, x: Int, y: Int, z: Int = 0) -> TestColor {
 // The grains under the slabs, those washed out, and the slabs that are wobbly.
 pub fn Player.tally(self) -> List<Text> { @tab.texts(css(".tally dd")) }
 pub fn Player.washed_out(self) -> Int { @tally()[1].to_int() else panic("it isn't a number") }
+pub fn Player.caption(self) -> Text { @tab.texts(css(".caption"))[0] }

@@ -23,6 +23,8 @@ pub type Tool = boot | cart | slide | broom
 // What the sounds and the captions are told about.
 pub type Happening =
   | knocked(at: Vector, speed: F64)
+  | stood_firm
+  | ran_dry
   | squirted(Jet)
   | slid(before: Slab, after: Slab)
   | out_of_line
@@ -150,6 +152,7 @@ fn Street.step(edit self, seconds: F64) {
   @time += seconds
   if (@time * seeps_a_second).floor() > seeps_before { @pavement.seep() }
 
+  (was_down, surges_before) = (@boot.is_down(), @surges.size)
   @boot.advance(seconds, @is_pressing and @tool == :boot)
   @cart.advance(seconds)
   weights = @weights()
@@ -160,10 +163,18 @@ fn Street.step(edit self, seconds: F64) {
     }
   }
 
+  if @boot.is_down() and not was_down and @surges.size == surges_before { @explain_dud() }
   @advance_surges(seconds)
   @spray.advance(seconds, edit @rng)
   @duck.advance(seconds)
   @pigeon.advance(seconds, @pavement.gap, weights.map(weight => Vector.at(weight.at)))
+}
+
+// The boot has just come down, and pumped nothing.
+fn Street.explain_dud(edit self) {
+  cell = @cell_in_hand()
+  if cell == @pavement.gap { return }
+  @happenings.push(if @rockers[cell].hinge is none { :stood_firm } else { :ran_dry })
 }
 
 // All that's standing on the sidewalk, measured from its corner.

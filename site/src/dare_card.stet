@@ -1,0 +1,29 @@
+// A note on the wall, which shows the next dare and opens to show them all.
+import icons { Icon }
+import ./game
+import ./play/dares { Dare }
+
+pub view DareCard() {
+  live next = Dare.all.first_where(dare => not game.done.has(dare))
+
+  <details class="dares">
+    <summary>
+      <span key={game.done.size}>
+        <small>"Dares: {game.done.size} of {Dare.all.size}"</small>
+        <strong>{@next?.text else "All done. The crew is furious."}</strong>
+      </span>
+    </summary>
+    <ul>
+      for dare in Dare.all {
+        <li class.done={game.done.has(dare)}>
+          if game.done.has(dare) {
+            <Icon name={icons.square_check} aria-label="Done"/>
+          } else {
+            <Icon name={icons.square}/>
+          }
+          {dare.text}
+        </li>
+      }
+    </ul>
+  </details>
+}

@@ -1,0 +1,29 @@
+// Things to try, in an order that shows off the sidewalk.
+import ../rules/grid
+import ./street { Happening, Street }
+
+pub table Dare | text: Str {
+  squirt       | "Make a joint squirt"
+  long_shot    | "Pump water five slabs along"
+  delivery     | "Roll the cart to the far end"
+  pigeon       | "Squirt the pigeon"
+  slide        | "Slide a slab into the gap"
+  beach        | "Have 300 grains on the surface"
+  repair       | "Firm up a slab with sand in the gap"
+  ruin         | "Make every slab wobbly"
+}
+
+pub fn Dare.is_met(self, street: Street, happenings: [Happening]) -> Bool {
+  match self {
+    :squirt => happenings.any(news => news is :squirted(_))
+    :long_shot => happenings.any(news => news is :squirted(jet) and jet.outlet.distance() >= 5)
+    :delivery => street.cart.front.x >= F64(grid.width - grid.pitch)
+    :pigeon => happenings.has(:soaked_pigeon)
+    :slide => happenings.any(news => news is :slid(_, _))
+    :beach => street.pavement.surface.size >= 300
+    :repair => happenings.any(
+      news => news is :slid(before, after) and before.is_wobbly() and not after.is_wobbly()
+    )
+    :ruin => street.pavement.wobbly_count() == grid.cell_count - 1
+  }
+}
