@@ -81,3 +81,41 @@ h1 {
 .dares .done { color: #27734a; text-decoration: line-through }
 
 @keyframes arrive { from { opacity: 0; translate: 0 0.6rem; color: #27734a } }
+
+#sidewalk { cursor: pointer; outline-offset: -3px; -webkit-tap-highlight-color: transparent }
+.toasts { --toasts-inset: auto 1rem 7.5rem auto }
+.help[open] { display: grid; gap: 0.8rem }
+
+@media (max-width: 1120px) {
+  .dock { grid-template: "caption caption" "tools tools" "tally options" / 1fr auto }
+  .toasts { --toasts-inset: auto 1rem 11rem auto }
+}
+
+@media (max-width: 680px), (max-height: 500px) {
+  h1 { top: 0.6rem; left: 0.6rem; width: 8.4rem; font-size: 0.9rem; padding-inline: 0.6em; text-align: center }
+  .dares { top: 0.6rem; right: 0.6rem; width: min(100% - 10.4rem, 16rem); font-size: 0.78rem }
+  .dares summary { padding: 0.35rem 0.6rem }
+  .dock { gap: 0.45rem; padding: 0 0.6rem 0.6rem }
+  .caption { font-size: 0.88rem; line-height: 1.25 }
+  .tools button { gap: 0.3rem; height: 2.6rem; padding-inline: 0.4rem; font-size: 0.88rem }
+  .options { gap: 0.2rem }
+  .options button { width: 2.3rem; min-width: 0; padding: 0 }
+  .options span { display: none }
+  .tally { gap: 0.6rem }
+  .tally div { justify-content: start }
+  .tally dt { font-size: 0.66rem; line-height: 1.1; white-space: normal }
+  .tally dd { font-size: 0.95rem }
+}
+
+/* The caption always has room for two lines here, so that a long one doesn't move the sidewalk. */
+@media (max-width: 800px) {
+  .caption { display: grid; place-items: center; height: 2lh }
+}
+
+@media (min-width: 640px) and (max-height: 500px) {
+  .dock { grid-template: "caption caption caption" "tally tools options" / 1fr auto 1fr }
+}
+
+@media (prefers-reduced-motion: reduce) {
+  .dares summary span { animation: none }
+}

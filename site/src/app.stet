@@ -1,14 +1,19 @@
+import widgets/toasts
+import widgets/tooltips
 import ./dare_card { DareCard }
 import ./dock { Dock }
+import ./help
 import ./stage { Stage }
 
 view Page() {
-  <main class="dark">
+  <main class="dark" on.keydown={help.run_shortcut(event)}>
     <div class="stage">
       <h1>"The Loose Paving Stones"</h1>
       <Stage/>
       <DareCard/>
     </div>
     <Dock/>
+    <toasts.ToastList/>
+    <tooltips.Tooltips/>
   </main>
 }

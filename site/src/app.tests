@@ -134,7 +134,7 @@ test "dares are ticked off in any order, and the card shows the first that's lef
   player.tab.click(css("summary"))
   expect player.tab.texts(css("summary small")) == ["Dares: 1 of 8"]
   expect player.tab.texts(css("summary strong")) == ["Make a joint squirt"]
-  expect player.tab.texts(css(".done")) == ["Slide a slab into the gap"]
+  expect player.tab.texts(css(".done .words")) == ["Slide a slab into the gap"]
 }
 
 test "sand that's swept into the gap goes back under the slab that's slid over it" {
@@ -156,4 +156,36 @@ test "sand that's swept into the gap goes back under the slab that's slid over i
   // Slab 26 has corners of 3, 6 and 5 grains, so it was 22 short.
   expect player.caption() == "You packed 15 grains under it. It needs 7 more to sit firm."
   expect player.tally()[..2] == ["3,188", "0"]
+}
+
+test "a new sidewalk keeps the tool and the dares, and can be undone" {
+  player = Player()
+  player.tap(680, 1720)
+  wait(1s)
+  before = player.tally()
+  player.tab.press("4")
+  player.tab.click("Lay a new sidewalk")
+  expect player.washed_out() == 0 and player.tally() != untouched
+  expect player.tab.attribute("Broom", "aria-pressed") == "true"
+  expect player.tab.texts(css("summary strong")) != ["Make a joint squirt"]
+  player.tab.click("Undo")
+  expect player.tally() == before
+}
+
+test "after two new sidewalks there's one Undo, which goes back by one" {
+  player = Player()
+  player.tab.click("Lay a new sidewalk")
+  second = player.tally()
+  player.tab.click("Lay a new sidewalk")
+  expect player.tally() != second
+  player.tab.click("Undo")
+  expect player.tally() == second
+}
+
+test "the help opens and closes" {
+  player = Player()
+  player.tab.click("How it works")
+  expect player.tab.is_visible("One slab short")
+  player.tab.click("Back to the puddles")
+  expect not player.tab.is_visible("One slab short")
 }

@@ -17,11 +17,11 @@ pub view DareCard() {
       for dare in Dare.all {
         <li class.done={game.done.has(dare)}>
           if game.done.has(dare) {
-            <Icon name={icons.square_check} aria-label="Done"/>
+            <Icon name={icons.square_check}/><span class="sr-only">"Done: "</span>
           } else {
             <Icon name={icons.square}/>
           }
-          {dare.text}
+          <span class="words">{dare.text}</span>
         </li>
       }
     </ul>

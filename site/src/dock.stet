@@ -1,6 +1,7 @@
 // The strip below the sidewalk.
 import icons { Icon }
 import ./game
+import ./help { Help }
 import ./play/street { Tool }
 import ./rules/grid
 
@@ -14,12 +15,29 @@ pub view Dock() {
       <ToolButton tool={:slide}><Icon name={icons.move}/>"Slide"</ToolButton>
       <ToolButton tool={:broom}><Icon name={icons.brush_cleaning}/>"Broom"</ToolButton>
     </div>
-    <div class="options">
-      <button aria-pressed={game.is_peeking} on.click={game.toggle_peek()}>
-        <Icon name={icons.eye}/>"Peek under"
-      </button>
-    </div>
+    <Options/>
   </footer>
+}
+
+view Options() {
+  var shows_help = false
+
+  <div class="options">
+    <button aria-label="Peek under" aria-pressed={game.is_peeking} on.click={game.toggle_peek()}>
+      <Icon name={icons.eye}/><span>"Peek under"</span>
+    </button>
+    <IconButton label="Lay a new sidewalk" on.click={game.lay_again()}>
+      <Icon name={icons.rotate_ccw}/>
+    </IconButton>
+    <IconButton label="How it works" on.click={@shows_help = true}>
+      <Icon name={icons.info}/>
+    </IconButton>
+  </div>
+  if @shows_help { <Help on.close={@shows_help = false}/> }
+}
+
+view IconButton(label: Str, children: view(), ...button) {
+  <button class="icon" aria-label={label} data-tip={label} ...>children()</button>
 }
 
 view ToolButton(tool: Tool, children: view()) {

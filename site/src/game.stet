@@ -1,4 +1,5 @@
 // The page's state, and all that the player can do to it.
+import widgets/toasts
 import ./play/captions
 import ./play/dares { Dare }
 import ./play/street { Street, Tool }
@@ -8,6 +9,7 @@ import ./rules/laying
 pub var street = Street(laying.lay(0))
 pub var is_peeking = false
 pub var done = Set<Dare>()
+var sidewalks_laid = 1
 var news: Text? = none
 
 pub live tool = @street.tool
@@ -44,4 +46,21 @@ pub fn pick_up(chosen: Tool) {
 pub fn toggle_peek() {
   @is_peeking = not @is_peeking
   @news = none
+}
+
+// The dares that have been done stay done.
+pub action lay_again() {
+  restart if running
+
+  previous = @street
+  move_to(Street(laying.lay(@sidewalks_laid)))
+  @sidewalks_laid += 1
+  if await toasts.show_with_button("The crew has had another go.", "Undo") { move_to(previous) }
+}
+
+// The player keeps hold of the same tool.
+fn move_to(take other: Street) {
+  held = @tool
+  @street = other
+  pick_up(held)
 }

@@ -6,43 +6,82 @@ import ./picture/camera { Camera, Pixel }
 import ./picture/painter { Painter }
 import ./picture/scene
 import ./picture/stone { Stones }
+import ./play/vector { Vector }
+
+const key_step = 100.0
 
 var camera = Camera(0.0, 0.0)
 
-// The pointer that's pressing. Until it lets go, any other is ignored.
-var holder: Int? = none
+// What's pressing. Until it lets go, other fingers are ignored.
+type Holder = pointer(id: Int) | space_bar
+var holder: Holder? = none
 
 pub view Stage() {
   <canvas id="backdrop" aria-hidden="true"></canvas>
   <canvas
     id="sidewalk"
-    role="img"
-    aria-label="The sidewalk"
+    role="application"
+    aria-label="The sidewalk. The arrow keys move, and Space presses."
+    tabindex="0"
     on.mount={await animate(element)}
     on.pointerdown={pointer_down(event)}
     on.pointermove={pointer_move(event)}
-    on.pointerup={let_go(event.id)}
-    on.pointercancel={let_go(event.id)}
+    on.pointerup={let_go(:pointer(event.id))}
+    on.pointercancel={let_go(:pointer(event.id))}
+    on.contextmenu={if @holder is not none { event.prevent_default() }}
+    on.keydown={key_down(event)}
+    on.keyup={if event.key == " " { let_go(:space_bar) }}
+    on.blur={let_go(:space_bar)}
   ></canvas>
 }
 
 fn pointer_down(event: PointerEvent) {
-  if event.button != 0 or @holder is not none { return }
   pointer_move(event)
-  @holder = event.id
-  game.press()
+  if event.button == 0 { take_hold(:pointer(event.id)) }
 }
 
 fn pointer_move(event: PointerEvent) {
-  if @holder is none or @holder == event.id {
-    game.point_at(@camera.ground_under(Pixel { x: event.x, y: event.y }))
-  }
+  if @holder is some(:pointer(id)) and id != event.id { return }
+  game.point_at(@camera.ground_under(Pixel { x: event.x, y: event.y }))
 }
 
-fn let_go(id: Int) {
-  if @holder != id { return }
+fn key_down(event: KeyEvent) {
+  if event.alt or event.ctrl or event.meta { return }
+  match event.key {
+    "ArrowLeft" => nudge(-1.0, 0.0)
+    "ArrowRight" => nudge(1.0, 0.0)
+    "ArrowUp" => nudge(0.0, -1.0)
+    "ArrowDown" => nudge(0.0, 1.0)
+    " " => take_hold(:space_bar)
+    else => return
+  }
+
+  event.prevent_default()
+}
+
+fn nudge(right: F64, down: F64) {
+  way = if @camera.is_turned { Vector { x: down, y: -right } } else { Vector { x: right, y: down } }
+  game.point_at(game.street.hand + way * key_step)
+}
+
+fn take_hold(by: Holder) {
+  if @holder is not none { return }
+  @holder = by
+  game.press()
+}
+
+fn let_go(by: Holder) {
+  if @holder != by { return }
   @holder = none
   game.release()
+}
+
+// A button that's let go in another window is never reported.
+task let_go_on_leaving {
+  loop {
+    await Window.wait_for(["blur"])
+    if @holder is some(by) { let_go(by) }
+  }
 }
 
 fn animate(canvas: HTMLCanvasElement) {

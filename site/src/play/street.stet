@@ -42,7 +42,7 @@ pub type Street {
   pub readonly spray: Spray = Spray(),
   pub readonly time: F64 = 0.0,
   // Where on the ground the player is pointing.
-  pub readonly hand: Vector = Vector { x: 760.0, y: 1400.0 },
+  pub readonly hand: Vector = Vector { x: 750.0, y: 1750.0 },
   pub readonly is_pressing: Bool = false,
   pub readonly tool: Tool = :boot,
   pub readonly boot: Boot = Boot(),

@@ -1,0 +1,42 @@
+// The keyboard shortcuts, and the dialog that lists them.
+import widgets/dialog
+import widgets/shortcuts { Command }
+import ./game
+import ./play/street { Tool }
+
+type Shortcut = pick_up(Tool) | peek
+
+const commands: List<Command<Shortcut>> = [
+  Command { id: Shortcut.pick_up(:boot), label: "Boot", keys: "1" },
+  Command { id: Shortcut.pick_up(:cart), label: "Cart", keys: "2" },
+  Command { id: Shortcut.pick_up(:slide), label: "Slide", keys: "3" },
+  Command { id: Shortcut.pick_up(:broom), label: "Broom", keys: "4" },
+  Command { id: Shortcut.peek, label: "Peek under", keys: "p" },
+]
+
+var listener = shortcuts.Listener()
+
+pub fn run_shortcut(event: KeyEvent) {
+  shortcut = @listener.press(event, commands) else return
+  if event.repeat { return }
+  match shortcut {
+    :pick_up(tool) => game.pick_up(tool)
+    :peek => game.toggle_peek()
+  }
+}
+
+pub view Help(on.close) {
+  <dialog.Dialog aria-label="How it works" class="help" on.close={on.close()}>
+    <h2>"One slab short"</h2>
+    <p>
+      "Each slab teeters on a few heaps of sand. Step outside them and it tips, which pumps the "
+      "puddle beneath it toward other joints. Every jet washes out a few grains, so the wobbles "
+      "spread."
+    </p>
+    <p>"To mend a slab, sweep sand into the gap and slide the slab over it."</p>
+    <h3>"Keys"</h3>
+    <p>"Tab to the sidewalk. Then the arrow keys move, and Space presses."</p>
+    <shortcuts.Sheet commands={commands}/>
+    <button class="primary" on.click={on.close()}>"Back to the puddles"</button>
+  </dialog.Dialog>
+}

@@ -1,0 +1,72 @@
+import test_tabs { css, wait }
+import ./player { Player, sidewalk }
+
+with test_tabs
+
+// A boot at (1100, 560) lifts slab 1's far edge above the back of the sidewalk.
+fn is_raised(player: Player) -> Bool { player.color(750, 20, z: 55).a == 255 }
+
+fn touch(player: Player, x: Int, y: Int, finger: Int) {
+  player.tab.finger_down(sidewalk(), player.pixel(x, y).x, player.pixel(x, y).y, finger: finger)
+}
+
+test "the arrow keys and Space work the boot" {
+  player = Player()
+  player.tab.focus(sidewalk())
+  for _ in 0..3 { player.tab.press("up") }
+  player.tab.press("space")
+  wait(500ms)
+  expect player.caption().starts_with("That held")
+  for _ in 0..3 { player.tab.press("down") }
+  player.tab.press("space")
+  wait(1s)
+  expect player.washed_out() == 15
+}
+
+test "a held Space is let go when the focus moves on" {
+  player = Player()
+  player.point(1100, 560)
+  player.tab.focus(sidewalk())
+  player.tab.key_down("space")
+  wait(300ms)
+  expect is_raised(player)
+  player.tab.focus("Cart")
+  wait(2500ms)
+  expect not is_raised(player)
+}
+
+test "a second finger neither moves nor lifts the boot, and a canceled touch lifts it" {
+  player = Player()
+  touch(player, 1100, 560, 1)
+  touch(player, 3000, 2000, 2)
+  player.tab.finger_up(finger: 2)
+  wait(1s)
+  expect is_raised(player)
+  player.tab.cancel_touch()
+  wait(2s)
+  expect not is_raised(player)
+}
+
+test "a right click doesn't step" {
+  player = Player()
+  hint = player.caption()
+  player.tab.right_click(sidewalk())
+  wait(1s)
+  expect player.caption() == hint
+}
+
+test "on a phone the sidewalk is turned, everything fits, and a finger finds its slab" {
+  player = Player(width: 360, height: 740)
+  expect player.camera.is_turned and not player.tab.overflows_horizontally(css("html"))
+  touch(player, 680, 1720, 1)
+  player.tab.finger_up()
+  wait(1s)
+  expect player.washed_out() == 15
+}
+
+test "random clicks and keys break nothing" {
+  player = Player(width: 600, height: 500)
+  player.tab.set_frame_rate(2)
+  player.tab.run_random_steps(30)
+  expect player.tab.count(sidewalk()) == 1
+}
