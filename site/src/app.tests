@@ -189,3 +189,11 @@ test "the help opens and closes" {
   player.tab.click("Back to the puddles")
   expect not player.tab.is_visible("One slab short")
 }
+
+test "the sound is muted by its button, and comes back by its key" {
+  player = Player()
+  player.tab.click("Mute")
+  expect player.tab.is_visible("Unmute")
+  player.tab.press("m")
+  expect not player.tab.is_visible("Unmute")
+}

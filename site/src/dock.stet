@@ -4,6 +4,7 @@ import ./game
 import ./help { Help }
 import ./play/street { Tool }
 import ./rules/grid
+import ./speaker
 
 pub view Dock() {
   <footer class="dock">
@@ -26,6 +27,12 @@ view Options() {
     <button aria-label="Peek under" aria-pressed={game.is_peeking} on.click={game.toggle_peek()}>
       <Icon name={icons.eye}/><span>"Peek under"</span>
     </button>
+    <IconButton
+      label={if speaker.is_muted { "Unmute" } else { "Mute" }}
+      on.click={speaker.toggle_mute()}
+    >
+      <Icon name={if speaker.is_muted { icons.volume_x } else { icons.volume_2 }}/>
+    </IconButton>
     <IconButton label="Lay a new sidewalk" on.click={game.lay_again()}>
       <Icon name={icons.rotate_ccw}/>
     </IconButton>

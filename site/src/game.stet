@@ -2,9 +2,11 @@
 import widgets/toasts
 import ./play/captions
 import ./play/dares { Dare }
+import ./play/noises
 import ./play/street { Street, Tool }
 import ./play/vector { Vector }
 import ./rules/laying
+import ./speaker
 
 pub var street = Street(laying.lay(0))
 pub var is_peeking = false
@@ -20,9 +22,13 @@ pub live wobbly = @street.pavement.wobbly_count()
 
 pub fn advance(seconds: F64) {
   happenings = @street.advance(seconds)
+  speaker.play(happenings.flat_map(noises.of))
   if happenings.filter_map(captions.caption).last() is some(text) { announce(text) }
   for dare in Dare.all {
-    if not @done.has(dare) and dare.is_met(@street, happenings) { @done.add(dare) }
+    if not @done.has(dare) and dare.is_met(@street, happenings) {
+      @done.add(dare)
+      speaker.play(noises.chime)
+    }
   }
 }
 

@@ -3,8 +3,9 @@ import widgets/dialog
 import widgets/shortcuts { Command }
 import ./game
 import ./play/street { Tool }
+import ./speaker
 
-type Shortcut = pick_up(Tool) | peek
+type Shortcut = pick_up(Tool) | peek | mute
 
 const commands: List<Command<Shortcut>> = [
   Command { id: Shortcut.pick_up(:boot), label: "Boot", keys: "1" },
@@ -12,6 +13,7 @@ const commands: List<Command<Shortcut>> = [
   Command { id: Shortcut.pick_up(:slide), label: "Slide", keys: "3" },
   Command { id: Shortcut.pick_up(:broom), label: "Broom", keys: "4" },
   Command { id: Shortcut.peek, label: "Peek under", keys: "p" },
+  Command { id: Shortcut.mute, label: "Sound on or off", keys: "m" },
 ]
 
 var listener = shortcuts.Listener()
@@ -22,6 +24,7 @@ pub fn run_shortcut(event: KeyEvent) {
   match shortcut {
     :pick_up(tool) => game.pick_up(tool)
     :peek => game.toggle_peek()
+    :mute => speaker.toggle_mute()
   }
 }
 

@@ -22,7 +22,7 @@ pub type Tool = boot | cart | slide | broom
 
 // What the sounds and the captions are told about.
 pub type Happening =
-  | knocked(at: Vector, speed: F64)
+  | knocked(cell: Cell, speed: F64)
   | stood_firm
   | ran_dry
   | squirted(Jet)
@@ -158,9 +158,7 @@ fn Street.step(edit self, seconds: F64) {
   weights = @weights()
   for cell in 0..cell_count {
     @load_slab(cell, weights)
-    if @rockers[cell].advance(seconds) is some(speed) {
-      @happenings.push(:knocked(Vector.at(grid.center_of(cell)), speed))
-    }
+    if @rockers[cell].advance(seconds) is some(speed) { @happenings.push(:knocked(cell, speed)) }
   }
 
   if @boot.is_down() and not was_down and @surges.size == surges_before { @explain_dud() }
