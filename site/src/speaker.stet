@@ -12,8 +12,7 @@ pub var is_muted = false
 
 pub fn toggle_mute() { @is_muted = not @is_muted }
 
-// A browser allows sound only once the player has pressed something, and on a touch screen only
-// once they have let go, so call this at both.
+// A browser allows sound only once a key or a mouse button has gone down, or a finger has lifted.
 pub action wake() {
   overlap if running
 

@@ -7,7 +7,6 @@ import ./picture/painter { Painter }
 import ./picture/scene
 import ./picture/stone { Stones }
 import ./play/vector { Vector }
-import ./speaker
 
 const key_step = 100.0
 
@@ -68,14 +67,12 @@ fn nudge(right: F64, down: F64) {
 fn take_hold(by: Holder) {
   if @holder is not none { return }
   @holder = by
-  speaker.wake()
   game.press()
 }
 
 fn let_go(by: Holder) {
   if @holder != by { return }
   @holder = none
-  speaker.wake()
   game.release()
 }
 
