@@ -23,29 +23,43 @@ pub fn draw(paint: Painter, street: Street, stones: Stones, peek: F64) {
   })
 
   paint.faded(1.0 - peek, () => backdrop.draw_reflections(paint))
-  paint.faded(1.0 - 0.4 * peek, () => draw_figures(paint, street))
+  tools.draw_marks(paint, street)
+  draw_above_ground(paint, street, 1.0 - 0.4 * peek)
   paint.faded(peek, () => underside.draw_balance(paint, street))
-  water.draw_spray(paint, street.spray)
   sand.draw_flying(paint, street.pavement.surface, street.time)
 }
 
 type Figure = tool | cart | duck | pigeon
 
-fn draw_figures(paint: Painter, street: Street) {
-  places: List<(Figure, Vector)> = [
-    (:tool, street.hand),
-    (:cart, (street.cart.front + street.cart.rear) / 2.0),
-    (:duck, street.duck.trip.position()),
-    (:pigeon, street.pigeon.trip.position()),
-  ]
-  for (figure, _) in places.sorted_by(((_, at)) => paint.camera.nearness(at)) {
-    match figure {
-      :tool => tools.draw(paint, street)
-      :cart => cart.draw(paint, street)
-      :duck => birds.draw_duck(paint, street)
-      :pigeon => birds.draw_pigeon(paint, street)
-    }
+fn Figure.place(self, street: Street) -> Vector {
+  match self {
+    :tool => street.hand
+    :cart => (street.cart.front + street.cart.rear) / 2.0
+    :duck => street.duck.trip.position()
+    :pigeon => street.pigeon.trip.position()
   }
+}
+
+fn Figure.draw(self, paint: Painter, street: Street) {
+  match self {
+    :tool => tools.draw(paint, street)
+    :cart => cart.draw(paint, street)
+    :duck => birds.draw_duck(paint, street)
+    :pigeon => birds.draw_pigeon(paint, street)
+  }
+}
+
+// The figures go on from back to front, each after the spray that's behind it.
+fn draw_above_ground(paint: Painter, street: Street, opacity: F64) {
+  var drawn_to = F64.min_value()
+  for figure in Figure.all.sorted_by(figure => paint.camera.nearness(figure.place(street))) {
+    nearness = paint.camera.nearness(figure.place(street))
+    water.draw_spray(paint, street.spray, drawn_to, nearness)
+    paint.faded(opacity, () => figure.draw(paint, street))
+    drawn_to = nearness
+  }
+
+  water.draw_spray(paint, street.spray, drawn_to, F64.max_value())
 }
 
 // The slabs lie in a trench, whose near edges hide whatever dips below them. Rubbing that out

@@ -11,12 +11,14 @@ const upper = "M-96-22 Q-104-90-88-140 L-104-350 H52 L40-160 Q50-116 112-104 Q17
 const shading = "M-96-22 Q-104-90-88-140 L-104-350 H-62 L-52-130 Q-60-50 20-46 H166 V-22 Z"
 
 pub fn draw(paint: Painter, street: Street) {
-  match street.tool {
-    :boot => draw_boot(paint, street)
-    :cart => draw_target(paint, street)
-    :slide => draw_arrows(paint, street)
-    :broom => draw_broom(paint, street)
-  }
+  if street.tool == :boot { draw_boot(paint, street) }
+  if street.tool == :broom { draw_broom(paint, street) }
+}
+
+// The other two tools show as marks on the ground.
+pub fn draw_marks(paint: Painter, street: Street) {
+  if street.tool == :cart { draw_target(paint, street) }
+  if street.tool == :slide { draw_arrows(paint, street) }
 }
 
 fn draw_target(paint: Painter, street: Street) {

@@ -7,12 +7,16 @@ import ./painter { Painter, Plane }
 
 const ripple_seconds = 0.4
 
-pub fn draw_spray(paint: Painter, spray: Spray) {
-  for fountain in spray.fountains { draw_froth(paint, fountain) }
+// Draws the part of the spray whose nearness to the viewer is between two limits.
+pub fn draw_spray(paint: Painter, spray: Spray, far: F64, near: F64) {
+  for fountain in spray.fountains {
+    if far <= paint.camera.nearness(fountain.at) < near { draw_froth(paint, fountain) }
+  }
 
   // All the blue goes on before any white, so that droplets which touch merge into one stream.
-  draw_droplets(paint, spray.droplets, "#9fdcfa90", 1.0)
-  draw_droplets(paint, spray.droplets, "#ffffffc8", 0.34)
+  droplets = spray.droplets.filter(droplet => far <= paint.camera.nearness(droplet.at) < near)
+  draw_droplets(paint, droplets, "#9fdcfa90", 1.0)
+  draw_droplets(paint, droplets, "#ffffffc8", 0.34)
 }
 
 fn draw_froth(paint: Painter, fountain: Fountain) {

@@ -7,7 +7,6 @@ import ./vector { Vector }
 pub const gravity = 6000.0
 pub const drying_seconds = 8.0
 const squirt_seconds = 0.5
-const droplets_a_second = 300.0
 const most_splashes = 500
 
 pub data Fountain { at: Vector, velocity: Vector, width: F64, age: F64 = 0.0 }
@@ -16,6 +15,9 @@ pub data Splash { at: Vector, size: F64, age: F64 = 0.0 }
 
 // How hard it's running, from 1 at first to 0 as it ends.
 pub fn Fountain.flow(self) -> F64 { max((@age / squirt_seconds * pi / 2.0).cos(), 0.0) }
+
+// How many droplets it has thrown so far. A wider fountain throws them faster.
+fn Fountain.thrown(self) -> Int { (@age * @width * 5.0).to_int_clamped() }
 
 pub type Spray {
   pub readonly fountains: List<Fountain> = [],
@@ -29,7 +31,7 @@ pub fn Spray.squirt(edit self, at: Vector, drops: Int, edit rng: Rng) {
   height = (240.0 + 26.0 * F64(drops)) * (0.8 + 0.4 * rng.float())
   lean = Vector.heading(rng.float() * tau) * (120.0 + 260.0 * rng.float())
   velocity = lean.raised((2.0 * gravity * height).sqrt())
-  @fountains.push(Fountain { at, velocity, width: 18.0 + F64(drops) })
+  @fountains.push(Fountain { at, velocity, width: 14.0 + 1.25 * F64(drops) })
   @splashes.push(Splash { at, size: 70.0 + 3.0 * F64(drops) })
 }
 
@@ -37,17 +39,15 @@ pub fn Spray.cut_off(edit self) { @fountains.clear() }
 
 pub fn Spray.advance(edit self, seconds: F64, edit rng: Rng) {
   for edit fountain in @fountains {
-    thrown = (fountain.age * droplets_a_second).to_int_clamped()
+    thrown = fountain.thrown()
     fountain.age += seconds
-    for _ in thrown..(fountain.age * droplets_a_second).to_int_clamped() {
-      @droplets.push(droplet_from(fountain, edit rng))
-    }
+    for _ in thrown..fountain.thrown() { @droplets.push(droplet_from(fountain, edit rng)) }
   }
 
   for edit droplet in @droplets {
     droplet.velocity.z -= gravity * seconds
     droplet.at += droplet.velocity * seconds
-    if droplet.at.z < 0.0 and rng.chance(0.3) {
+    if droplet.at.z < 0.0 and rng.chance(0.22) {
       @splashes.push(Splash { at: Vector { ..droplet.at, z: 0.0 }, size: 12.0 + droplet.size })
     }
   }
