@@ -46,8 +46,8 @@ h1 {
 
 .options { grid-area: options; display: flex; justify-content: end; gap: 0.4rem }
 
-.dock button { border: 1px solid #3a4354; background: #262d3a; color: inherit; white-space: nowrap }
-.dock button:hover { background: #323b4c }
+:is(.tools, .options) button { border: 1px solid #3a4354; background: #262d3a; color: inherit; white-space: nowrap }
+:is(.tools, .options) button:hover { background: #323b4c }
 .options button[aria-pressed="true"] { border-color: #9fdcfa; background: #1f4460 }
 
 .tools { grid-area: tools; display: flex; gap: 0.4rem }
@@ -61,7 +61,8 @@ h1 {
   position: absolute;
   top: 1rem;
   right: 1.25rem;
-  width: 18.5rem;
+  --muted-foreground: #75623f;
+  width: 14.5rem;
   max-height: calc(100% - 2rem);
   margin: 0;
   padding: 0;
@@ -84,7 +85,6 @@ h1 {
 
 #sidewalk { cursor: pointer; outline-offset: -3px; -webkit-tap-highlight-color: transparent }
 .toasts { --toasts-inset: auto 1rem 7.5rem auto }
-.help[open] { display: grid; gap: 0.8rem }
 
 @media (max-width: 1120px) {
   .dock { grid-template: "caption caption" "tools tools" "tally options" / 1fr auto }
@@ -93,7 +93,7 @@ h1 {
 
 @media (max-width: 680px), (max-height: 500px) {
   h1 { top: 0.6rem; left: 0.6rem; width: 8.4rem; font-size: 0.9rem; padding-inline: 0.6em; text-align: center }
-  .dares { top: 0.6rem; right: 0.6rem; width: min(100% - 10.4rem, 16rem); font-size: 0.78rem }
+  .dares { top: 0.6rem; right: 0.6rem; width: min(100% - 10.4rem, 14rem); font-size: 0.78rem }
   .dares summary { padding: 0.35rem 0.6rem }
   .dock { gap: 0.45rem; padding: 0 0.6rem 0.6rem }
   .caption { font-size: 0.88rem; line-height: 1.25 }

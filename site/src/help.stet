@@ -29,11 +29,11 @@ pub fn run_shortcut(event: KeyEvent) {
 }
 
 pub view Help(on.close) {
-  <dialog.Dialog aria-label="How it works" class="help" on.close={on.close()}>
+  <dialog.Dialog aria-label="How it works" on.close={on.close()}>
     <h2>"One slab short"</h2>
     <p>
       "Each slab teeters on a few heaps of sand. Step outside them and it tips, which pumps the "
-      "puddle beneath it toward other joints. Every jet washes out a few grains, so the wobbles "
+      "puddle beneath it toward other joints. The jets carry sand out with them, so the wobbles "
       "spread."
     </p>
     <p>"To mend a slab, sweep sand into the gap and slide the slab over it."</p>

@@ -4,8 +4,7 @@ import ./game
 import ./picture/backdrop
 import ./picture/camera { Camera, Pixel }
 import ./picture/painter { Painter }
-import ./picture/scene
-import ./picture/stone { Stones }
+import ./picture/scene { Sprites }
 import ./play/vector { Vector }
 
 const key_step = 100.0
@@ -87,7 +86,7 @@ task let_go_on_leaving {
 fn animate(canvas: HTMLCanvasElement) {
   pen = canvas.get_context("2d") else return
   backdrop_pen = document.element("canvas#backdrop").get_context("2d") else return
-  stones = Stones()
+  sprites = Sprites()
   var last_frame: F64? = none, peek = 0.0
   loop {
     (width, height) = (F64(canvas.client_width), F64(canvas.client_height))
@@ -98,7 +97,7 @@ fn animate(canvas: HTMLCanvasElement) {
       backdrop.draw(Painter { pen: backdrop_pen, camera: @camera })
     }
 
-    scene.draw(Painter { pen, camera: @camera }, game.street, stones, peek)
+    scene.draw(Painter { pen, camera: @camera }, game.street, sprites, peek)
 
     // A hidden tab gets no frames, so a long gap counts as a short one.
     now = await Window.next_frame()

@@ -14,12 +14,17 @@ import ./tools
 import ./underside
 import ./water
 
+// The pictures that are painted once, and used in every frame.
+pub data Sprites { stones: Stones, heaps: List<HTMLCanvasElement> }
+
+pub fn Sprites.new() -> Sprites { Sprites { stones: Stones(), heaps: sand.paint_heaps() } }
+
 // `peek` goes from 0 to 1 as the slabs turn to glass.
-pub fn draw(paint: Painter, street: Street, stones: Stones, peek: F64) {
+pub fn draw(paint: Painter, street: Street, sprites: Sprites, peek: F64) {
   paint.pen.clear_rect(0, 0, paint.camera.width, paint.camera.height)
   in_trench(paint, () => {
-    paint.faded(peek, () => underside.draw(paint, street))
-    slabs.draw(paint, street, stones, 1.0 - 0.84 * peek)
+    paint.faded(peek, () => underside.draw(paint, street, sprites.heaps))
+    slabs.draw(paint, street, sprites.stones, 1.0 - 0.84 * peek)
   })
 
   paint.faded(1.0 - peek, () => backdrop.draw_reflections(paint))

@@ -14,7 +14,7 @@ const bevel = 14.0
 
 pub fn draw(paint: Painter, street: Street, stones: Stones, opacity: F64) {
   grains = sand.landed(street.pavement.surface, street.time)
-  draw_gap(paint, street, grains[street.pavement.gap])
+  draw_gap(paint, street, grains[street.pavement.gap], opacity)
   paint.faded(opacity, () => {
     for cell in back_to_front(paint) {
       found = street.pavement.slabs[cell] else continue
@@ -30,8 +30,9 @@ fn back_to_front(paint: Painter) -> List<Int> {
   cells.sorted_by(cell => paint.camera.nearness(Vector.at(grid.center_of(cell))))
 }
 
-fn draw_gap(paint: Painter, street: Street, grains: [Point]) {
-  paint.on(Plane { origin: Vector { z: -gap_depth } }, () => {
+// As the slabs fade, the gap comes up level with the plan of what's under them.
+fn draw_gap(paint: Painter, street: Street, grains: [Point], opacity: F64) {
+  paint.on(Plane { origin: Vector { z: -gap_depth * opacity } }, () => {
     water.draw_open_puddle(paint, Vector.at(grid.center_of(street.pavement.gap)), street.time)
     sand.draw_landed(paint, grains)
   })

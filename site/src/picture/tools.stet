@@ -65,7 +65,7 @@ fn draw_arrows(paint: Painter, street: Street) {
 
 fn draw_broom(paint: Painter, street: Street) {
   paint.standing(street.ground(street.hand), () => {
-    paint.oval("#101a2c30", 0.0, 0.0, 250.0, 160.0)
+    paint.oval("#101a2c18", 0.0, 0.0, 250.0, 160.0)
     paint.pen.translate(0, if street.is_pressing { -30 } else { -110 })
     for i in -11..=11 {
       color = if i % 2 == 0 { "#c9443a" } else { "#9c2f2c" }

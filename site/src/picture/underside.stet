@@ -9,7 +9,7 @@ import ./painter { Painter, Plane }
 import ./sand
 
 // The puddle under the player's hand is brighter than the rest, to show how far it reaches.
-pub fn draw(paint: Painter, street: Street) {
+pub fn draw(paint: Painter, street: Street, heaps: [HTMLCanvasElement]) {
   layout = street.pavement.slabs
   reached = puddle.routes_from(layout, street.cell_in_hand()).map(puddle.end_of)
   paint.on(Plane { origin: Vector {} }, () => {
@@ -19,7 +19,7 @@ pub fn draw(paint: Painter, street: Street) {
     }
 
     for cell in 0..cell_count {
-      if layout[cell] is some(found) { draw_heaps(paint, cell, found) }
+      if layout[cell] is some(found) { draw_heaps(paint, cell, found, heaps) }
     }
 
     for surge in street.surges {
@@ -46,21 +46,15 @@ fn draw_pool(paint: Painter, layout: Layout, cell: Cell, color: Str) {
     }
   }
 
-  paint.line(color, 80.0 + 90.0 * F64(found.water) / F64(found.capacity()), arms)
+  paint.line(color, 80.0 + 106.0 * F64(found.water) / F64(found.capacity()), arms)
   paint.oval(color, F64(center.x), F64(center.y), 105.0, 105.0)
 }
 
-fn draw_heaps(paint: Painter, cell: Cell, found: Slab) {
+fn draw_heaps(paint: Painter, cell: Cell, found: Slab, heaps: [HTMLCanvasElement]) {
+  (radius, size) = (sand.heap_radius, 2.0 * sand.heap_radius)
   for spot in Spot.all {
     at = Vector.at(grid.center_of(cell).plus(spot.offset()))
-    radius = 15.0 * F64(found.heap(spot)).sqrt()
-    if found.is_hollow(spot) {
-      paint.oval("#d9c08a48", at.x, at.y, radius, radius)
-    } else {
-      paint.oval("#a97f41", at.x, at.y + 10.0, radius, radius)
-      paint.oval("#d8ae62", at.x, at.y - 2.0, radius * 0.82, radius * 0.86)
-      paint.oval(sand.color, at.x, at.y - 12.0, radius * 0.52, radius * 0.56)
-    }
+    paint.pen.draw_image(heaps[found.heap(spot)], at.x - radius, at.y - radius, size, size)
   }
 }
 
