@@ -14,12 +14,14 @@ pub data Jet { outlet: Outlet, drops: Drops }
 
 pub fn Jet.grains(self) -> Int { @drops / drops_per_grain }
 
-// Where one of its grains comes down.
+// Where one of its grains comes down. One that would leave the sidewalk falls the other way.
 pub fn Jet.landing(self, edit rng: Rng) -> Point {
   spread = 60.0 + 2.0 * F64(@drops)
   x = (rng.normal() * spread).to_int_clamped(-grid.pitch, grid.pitch)
   y = (rng.normal() * spread).to_int_clamped(-grid.pitch, grid.pitch)
-  grid.nearest_on_sidewalk(@outlet.position().plus(Point { x, y }))
+  (joint, throw) = (@outlet.position(), Point { x, y })
+  if grid.is_on_sidewalk(joint.plus(throw)) { return joint.plus(throw) }
+  grid.nearest_on_sidewalk(joint.minus(throw))
 }
 
 // The further past the hinge a load falls, the more of the water it drives out.

@@ -57,6 +57,9 @@ test "a joint that's been washed clean gives no more sand" {
   jet = Jet { outlet: Outlet { route: [0], side: :north, spot: :north }, drops: 120 }
   for _ in 0..5 { paved.scour(jet, 0.0, edit rng) }
   expect paved.surface.size == 14 + 4 + 14
+
+  // The joint is by the wall, but its grains aren't lined up against it.
+  expect paved.surface.count(grain => grain.at.y == 0) < 8
 }
 
 // Washes grains out from under the top row, and puts them all in one place.
