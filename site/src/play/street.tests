@@ -1,5 +1,6 @@
 import ../rules/fixtures { channel }
 import ../rules/laying
+import ../rules/puddle
 
 // The west edge of slab 7, which tips that way.
 const loose_edge = Vector { x: 50.0, y: 900.0 }
@@ -115,4 +116,39 @@ test "one quick flick of the broom moves sand, but only while it's pressed" {
   street.press()
   street.point_at(Vector.at(Point { ..grain, x: 3500 }))
   expect street.pavement.surface[0].at.x > 3400
+}
+
+type Move = point(x: u8, y: u8) | press | release | pick_up(Tool)
+
+// The proofs end at the rules' functions, so this checks what the street does with their answers.
+fn expect_rules_kept(street: Street, happenings: [Happening]) {
+  layout = street.pavement.slabs
+  for jet in jets_in(happenings) {
+    joints = puddle.outlets(layout, jet.outlet.route[0]).map(outlet => outlet.position())
+    expect joints.has(jet.outlet.position())
+  }
+
+  for cell, rocker in street.rockers {
+    if rocker.hinge is none { continue }
+    expect street.weights().any(weight => grid.cell_at(weight.at) == cell)
+    expect layout[cell] is some(found) and balance.tip(found.supports(), rocker.load) is not none
+  }
+}
+
+test "the rules are kept however the tools are mixed" (seed: u8, moves: [Move; 24]) {
+  set_time_limit(120s)
+  var street = Street(laying.lay(seed))
+  for move in moves {
+    match move {
+      :point(x, y) => street.point_at(Vector { x: F64(x) * 17.0, y: F64(y) * 10.0 })
+      :press => street.press()
+      :release => street.release()
+      :pick_up(tool) => street.pick_up(tool)
+    }
+
+    happenings = street.advance(0.15)
+    expect_rules_kept(street, happenings)
+  }
+
+  expect street.pavement.buried() + street.pavement.surface.size == laying.lay(seed).sand
 }
