@@ -1,5 +1,8 @@
 import test_tabs { TestColor, css, wait }
+import ./play/street { Street }
+import ./play/vector { Vector }
 import ./player { Player }
+import ./rules/laying
 
 with test_tabs
 
@@ -196,4 +199,24 @@ test "the sound is muted by its button, and comes back by its key" {
   expect player.tab.is_visible("Unmute")
   player.tab.press("m")
   expect not player.tab.is_visible("Unmute")
+}
+
+// Slab 0's puddle touches just one joint, at (300, 600). A boot on its rim pumps 22 drops.
+test "a jet is drawn at its puddle's joint, and its grains where they land" {
+  player = Player(width: 1500, height: 950)
+  expect player.color(300, 600).b < 150
+  player.tap(5, 300)
+  wait(300ms)
+  expect player.color(300, 600).b > 220 and player.color(300, 600, z: 80).b > 220
+  expect player.color(600, 300).b < 150
+  expect player.caption() == "That came straight up beside the same slab."
+  player.point(4000, 2000)
+  wait(2s)
+
+  var twin = Street(laying.lay(0))
+  twin.point_at(Vector { x: 5.0, y: 300.0 })
+  twin.press()
+  _ = twin.advance(0.3)
+  expect player.washed_out() == 3 and twin.pavement.surface.size == 3
+  for grain in twin.pavement.surface { expect is_sand(player.color(grain.at.x, grain.at.y)) }
 }

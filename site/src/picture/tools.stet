@@ -53,12 +53,13 @@ fn draw_arrows(paint: Painter, street: Street) {
   for cell in 0..grid.cell_count {
     if street.pavement.slabs_to_gap(cell).is_empty() { continue }
     center = Vector.at(grid.center_of(cell))
+    is_pushed = pushed.has(cell)
     way = Vector.at(grid.center_of(street.pavement.gap)) - center
     paint.on(Plane { origin: center + street.rockers[cell].shift }, () => {
       paint.pen.rotate(way.y.atan2(way.x))
-      if not pushed.has(cell) { paint.pen.scale(0.6, 0.6) }
+      if not is_pushed { paint.pen.scale(0.6, 0.6) }
       paint.line("#1b202990", 66.0, arrow)
-      paint.line(if pushed.has(cell) { "#ffcc2e" } else { "#ffffff" }, 42.0, arrow)
+      paint.line(if is_pushed { "#ffcc2e" } else { "#ffffff" }, 42.0, arrow)
     })
   }
 }
