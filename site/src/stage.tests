@@ -6,6 +6,12 @@ with test_tabs
 // A boot at (1100, 560) lifts slab 1's far edge above the back of the sidewalk.
 fn is_raised(player: Player) -> Bool { player.color(750, 20, z: 55).a == 255 }
 
+fn has_boot_at(player: Player, x: Int, y: Int) -> Bool {
+  ankle = player.pixel(x, y, z: 220)
+  color = player.tab.color_at(sidewalk(), ankle.x - 70.0 * player.camera.scale, ankle.y)
+  color.r > 220 and color.g > 150 and color.b < 80
+}
+
 fn touch(player: Player, x: Int, y: Int, finger: Int) {
   player.tab.finger_down(sidewalk(), player.pixel(x, y).x, player.pixel(x, y).y, finger: finger)
 }
@@ -40,8 +46,8 @@ test "a second finger neither moves nor lifts the boot, and a canceled touch lif
   touch(player, 1100, 560, 1)
   touch(player, 3000, 2000, 2)
   player.tab.finger_up(finger: 2)
-  wait(1s)
-  expect is_raised(player)
+  wait(2s)
+  expect is_raised(player) and has_boot_at(player, 1100, 560)
   player.tab.cancel_touch()
   wait(2s)
   expect not is_raised(player)
@@ -62,6 +68,19 @@ test "on a phone the sidewalk is turned, everything fits, and a finger finds its
   player.tab.finger_up()
   wait(1s)
   expect player.washed_out() == 15
+}
+
+test "the arrow keys follow the screen when the sidewalk is turned" {
+  player = Player(width: 500, height: 900)
+  player.point(1500, 1500)
+  player.tab.focus(sidewalk())
+  for _ in 0..5 {
+    player.tab.press("right")
+    player.tab.press("down")
+  }
+
+  wait(200ms)
+  expect has_boot_at(player, 2000, 1000)
 }
 
 test "random clicks and keys break nothing" {
