@@ -8,11 +8,38 @@ pub data Weight { at: Point, kilograms: u8 }
 
 // Where the slab's own weight and all that stands on it come down together.
 pub fn load_of(weights: [Weight]) -> Point {
+  claim is_balance_point(result, weights)
+
+  // A load never falls on a half of the slab that nothing stands on.
+  claim if result.x > 0 {
+    any weight in weights { weight.at.x > 0 }
+  }
+
+  claim if result.x < 0 {
+    any weight in weights { weight.at.x < 0 }
+  }
+
+  claim if result.y > 0 {
+    any weight in weights { weight.at.y > 0 }
+  }
+
+  claim if result.y < 0 {
+    any weight in weights { weight.at.y < 0 }
+  }
+
   total = slab_kilograms + weights.sum(weight => Int(weight.kilograms))
   Point {
     x: weights.sum(weight => weight.at.x * weight.kilograms) / total,
     y: weights.sum(weight => weight.at.y * weight.kilograms) / total,
   }
+}
+
+// The slab would balance on a pin at this point: the turning moments around it cancel out, to
+// within what moving the pin by a millimeter would change. The slab's own 30 kg act at its middle.
+pub spec fn is_balance_point(pin: Point, weights: [Weight]) -> Bool {
+  mass = 30 + weights.sum(weight => Int(weight.kilograms))
+  (weights.sum(weight => weight.at.x * weight.kilograms) - mass * pin.x).abs() < mass
+    and (weights.sum(weight => weight.at.y * weight.kilograms) - mass * pin.y).abs() < mass
 }
 
 // The line that a slab turns on. It runs through `pivot`, square to the direction that sinks.

@@ -7,6 +7,14 @@ test "the slab's own weight draws the load toward its middle" {
   expect load_of([Weight { at: at(200, -100), kilograms: 70 }]) == at(140, -70)
 }
 
+test "a boot and two wheels come down together, and a part of a millimeter is dropped" {
+  boot = Weight { at: at(-290, 10), kilograms: 70 }
+  wheels = [Weight { at: at(100, -190), kilograms: 45 }, Weight { at: at(100, 290), kilograms: 45 }]
+
+  // The moments are -11,300 and 5,200, over 190 kg.
+  expect load_of([boot] + wheels) == at(-59, 27)
+}
+
 test "a second weight can balance the first" {
   boot = Weight { at: at(200, 0), kilograms: 70 }
   wheel = Weight { at: at(-280, 0), kilograms: 50 }
