@@ -23,7 +23,7 @@ pub fn lay(seed: Size) -> Pavement {
     })
   }
 
-  Pavement.of(slabs) else panic("a plan has to have one gap")
+  Pavement.of(slabs) else panic("a plan has one gap, and each slab has a support in its middle")
 }
 
 // The middle and two or three more, none of which blocks the way to a soaked neighbor.

@@ -20,13 +20,32 @@ pub type Pavement {
   claim @slabs.sum(grains_under) + @surface.size == @sand
   // The crew ran exactly one slab short.
   claim every cell in 0..cell_count { (@slabs[cell] is none) == (cell == @gap) }
+  // No slab ever loses the heap in its middle, so one that nothing stands on lies level.
+  claim every place in @slabs { is_bedded(place) }
+
+fn is_bedded(place: Slab?) -> Bool {
+  claim if place is some(found) { result == found.supports().has(Point {}) }
+
+  not (place is some(found) and found.is_hollow(:middle))
+}
+
+pub proof fn a_bare_slab_lies_level(paved: Pavement, cell: Cell) {
+  claim if paved.slabs[cell] is some(found) {
+    balance.tip(found.supports(), balance.load_of([])) is none
+  }
+}
 
 fn grains_under(place: Slab?) -> Int {
   if place is some(found) { found.grains() } else { 0 }
 }
 
-// This is none unless exactly one slab is missing.
+// This is none unless exactly one slab is missing, and each of the rest has a support in its
+// middle.
 pub fn Pavement.of(take slabs: Layout) -> Pavement? {
+  claim (result is not none) == (slabs.count(place => place is none) == 1 and slabs.all(is_bedded))
+  claim if result is some(paved) { paved.slabs == slabs and paved.surface.is_empty() }
+
+  if not slabs.all(is_bedded) { return none }
   gap = try slabs.find_where(place => place is none)
   if slabs.find_last_where(place => place is none) != gap { return none }
   sand = slabs.sum(grains_under)
@@ -88,6 +107,8 @@ pub fn Pavement.scour(edit self, jet: Jet, time: F64, edit rng: Rng) {
 }
 
 fn Pavement.wash_out(edit self, cell: Cell, spot: Spot, take grain: Grain) {
+  proved require spot != :middle
+
   if edit @slabs[cell] is some(found) {
     found.heaps[Int(spot)] -= 1
     @surface.push(grain)

@@ -12,6 +12,11 @@ test "a sidewalk has to be exactly one slab short" {
   expect Pavement.of(slabs) is none
 }
 
+test "a slab can't be laid on a hollow middle, since it might tip with nothing on it" {
+  expect Pavement.of(sidewalk_with([(8, "##. #.. #..")])) is none
+  expect Pavement.of(sidewalk_with([(8, "##. ##. #..")])) is not none
+}
+
 test "a boot over the supports pumps nothing" {
   var paved = channel(), rng = random.new(1)
   expect paved.squeeze(7, boot_at(50, 150), edit rng).is_empty()
