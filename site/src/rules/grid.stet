@@ -58,6 +58,9 @@ pub fn neighbor(cell: Cell, side: Side) -> Cell? {
     column_of(next) == column_of(cell) + side.dx and row_of(next) == row_of(cell) + side.dy
   }
 
+  claim (result is not none)
+    == (0 <= column_of(cell) + side.dx < columns and 0 <= row_of(cell) + side.dy < rows)
+
   (column, row) = (column_of(cell) + side.dx, row_of(cell) + side.dy)
   if 0 <= column < columns and 0 <= row < rows { row * columns + column } else { none }
 }

@@ -1,8 +1,8 @@
 // Which of a puddle's outlets squirt, how hard, and what they wear away.
 import random { Rng }
 import ./balance { Hinge }
-import ./grid { Cell, Point }
-import ./puddle { Layout, Outlet }
+import ./grid { Cell, Point, cell_count, column_of, row_of }
+import ./puddle { Layout, Outlet, heap_at }
 import ./slab { Drops, Spot }
 
 const most_jets = 3
@@ -16,12 +16,18 @@ pub fn Jet.grains(self) -> Int { @drops / drops_per_grain }
 
 // Where one of its grains comes down. One that would leave the sidewalk falls the other way.
 pub fn Jet.landing(self, edit rng: Rng) -> Point {
+  claim is_near(result, @outlet.position())
+
   spread = 60.0 + 2.0 * F64(@drops)
   x = (rng.normal() * spread).to_int_clamped(-grid.pitch, grid.pitch)
   y = (rng.normal() * spread).to_int_clamped(-grid.pitch, grid.pitch)
   (joint, throw) = (@outlet.position(), Point { x, y })
   if grid.is_on_sidewalk(joint.plus(throw)) { return joint.plus(throw) }
   grid.nearest_on_sidewalk(joint.minus(throw))
+}
+
+pub spec fn is_near(grain: Point, joint: Point) -> Bool {
+  (grain.x - joint.x).abs() <= grid.pitch and (grain.y - joint.y).abs() <= grid.pitch
 }
 
 // The further past the hinge a load falls, the more of the water it drives out.
@@ -55,10 +61,28 @@ fn pull(outlet: Outlet, hinge: Hinge) -> Int {
   100 * min(outlet.distance(), 3) + (150.0 * alignment).to_int_clamped(-150, 150)
 }
 
+// Six heaps line a joint: three along the outlet's own side, and the three that face them.
+pub spec fn lines_joint(outlet: Outlet, cell: Cell, spot: Spot) -> Bool {
+  (east, south) = (column_of(cell) - column_of(outlet.cell()), row_of(cell) - row_of(outlet.cell()))
+  outward = spot.dx * outlet.side.dx + spot.dy * outlet.side.dy
+  (east == 0 and south == 0 and outward == 1)
+    or (east == outlet.side.dx and south == outlet.side.dy and outward == -1)
+}
+
+pub spec fn is_washed_clean(layout: Layout, outlet: Outlet) -> Bool {
+  every cell in 0..cell_count {
+    every spot: Spot {
+      not lines_joint(outlet, cell, spot) or heap_at(layout, cell, spot) == 0
+    }
+  }
+}
+
 // A jet first wears down the heap that dams it, which lets the puddle under the next slab. After
 // that it takes from the tallest heap on either side of its joint.
 pub fn heap_to_scour(layout: Layout, outlet: Outlet) -> (Cell, Spot)? {
-  claim if result is some((cell, spot)) { spot != :middle and grains_at(layout, cell, spot) > 0 }
+  claim if result is some((cell, spot)) { spot != :middle and heap_at(layout, cell, spot) > 0 }
+  claim if result is some((cell, spot)) { lines_joint(outlet, cell, spot) }
+  claim if result is none { is_washed_clean(layout, outlet) }
 
   across = grid.neighbor(outlet.cell(), outlet.side)
   var banks = List<(Cell, Spot)>()

@@ -3,7 +3,7 @@ import random { Rng }
 import ./balance { Weight }
 import ./grid { Cell, Point, Side, cell_count }
 import ./jets { Jet }
-import ./puddle { Layout }
+import ./puddle { Layout, heap_at }
 import ./slab { Slab, Spot }
 
 // A grain on the surface, which a jet threw from the joint at `origin` at the time `thrown_at`.
@@ -62,6 +62,17 @@ pub fn Pavement.wobbly_count(self) -> Int {
   @slabs.count(place => place is some(found) and found.is_wobbly())
 }
 
+// Every slab, every heap and every grain on the surface is just where it was.
+pub spec fn only_water_differs(now: Pavement, before: Pavement) -> Bool {
+  now.gap == before.gap
+    and now.sand == before.sand
+    and identical(now.surface, before.surface)
+    and every cell in 0..cell_count {
+      now.slabs[cell]?.id == before.slabs[cell]?.id
+        and now.slabs[cell]?.heaps == before.slabs[cell]?.heaps
+    }
+}
+
 // Stands the weights on a slab. If that tips it, this takes water from under it, and returns the
 // jets in which that water comes up.
 pub fn Pavement.squeeze(edit self, cell: Cell, weights: [Weight], edit rng: Rng) -> List<Jet> {
@@ -73,7 +84,8 @@ pub fn Pavement.squeeze(edit self, cell: Cell, weights: [Weight], edit rng: Rng)
     @slabs[cell] is some(after) and before.water - after.water == result.sum(jet => Int(jet.drops))
   }
 
-  claim @sand == old @sand and @surface.size == old @surface.size
+  claim every other in 0..cell_count { other == cell or @slabs[other] == (old @slabs)[other] }
+  claim only_water_differs(self, old self)
 
   pressed = @slabs[cell] else return []
   load = balance.load_of(weights)
@@ -86,7 +98,7 @@ pub fn Pavement.squeeze(edit self, cell: Cell, weights: [Weight], edit rng: Rng)
 
 // A drop soaks back from the wet ground into every slab's hollows, if they have room.
 pub fn Pavement.seep(edit self) {
-  claim @sand == old @sand and @surface.size == old @surface.size
+  claim only_water_differs(self, old self)
 
   for cell in 0..cell_count { @seep_under(cell) }
 }
@@ -97,7 +109,30 @@ fn Pavement.seep_under(edit self, cell: Cell) {
 
 // A jet carries grains up from beside its joint, and scatters them around it.
 pub fn Pavement.scour(edit self, jet: Jet, time: F64, edit rng: Rng) {
-  claim @sand == old @sand and @surface.size >= old @surface.size
+  claim @sand == old @sand and @gap == old @gap
+  claim every cell in 0..cell_count {
+    @slabs[cell]?.id == (old @slabs)[cell]?.id and @slabs[cell]?.water == (old @slabs)[cell]?.water
+  }
+
+  // No heap grows, and only those that line the jet's own joint shrink.
+  claim every cell in 0..cell_count {
+    every spot: Spot {
+      heap_at(@slabs, cell, spot) <= heap_at(old @slabs, cell, spot)
+        and (jets.lines_joint(jet.outlet, cell, spot)
+          or heap_at(@slabs, cell, spot) == heap_at(old @slabs, cell, spot))
+    }
+  }
+
+  // It takes a grain for every six drops, unless the joint runs out of sand first.
+  claim old @surface.size <= @surface.size <= old @surface.size + jet.drops / 6
+  claim @surface.size == old @surface.size + jet.drops / 6
+    or jets.is_washed_clean(@slabs, jet.outlet)
+
+  // The grains that were already on the surface stay put, and the new ones land near the joint.
+  claim every i, grain in old @surface { identical(@surface[i], grain) }
+  claim every i in old @surface.size..@surface.size {
+    jets.is_near(@surface[i].at, jet.outlet.position())
+  }
 
   for _ in 0..jet.grains() {
     (cell, spot) = jets.heap_to_scour(@slabs, jet.outlet) else return

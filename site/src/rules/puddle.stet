@@ -6,6 +6,11 @@ import ./slab { Slab, Spot }
 // What's in each cell.
 pub type Layout = List<Slab?> where it.size == cell_count
 
+// The gap has no heaps.
+pub spec fn heap_at(layout: Layout, cell: Cell, spot: Spot) -> Int {
+  if layout[cell] is some(found) { found.heaps[Int(spot)] } else { 0 }
+}
+
 pub fn is_hollow(layout: Layout, cell: Cell, spot: Spot) -> Bool {
   layout[cell] is some(found) and found.is_hollow(spot)
 }
