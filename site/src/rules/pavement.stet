@@ -155,7 +155,24 @@ fn Pavement.wash_out(edit self, cell: Cell, spot: Spot, take grain: Grain) {
 pub fn Pavement.slide(edit self, cell: Cell) -> Bool {
   claim result == (grid.steps_between(cell, old @gap) == 1)
   claim if result {
-    @gap == cell and @slabs[old @gap]?.id == (old @slabs)[cell]?.id
+    @gap == cell
+      and old @slabs[cell] is some(before)
+      and @slabs[old @gap] is some(after)
+      and is_packed_with(after, before, grains_in(old @surface, old @gap))
+  }
+
+  // The grains on top of it ride along, and those on other slabs stay where they are.
+  claim if result {
+    every point: Point {
+      if grid.cell_at(point) == cell {
+        grains_at(@surface, point) == 0
+          and grains_at(@surface, point.minus(grid.center_of(cell)).plus(grid.center_of(old @gap)))
+            >= grains_at(old @surface, point)
+      } else {
+        grid.cell_at(point) == old @gap
+          or grains_at(@surface, point) == grains_at(old @surface, point)
+      }
+    }
   }
 
   claim if not result { identical(self, old self) }
@@ -174,11 +191,34 @@ pub fn Pavement.slide(edit self, cell: Cell) -> Bool {
   true
 }
 
+// It's the same slab, with the same water and no heap lower, and it took all the sand that would
+// fit.
+pub spec fn is_packed_with(after: Slab, before: Slab, grains: Int) -> Bool {
+  after.id == before.id
+    and after.water == before.water
+    and after.grains() == min(before.grains() + grains, 9 * slab.full_heap)
+    and every spot: Spot { after.heap(spot) >= before.heap(spot) }
+}
+
+pub spec fn grains_in(surface: [Grain], cell: Cell) -> Int {
+  surface.count(grain => grid.cell_at(grain.at) == cell)
+}
+
+pub spec fn grains_at(surface: [Grain], point: Point) -> Int {
+  surface.count(grain => grain.at == point)
+}
+
 fn pack(edit packed: Slab, edit surface: List<Grain>, cell: Cell) {
   claim packed.grains() + surface.size == old packed.grains() + old surface.size
-  claim packed.id == old packed.id
+  claim is_packed_with(packed, old packed, grains_in(old surface, cell))
+  claim every point: Point {
+    grid.cell_at(point) == cell or grains_at(surface, point) == grains_at(old surface, point)
+  }
 
   while surface.find_last_where(grain => grid.cell_at(grain.at) == cell) is some(index) {
+    invariant packed.grains() + grains_in(surface, cell)
+      == old packed.grains() + grains_in(old surface, cell)
+
     spot = packed.neediest_spot() else return
     _ = surface.swap_remove(index)
     packed.heaps[Int(spot)] += 1
@@ -212,6 +252,11 @@ pub const broom_reach = 260.0
 // It passes over any that have dropped into the gap.
 pub fn Pavement.sweep(edit self, from: Point, to: Point) {
   claim @slabs == old @slabs and @surface.size == old @surface.size and @sand == old @sand
+  claim every i, grain in old @surface {
+    if grid.cell_at(grain.at) == @gap or grain.at.minus(from).length() > broom_reach {
+      identical(@surface[i], grain)
+    }
+  }
 
   gap = @gap
   for edit grain in @surface {

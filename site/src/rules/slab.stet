@@ -66,6 +66,7 @@ pub fn Slab.is_wobbly(self) -> Bool { @shortfall() > 0 }
 // Where a grain does the most good: under a corner that's nearly up, or else on the lowest heap.
 pub fn Slab.neediest_spot(self) -> Spot? {
   claim if result is some(spot) { @heap(spot) < full_heap }
+  claim if result is none { @grains() == 9 * full_heap }
 
   corners = Spot.all.filter(spot => spot.is_corner() and @is_hollow(spot))
   if corners.max_by(spot => @heap(spot)) is some(corner) { return corner }
