@@ -23,10 +23,14 @@ pub fn column_of(cell: Cell) -> Int { cell % columns }
 pub fn row_of(cell: Cell) -> Int { cell / columns }
 
 pub fn steps_between(a: Cell, b: Cell) -> Int {
+  claim (result == 1) == Side.all.any(side => neighbor(a, side) == b)
+
   (column_of(a) - column_of(b)).abs() + (row_of(a) - row_of(b)).abs()
 }
 
 pub fn center_of(cell: Cell) -> Point {
+  claim result.x == 600 * (cell % 7) + 300 and result.y == 600 * (cell / 7) + 300
+
   Point { x: column_of(cell) * pitch + pitch / 2, y: row_of(cell) * pitch + pitch / 2 }
 }
 

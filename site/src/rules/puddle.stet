@@ -12,6 +12,8 @@ pub spec fn heap_at(layout: Layout, cell: Cell, spot: Spot) -> Int {
 }
 
 pub fn is_hollow(layout: Layout, cell: Cell, spot: Spot) -> Bool {
+  claim result == (layout[cell] is not none and heap_at(layout, cell, spot) < 12)
+
   layout[cell] is some(found) and found.is_hollow(spot)
 }
 
@@ -38,6 +40,7 @@ spec fn are_linked(layout: Layout, a: Cell, b: Cell) -> Bool {
 
 fn flows_to(layout: Layout, from: Cell, side: Side) -> Cell? {
   claim if result is some(to) { are_linked(layout, from, to) }
+  claim if grid.neighbor(from, side) is some(to) and are_linked(layout, from, to) { result == to }
 
   to = try grid.neighbor(from, side)
   if is_open(layout, from, side, to) { to } else { none }
@@ -54,9 +57,15 @@ spec fn is_passable(layout: Layout, source: Cell, route: Route) -> Bool {
 pub fn routes_from(layout: Layout, source: Cell) -> List<Route> {
   claim every route in result { is_passable(layout, source, route) }
 
+  // It's the whole puddle: it has the source, and there's nowhere else for the water to go.
+  claim reaches(result, source)
+  claim every route in result { is_explored(layout, result, end_of(route)) }
+
   var routes: List<Route> = [[source]]
   var done = 0
   while done < routes.size {
+    invariant every i in 0..done { is_explored(layout, routes, end_of(routes[i])) }
+
     route = copy routes[done]
     for side in Side.all {
       next = flows_to(layout, end_of(route), side) else continue
@@ -67,6 +76,18 @@ pub fn routes_from(layout: Layout, source: Cell) -> List<Route> {
   }
 
   routes
+}
+
+spec fn reaches(routes: [Route], cell: Cell) -> Bool {
+  any route in routes { end_of(route) == cell }
+}
+
+spec fn is_explored(layout: Layout, routes: [Route], cell: Cell) -> Bool {
+  every side: Side {
+    if grid.neighbor(cell, side) is some(next) and are_linked(layout, cell, next) {
+      reaches(routes, next)
+    }
+  }
 }
 
 pub fn end_of(route: Route) -> Cell { route[route.size - 1] }
@@ -80,6 +101,8 @@ pub fn Outlet.cell(self) -> Cell { end_of(@route) }
 pub fn Outlet.distance(self) -> Int { @route.size - 1 }
 
 pub fn Outlet.position(self) -> Point {
+  claim result == on_joint(self)
+
   (heap, half) = (@spot.offset(), grid.pitch / 2)
   edge = if @side.dx == 0 {
     Point { ..heap, y: @side.dy * half }
@@ -90,13 +113,41 @@ pub fn Outlet.position(self) -> Point {
   grid.center_of(@cell()).plus(edge)
 }
 
-pub spec fn is_connected(layout: Layout, source: Cell, outlet: Outlet) -> Bool {
-  is_passable(layout, source, outlet.route)
-    and outlet.spot.is_along(outlet.side)
-    and is_hollow(layout, outlet.cell(), outlet.spot)
+// The point on the outlet's side of its cell that's straight out from its heap.
+spec fn on_joint(outlet: Outlet) -> Point {
+  (west, north) = (600 * column_of(outlet.cell()), 600 * row_of(outlet.cell()))
+  (x, y) = (west + 300 + 180 * outlet.spot.dx, north + 300 + 180 * outlet.spot.dy)
+  match outlet.side {
+    :north => Point { x, y: north }
+    :east => Point { x: west + 600, y }
+    :south => Point { x, y: north + 600 }
+    :west => Point { x: west, y }
+  }
 }
 
-// Every outlet of the puddle. The side of a slab that faces the gap isn't a joint, so it has none.
+// The side of a slab that faces the gap isn't a joint, so it has no outlet.
+spec fn is_outlet(layout: Layout, cell: Cell, side: Side, spot: Spot) -> Bool {
+  spot.is_along(side)
+    and is_hollow(layout, cell, spot)
+    and not (grid.neighbor(cell, side) is some(next) and layout[next] is none)
+}
+
+pub spec fn is_connected(layout: Layout, source: Cell, outlet: Outlet) -> Bool {
+  is_passable(layout, source, outlet.route)
+    and is_outlet(layout, outlet.cell(), outlet.side, outlet.spot)
+}
+
+// Water never comes up through the face of a slab, or anywhere but right beside a hollow.
+pub proof fn water_comes_up_in_a_crack(layout: Layout, source: Cell, outlet: Outlet) {
+  require is_connected(layout, source, outlet)
+
+  spec at = outlet.position()
+  spec hollow = grid.center_of(outlet.cell()).plus(outlet.spot.offset())
+  claim at.x % grid.pitch == 0 or at.y % grid.pitch == 0
+  claim (at.x - hollow.x).abs() + (at.y - hollow.y).abs() == 120
+}
+
+// Every outlet of the puddle.
 pub fn outlets(layout: Layout, source: Cell) -> List<Outlet> {
   claim every outlet in result { is_connected(layout, source, outlet) }
 
