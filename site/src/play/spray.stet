@@ -1,6 +1,8 @@
 // The water above ground, from the moment that it leaves a joint until it has dried.
 import math { pi, tau }
 import random { Rng }
+import ../rules/jets { Jet }
+import ../rules/puddle { Outlet }
 import ./vector { Vector }
 
 // Gravity is weaker than life, so that a jet hangs in the air long enough to enjoy.
@@ -9,7 +11,7 @@ pub const drying_seconds = 8.0
 const squirt_seconds = 0.5
 const most_splashes = 500
 
-pub data Fountain { at: Vector, velocity: Vector, width: F64, age: F64 = 0.0 }
+pub data Fountain { outlet: Outlet, at: Vector, velocity: Vector, width: F64, age: F64 = 0.0 }
 pub data Droplet { at: Vector, velocity: Vector, size: F64 }
 pub data Splash { at: Vector, size: F64, age: F64 = 0.0 }
 
@@ -24,20 +26,32 @@ pub type Spray {
   pub readonly droplets: List<Droplet> = [],
   pub readonly splashes: List<Splash> = [],
 }
+  // A fountain stands on its outlet for as long as it runs.
+  claim every fountain in @fountains {
+    identical(fountain.at, Vector.at(fountain.outlet.position()))
+  }
 
 pub fn Spray.new() -> Spray { Spray {} }
 
-pub fn Spray.squirt(edit self, at: Vector, drops: Int, edit rng: Rng) {
+pub fn Spray.squirt(edit self, jet: Jet, edit rng: Rng) {
+  claim @fountains.map(fountain => fountain.outlet)
+    == old @fountains.map(fountain => fountain.outlet) + [jet.outlet]
+
+  (outlet, at, drops) = (jet.outlet, Vector.at(jet.outlet.position()), jet.drops)
   height = (240.0 + 26.0 * F64(drops)) * (0.8 + 0.4 * rng.float())
   lean = Vector.heading(rng.float() * tau) * (120.0 + 260.0 * rng.float())
   velocity = lean.raised((2.0 * gravity * height).sqrt())
-  @fountains.push(Fountain { at, velocity, width: 14.0 + 1.25 * F64(drops) })
+  @fountains.push(Fountain { outlet, at, velocity, width: 14.0 + 1.25 * F64(drops) })
   @splashes.push(Splash { at, size: 70.0 + 3.0 * F64(drops) })
 }
 
 pub fn Spray.cut_off(edit self) { @fountains.clear() }
 
 pub fn Spray.advance(edit self, seconds: F64, edit rng: Rng) {
+  claim every fountain in @fountains {
+    any earlier in old @fountains { earlier.outlet == fountain.outlet }
+  }
+
   for edit fountain in @fountains {
     thrown = fountain.thrown()
     fountain.age += seconds

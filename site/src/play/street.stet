@@ -4,6 +4,7 @@ import ../rules/balance { Weight }
 import ../rules/grid { Cell, Point, cell_count }
 import ../rules/jets { Jet }
 import ../rules/pavement { Pavement }
+import ../rules/puddle { Layout, Outlet }
 import ../rules/slab { Slab }
 import ./birds { Duck, Pigeon }
 import ./boot { Boot }
@@ -51,6 +52,13 @@ pub type Street {
   pub readonly duck: Duck,
   happenings: List<Happening> = [],
   rng: Rng = random.new(7),
+}
+  // Water that's on its way, or in the air, has an open route back to the slab that pumped it.
+  claim every surge in @surges { is_fed(@pavement.slabs, surge.jet.outlet) }
+  claim every fountain in @spray.fountains { is_fed(@pavement.slabs, fountain.outlet) }
+
+spec fn is_fed(layout: Layout, outlet: Outlet) -> Bool {
+  puddle.is_connected(layout, outlet.route[0], outlet)
 }
 
 pub fn Street.new(take pavement: Pavement) -> Street {
@@ -215,9 +223,10 @@ fn Street.advance_surges(edit self, seconds: F64) {
 }
 
 fn Street.erupt(edit self, jet: Jet) {
+  proved require is_fed(@pavement.slabs, jet.outlet)
+
   @pavement.scour(jet, @time, edit @rng)
-  joint = Vector.at(jet.outlet.position())
-  @spray.squirt(joint, jet.drops, edit @rng)
+  @spray.squirt(jet, edit @rng)
   @happenings.push(:squirted(jet))
-  if @pigeon.soak(joint) { @happenings.push(:soaked_pigeon) }
+  if @pigeon.soak(Vector.at(jet.outlet.position())) { @happenings.push(:soaked_pigeon) }
 }

@@ -11,6 +11,11 @@ fn tap(edit street: Street, at: Vector) {
   street.release()
 }
 
+fn push(edit street: Street, cell: Cell) {
+  street.pick_up(:slide)
+  tap(edit street, Vector.at(grid.center_of(cell)))
+}
+
 fn jets_in(happenings: [Happening]) -> List<Jet> {
   happenings.filter_map(happening => if happening is :squirted(jet) { some(jet) } else { none })
 }
@@ -92,6 +97,21 @@ test "water doesn't come up beyond a slab that has been slid out of its way" {
   street.pick_up(:slide)
   tap(edit street, Vector { x: 2700.0, y: 900.0 })
   expect jets_in(street.advance(2.0)).is_empty()
+}
+
+test "a fountain stops when a slide cuts its joint off from the puddle" {
+  var street = Street(channel())
+  push(edit street, 13)
+  street.pick_up(:boot)
+  tap(edit street, loose_edge)
+  _ = street.advance(0.55)
+  expect street.spray.fountains.any(fountain => fountain.at.x >= 1800.0)
+
+  // This opens the gap in cell 8, right across the channel.
+  push(edit street, 8)
+  expect street.pavement.gap == 8 and street.spray.fountains.is_empty()
+  _ = street.advance(2.0)
+  expect street.spray.droplets.is_empty()
 }
 
 test "a slab can't be slid from under the cart" {

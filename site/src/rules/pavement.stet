@@ -85,7 +85,7 @@ pub fn Pavement.squeeze(edit self, cell: Cell, weights: [Weight], edit rng: Rng)
   }
 
   claim every other in 0..cell_count { other == cell or @slabs[other] == (old @slabs)[other] }
-  claim only_water_differs(self, old self)
+  claim only_water_differs(self, old self) and puddle.is_worn_from(@slabs, old @slabs)
 
   pressed = @slabs[cell] else return []
   load = balance.load_of(weights)
@@ -98,7 +98,7 @@ pub fn Pavement.squeeze(edit self, cell: Cell, weights: [Weight], edit rng: Rng)
 
 // A drop soaks back from the wet ground into every slab's hollows, if they have room.
 pub fn Pavement.seep(edit self) {
-  claim only_water_differs(self, old self)
+  claim only_water_differs(self, old self) and puddle.is_worn_from(@slabs, old @slabs)
 
   for cell in 0..cell_count { @seep_under(cell) }
 }
@@ -115,11 +115,11 @@ pub fn Pavement.scour(edit self, jet: Jet, time: F64, edit rng: Rng) {
   }
 
   // No heap grows, and only those that line the jet's own joint shrink.
+  claim puddle.is_worn_from(@slabs, old @slabs)
   claim every cell in 0..cell_count {
     every spot: Spot {
-      heap_at(@slabs, cell, spot) <= heap_at(old @slabs, cell, spot)
-        and (jets.lines_joint(jet.outlet, cell, spot)
-          or heap_at(@slabs, cell, spot) == heap_at(old @slabs, cell, spot))
+      jets.lines_joint(jet.outlet, cell, spot)
+        or heap_at(@slabs, cell, spot) == heap_at(old @slabs, cell, spot)
     }
   }
 

@@ -137,6 +137,23 @@ pub spec fn is_connected(layout: Layout, source: Cell, outlet: Outlet) -> Bool {
     and is_outlet(layout, outlet.cell(), outlet.side, outlet.spot)
 }
 
+// The gap is where it was, and no heap is higher.
+pub spec fn is_worn_from(now: Layout, before: Layout) -> Bool {
+  every cell in 0..cell_count {
+    (now[cell] is none) == (before[cell] is none)
+      and every spot: Spot { heap_at(now, cell, spot) <= heap_at(before, cell, spot) }
+  }
+}
+
+// Wear only opens channels, so a joint that was connected still is.
+pub proof fn wear_cuts_nothing_off(now: Layout, before: Layout, source: Cell, outlet: Outlet) {
+  about is_worn_from(now, before), is_connected(before, source, outlet)
+
+  require is_worn_from(now, before) and is_connected(before, source, outlet)
+
+  claim is_connected(now, source, outlet)
+}
+
 // Water never comes up through the face of a slab, or anywhere but right beside a hollow.
 pub proof fn water_comes_up_in_a_crack(layout: Layout, source: Cell, outlet: Outlet) {
   require is_connected(layout, source, outlet)
