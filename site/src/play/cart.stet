@@ -24,6 +24,8 @@ pub fn Cart.send_to(edit self, goal: Vector) { @goal = clear_of_edges(goal) }
 
 // Front left, front right, rear right and rear left.
 pub fn Cart.wheels(self) -> List<Vector> {
+  claim result.size == 4
+
   right = Vector { x: -@forward().y, y: @forward().x } * half_track
   [@front - right, @front + right, @rear + right, @rear - right]
 }

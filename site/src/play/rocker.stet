@@ -46,6 +46,8 @@ pub type Rocker {
   lift_speed: F64 = 0.0,
   last_stroke: Tilt? = none,
 }
+  // A slab that has no hinge is always heading back to level.
+  claim if @hinge is none { identical(@aim, Tilt {}) }
 
 pub fn Rocker.new(shift: Vector = Vector {}) -> Rocker { Rocker { shift } }
 
@@ -58,7 +60,8 @@ pub fn Rocker.height_at(self, offset: Vector) -> F64 {
 pub fn Rocker.bear(edit self, supports: [Point], weights: [Weight]) -> Bool {
   claim @load == balance.load_of(weights)
   claim if @hinge is some(hinge) { balance.separates(hinge, supports, @load) }
-  claim if @hinge is none { identical(@aim, Tilt {}) and not result }
+  claim @hinge == balance.tip(supports, @load)
+  claim if @hinge is none { not result }
 
   @load = balance.load_of(weights)
   @hinge = balance.tip(supports, @load)
@@ -76,12 +79,23 @@ pub fn Rocker.bear(edit self, supports: [Point], weights: [Weight]) -> Bool {
 
 // Water that's forced under the slab tosses it up.
 pub fn Rocker.heave(edit self, drops: Int) {
+  claim identical(self, Rocker { ..old self, lift_speed: @lift_speed })
+
   peak = 22.0 + F64(drops)
   @lift_speed = max(@lift_speed, (2.0 * sinking_rate * max(peak - @lift, 0.0)).sqrt())
 }
 
 // Moves on by a short step. If the slab knocks against its bed, this returns how fast it was going.
 pub fn Rocker.advance(edit self, seconds: F64) -> F64? {
+  claim @load == old @load and @hinge == old @hinge
+
+  // One that lies level and still doesn't stir until it has a hinge.
+  claim if @hinge is none
+      and identical(old @tilt, Tilt {})
+      and identical(old @tilt_speed, Tilt {}) {
+    identical(@tilt, Tilt {}) and identical(@tilt_speed, Tilt {})
+  }
+
   @shift = @shift.toward(Vector {}, sliding_speed * seconds)
   @lift = max(@lift + @lift_speed * seconds, 0.0)
   @lift_speed = if @lift > 0.0 { @lift_speed - sinking_rate * seconds } else { 0.0 }

@@ -56,9 +56,48 @@ pub type Street {
   // Water that's on its way, or in the air, has an open route back to the slab that pumped it.
   claim every surge in @surges { is_fed(@pavement.slabs, surge.jet.outlet) }
   claim every fountain in @spray.fountains { is_fed(@pavement.slabs, fountain.outlet) }
+  // A slab has a hinge only while its load is outside the supports that it has now.
+  claim @rockers.size == cell_count
+  claim every cell in 0..cell_count {
+    if @rockers[cell].hinge is some(hinge) {
+      @pavement.slabs[cell] is some(found)
+        and balance.separates(hinge, found.supports(), @rockers[cell].load)
+    }
+  }
 
 spec fn is_fed(layout: Layout, outlet: Outlet) -> Bool {
   puddle.is_connected(layout, outlet.route[0], outlet)
+}
+
+// Each of the cart's four wheels bears 45 kg, and the boot 70 while it's down. Nothing else counts.
+spec fn standing(street: Street) -> [Weight] {
+  wheels = street.cart.wheels().map(wheel => Weight { at: wheel.point(), kilograms: 45 })
+  wheels
+    + if street.boot.is_down() { [Weight { at: street.hand.point(), kilograms: 70 }] } else { [] }
+}
+
+// The load is where the slab in this cell balances, with just those weights that are in the cell.
+spec fn is_load_in(cell: Cell, load: Point, weights: [Weight]) -> Bool {
+  opaque
+  own = weights
+    .filter(weight => grid.cell_at(weight.at) == cell)
+    .map(weight => Weight { ..weight, at: weight.at.minus(grid.center_of(cell)) })
+  balance.is_balance_point(load, own)
+}
+
+spec fn is_weighed(street: Street, cell: Cell, weights: [Weight]) -> Bool {
+  cell == street.pavement.gap or is_load_in(cell, street.rockers[cell].load, weights)
+}
+
+spec fn is_all_weighed(street: Street) -> Bool {
+  every cell in 0..cell_count { is_weighed(street, cell, standing(street)) }
+}
+
+// The boot, the cart and the gap haven't moved, and the crew has brought no more sand.
+spec fn stands_as(now: Street, before: Street) -> Bool {
+  identical((now.cart, now.boot, now.hand), (before.cart, before.boot, before.hand))
+    and now.pavement.gap == before.pavement.gap
+    and now.pavement.sand == before.pavement.sand
 }
 
 pub fn Street.new(take pavement: Pavement) -> Street {
@@ -150,12 +189,24 @@ fn Street.slide(edit self, cell: Cell) {
 
 // Lets time pass, and returns all that has happened since the last call.
 pub fn Street.advance(edit self, seconds: F64) -> List<Happening> {
+  claim if 1e-9 <= seconds <= 1e9 { is_all_weighed(self) }
+  claim @pavement.sand == old @pavement.sand and @pavement.gap == old @pavement.gap
+
   steps = (seconds / longest_step).ceil()
-  for _ in 0..steps.to_int_clamped() { @step(seconds / steps) }
+  prove if 1e-9 <= seconds <= 1e9 { steps.to_int_clamped() > 0 }
+  for done in 0..steps.to_int_clamped() {
+    invariant done == 0 or is_all_weighed(self)
+
+    @step(seconds / steps)
+  }
+
   replace(edit @happenings, [])
 }
 
 fn Street.step(edit self, seconds: F64) {
+  claim is_all_weighed(self)
+  claim @pavement.sand == old @pavement.sand and @pavement.gap == old @pavement.gap
+
   seeps_before = (@time * seeps_a_second).floor()
   @time += seconds
   if (@time * seeps_a_second).floor() > seeps_before { @pavement.seep() }
@@ -165,6 +216,8 @@ fn Street.step(edit self, seconds: F64) {
   @cart.advance(seconds)
   weights = @weights()
   for cell in 0..cell_count {
+    invariant every done in 0..cell { is_weighed(self, done, weights) }
+
     @load_slab(cell, weights)
     if @rockers[cell].advance(seconds) is some(speed) { @happenings.push(:knocked(cell, speed)) }
   }
@@ -185,6 +238,8 @@ fn Street.explain_dud(edit self) {
 
 // All that's standing on the sidewalk, measured from its corner.
 fn Street.weights(self) -> List<Weight> {
+  claim result == standing(self)
+
   var weights = @cart.wheels().map(at => Weight { at: at.point(), kilograms: cart.wheel_kilograms })
   if @boot.is_down() {
     weights.push(Weight { at: @hand.point(), kilograms: boot.kilograms })
@@ -194,6 +249,11 @@ fn Street.weights(self) -> List<Weight> {
 }
 
 fn Street.load_slab(edit self, cell: Cell, all_weights: [Weight]) {
+  claim is_weighed(self, cell, all_weights) and stands_as(self, old self)
+  claim every other in 0..cell_count {
+    other == cell or identical(@rockers[other], (old @rockers)[other])
+  }
+
   weights = all_weights
     .filter(weight => grid.cell_at(weight.at) == cell)
     .map(weight => Weight { ..weight, at: weight.at.minus(grid.center_of(cell)) })
@@ -209,6 +269,9 @@ fn Street.load_slab(edit self, cell: Cell, all_weights: [Weight]) {
 
 // A surge lifts each slab that it passes under, and then comes up through its joint.
 fn Street.advance_surges(edit self, seconds: F64) {
+  claim stands_as(self, old self) and puddle.is_worn_from(@pavement.slabs, old @pavement.slabs)
+  claim every cell in 0..cell_count { @rockers[cell].load == (old @rockers)[cell].load }
+
   for surge in replace(edit @surges, []) {
     route = surge.jet.outlet.route
     progress = surge.progress + surge_slabs_a_second * seconds
@@ -224,6 +287,8 @@ fn Street.advance_surges(edit self, seconds: F64) {
 
 fn Street.erupt(edit self, jet: Jet) {
   proved require is_fed(@pavement.slabs, jet.outlet)
+  claim stands_as(self, old self) and puddle.is_worn_from(@pavement.slabs, old @pavement.slabs)
+  claim identical(@rockers, old @rockers)
 
   @pavement.scour(jet, @time, edit @rng)
   @spray.squirt(jet, edit @rng)

@@ -67,6 +67,47 @@ test "the cart's wheels pump the slabs that they cross" {
   expect Set.of(sources).size >= 4 and sources.all(cell => 7 <= cell <= 20)
 }
 
+fn park(edit street: Street, at: Vector) {
+  street.pick_up(:cart)
+  tap(edit street, at)
+  while street.cart.goal is not none { _ = street.advance(0.1) }
+}
+
+// Each slab whose load isn't at its middle, with how far east and south of that it is.
+fn loads(street: Street) -> List<(Int, Int, Int)> {
+  List
+    .filled_by(cell_count, cell => (cell, street.rockers[cell].load.x, street.rockers[cell].load.y))
+    .filter(((_, x, y)) => x != 0 or y != 0)
+}
+
+// The wheels stop at x = 3300 and 3800, and y = 1060 and 1440. One wheel is 45 of a slab's 75 kg.
+test "each wheel loads its own slab, and the boot adds to that only while it's down" {
+  var street = Street(channel())
+  park(edit street, Vector { x: 3800.0, y: 1250.0 })
+  parked: List<(Int, Int, Int)> = [(12, 0, 96), (13, -60, 96), (19, 0, -36), (20, -60, -36)]
+  expect loads(street) == parked
+
+  street.pick_up(:boot)
+  street.point_at(Vector { x: 4100.0, y: 700.0 })
+  _ = street.advance(0.1)
+  expect loads(street) == parked
+  street.press()
+  _ = street.advance(0.3)
+  expect loads(street) == [(12, 0, 96), (13, 65, -46), (19, 0, -36), (20, -60, -36)]
+  street.release()
+  _ = street.advance(0.1)
+  expect loads(street) == parked
+}
+
+test "nothing but the boot weighs on the slab that's pressed" {
+  var street = Street(channel())
+  street.pick_up(each(Tool.slide, Tool.broom))
+  street.point_at(loose_edge)
+  street.press()
+  _ = street.advance(0.5)
+  expect street.rockers.all(rocker => rocker == Rocker())
+}
+
 test "changing tools in the middle of a step lifts the boot, and doesn't move the cart" {
   var street = Street(channel())
   street.point_at(loose_edge)
