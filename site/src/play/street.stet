@@ -116,6 +116,8 @@ pub fn Street.cell_in_hand(self) -> Cell {
 }
 
 pub fn Street.point_at(edit self, at: Vector) {
+  claim @pavement.slabs == old @pavement.slabs and @pavement.sand == old @pavement.sand
+
   goal = Vector.at(grid.nearest_on_sidewalk(at.point()))
   if @is_pressing and @tool == :broom { @sweep_to(goal) }
   @hand = goal
@@ -130,6 +132,15 @@ pub fn Street.pick_up(edit self, tool: Tool) {
 }
 
 pub fn Street.press(edit self) {
+  // No slab is ever pulled from under a wheel, or pushed onto one that's in the gap.
+  claim every wheel in old @cart.wheels() {
+    if grid.cell_at(wheel.point()) is some(cell) {
+      @pavement.slabs[cell] == (old @pavement.slabs)[cell]
+    }
+  }
+
+  claim @pavement.sand == old @pavement.sand
+
   @is_pressing = true
   match @tool {
     :boot => @stamp()
@@ -159,6 +170,24 @@ fn Street.sweep_to(edit self, goal: Vector) {
 }
 
 fn Street.push_slabs(edit self) {
+  spec pushed = old @cell_in_hand()
+  spec was_gap = old @pavement.gap
+  spec is_blocked = any wheel in old @cart.wheels() {
+    grid.cell_at(wheel.point()) is some(cell) and grid.is_in_line(cell, was_gap, pushed)
+  }
+
+  claim if grid.is_in_line(pushed, was_gap, pushed) and not is_blocked {
+    @pavement.gap == pushed
+  } else {
+    identical(@pavement, old @pavement)
+  }
+
+  claim every cell in 0..cell_count {
+    grid.is_in_line(cell, was_gap, pushed) or @pavement.slabs[cell] == (old @pavement.slabs)[cell]
+  }
+
+  claim @pavement.sand == old @pavement.sand
+
   (line, gap) = (@pavement.slabs_to_gap(@cell_in_hand()), @pavement.gap)
   under_wheels = @cart.wheels().filter_map(wheel => grid.cell_at(wheel.point()))
   if line.is_empty() {
@@ -173,6 +202,14 @@ fn Street.push_slabs(edit self) {
 }
 
 fn Street.slide(edit self, cell: Cell) {
+  proved require grid.steps_between(cell, @pavement.gap) == 1
+  claim @pavement.gap == cell and @pavement.sand == old @pavement.sand
+  claim every other in 0..cell_count {
+    other == cell
+      or other == old @pavement.gap
+      or @pavement.slabs[other] == (old @pavement.slabs)[other]
+  }
+
   gap = @pavement.gap
   if not @pavement.slide(cell) {
     panic("each slab in the line is next to the gap in its turn")

@@ -165,6 +165,23 @@ test "a slab can't be slid from under the cart" {
   expect street.advance(0.0) == [:blocked_by_cart] and street.pavement.gap == 27
 }
 
+test "a slab can't be slid onto a wheel that's in the gap, though no wheel is on that slab" {
+  var street = Street(channel())
+  park(edit street, Vector { x: 3900.0, y: 2100.0 })
+  under_wheels = street.cart.wheels().filter_map(wheel => grid.cell_at(wheel.point()))
+  expect under_wheels.has(27) and not under_wheels.any(cell => cell == 20 or cell == 13)
+  _ = street.advance(2.0)
+  push(edit street, each(20, 13))
+  expect street.advance(0.0) == [:blocked_by_cart] and street.pavement.gap == 27
+}
+
+test "a wheel blocks only the slabs that would move" {
+  var street = Street(channel())
+  park(edit street, Vector { x: 3900.0, y: 900.0 })
+  push(edit street, 20)
+  expect street.pavement.gap == 20
+}
+
 test "one quick flick of the broom moves sand, but only while it's pressed" {
   var street = Street(channel())
   tap(edit street, loose_edge)

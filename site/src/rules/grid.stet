@@ -28,6 +28,12 @@ pub fn steps_between(a: Cell, b: Cell) -> Int {
   (column_of(a) - column_of(b)).abs() + (row_of(a) - row_of(b)).abs()
 }
 
+// The two ends share a row or a column, and the cell is one of them or lies between them.
+pub spec fn is_in_line(cell: Cell, a: Cell, b: Cell) -> Bool {
+  (row_of(a) == row_of(cell) == row_of(b) or column_of(a) == column_of(cell) == column_of(b))
+    and min(a, b) <= cell <= max(a, b)
+}
+
 pub fn center_of(cell: Cell) -> Point {
   claim result.x == 600 * (cell % 7) + 300 and result.y == 600 * (cell / 7) + 300
 

@@ -235,15 +235,45 @@ fn carry(edit surface: List<Grain>, from: Cell, to: Cell) {
 // The slabs that move when `cell` is pushed toward the gap, starting with the one next to it. There
 // are none unless the two share a row or a column.
 pub fn Pavement.slabs_to_gap(self, cell: Cell) -> List<Cell> {
-  for side in Side.all {
+  claim every other in 0..cell_count {
+    result.has(other) == (other != @gap and grid.is_in_line(other, @gap, cell))
+  }
+
+  claim result.is_empty() or result.last() == cell
+  claim every i, next in result {
+    grid.steps_between(next, if i == 0 { @gap } else { result[i - 1] }) == 1
+  }
+
+  for tried, side in Side.all {
+    invariant every earlier in Side.all[..tried] { steps_along(@gap, earlier, cell) <= 0 }
+
     var line = List<Cell>()
     while grid.neighbor(line.last() else @gap, side) is some(next) {
+      invariant line.is_empty() or steps_along(@gap, side, line[line.size - 1]) == line.size
+      invariant every other in 0..cell_count {
+        line.has(other) == (1 <= steps_along(@gap, side, other) <= line.size)
+      }
+
+      invariant not line.has(cell)
+
       line.push(next)
       if next == cell { return line }
     }
   }
 
   []
+}
+
+// How many steps toward one side lead from a cell to another. It isn't positive if none do.
+spec fn steps_along(from: Cell, side: Side, to: Cell) -> Int {
+  (east, south) = (grid.column_of(to) - grid.column_of(from), grid.row_of(to) - grid.row_of(from))
+  match side {
+    :north if east == 0 => -south
+    :east if south == 0 => east
+    :south if east == 0 => south
+    :west if south == 0 => -east
+    else => 0
+  }
 }
 
 pub const broom_reach = 260.0
