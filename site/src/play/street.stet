@@ -69,6 +69,24 @@ spec fn is_fed(layout: Layout, outlet: Outlet) -> Bool {
   puddle.is_connected(layout, outlet.route[0], outlet)
 }
 
+spec fn is_flowing(street: Street, outlet: Outlet) -> Bool {
+  (any surge in street.surges { surge.jet.outlet == outlet })
+    or any fountain in street.spray.fountains { fountain.outlet == outlet }
+}
+
+// Any water that has only just started to flow comes from under a slab that's tipped.
+spec fn is_only_pumped(now: Street, before: Street) -> Bool {
+  every outlet: Outlet {
+    if is_flowing(now, outlet) and not is_flowing(before, outlet) {
+      now.rockers[outlet.route[0]].hinge is not none
+    }
+  }
+}
+
+spec fn has_no_new_water(now: Street, before: Street) -> Bool {
+  every outlet: Outlet { not is_flowing(now, outlet) or is_flowing(before, outlet) }
+}
+
 // Each of the cart's four wheels bears 45 kg, and the boot 70 while it's down. Nothing else counts.
 spec fn standing(street: Street) -> [Weight] {
   wheels = street.cart.wheels().map(wheel => Weight { at: wheel.point(), kilograms: 45 })
@@ -117,6 +135,7 @@ pub fn Street.cell_in_hand(self) -> Cell {
 
 pub fn Street.point_at(edit self, at: Vector) {
   claim @pavement.slabs == old @pavement.slabs and @pavement.sand == old @pavement.sand
+  claim has_no_new_water(self, old self)
 
   goal = Vector.at(grid.nearest_on_sidewalk(at.point()))
   if @is_pressing and @tool == :broom { @sweep_to(goal) }
@@ -139,7 +158,7 @@ pub fn Street.press(edit self) {
     }
   }
 
-  claim @pavement.sand == old @pavement.sand
+  claim @pavement.sand == old @pavement.sand and has_no_new_water(self, old self)
 
   @is_pressing = true
   match @tool {
@@ -186,7 +205,7 @@ fn Street.push_slabs(edit self) {
     grid.is_in_line(cell, was_gap, pushed) or @pavement.slabs[cell] == (old @pavement.slabs)[cell]
   }
 
-  claim @pavement.sand == old @pavement.sand
+  claim @pavement.sand == old @pavement.sand and has_no_new_water(self, old self)
 
   (line, gap) = (@pavement.slabs_to_gap(@cell_in_hand()), @pavement.gap)
   under_wheels = @cart.wheels().filter_map(wheel => grid.cell_at(wheel.point()))
@@ -204,6 +223,7 @@ fn Street.push_slabs(edit self) {
 fn Street.slide(edit self, cell: Cell) {
   proved require grid.steps_between(cell, @pavement.gap) == 1
   claim @pavement.gap == cell and @pavement.sand == old @pavement.sand
+  claim @surges.is_empty() and @spray.fountains.is_empty()
   claim every other in 0..cell_count {
     other == cell
       or other == old @pavement.gap
@@ -241,7 +261,7 @@ pub fn Street.advance(edit self, seconds: F64) -> List<Happening> {
 }
 
 fn Street.step(edit self, seconds: F64) {
-  claim is_all_weighed(self)
+  claim is_all_weighed(self) and is_only_pumped(self, old self)
   claim @pavement.sand == old @pavement.sand and @pavement.gap == old @pavement.gap
 
   seeps_before = (@time * seeps_a_second).floor()
@@ -254,6 +274,11 @@ fn Street.step(edit self, seconds: F64) {
   weights = @weights()
   for cell in 0..cell_count {
     invariant every done in 0..cell { is_weighed(self, done, weights) }
+    invariant every outlet: Outlet {
+      if is_flowing(self, outlet) and not is_flowing(old self, outlet) {
+        outlet.route[0] < cell and @rockers[outlet.route[0]].hinge is not none
+      }
+    }
 
     @load_slab(cell, weights)
     if @rockers[cell].advance(seconds) is some(speed) { @happenings.push(:knocked(cell, speed)) }
@@ -261,6 +286,7 @@ fn Street.step(edit self, seconds: F64) {
 
   if @boot.is_down() and not was_down and @surges.size == surges_before { @explain_dud() }
   @advance_surges(seconds)
+  prove is_only_pumped(self, old self)
   @spray.advance(seconds, edit @rng)
   @duck.advance(seconds)
   @pigeon.advance(seconds, @pavement.gap, weights.map(weight => Vector.at(weight.at)))
@@ -287,6 +313,12 @@ fn Street.weights(self) -> List<Weight> {
 
 fn Street.load_slab(edit self, cell: Cell, all_weights: [Weight]) {
   claim is_weighed(self, cell, all_weights) and stands_as(self, old self)
+  claim every outlet: Outlet {
+    if is_flowing(self, outlet) and not is_flowing(old self, outlet) {
+      outlet.route[0] == cell and @rockers[cell].hinge is not none
+    }
+  }
+
   claim every other in 0..cell_count {
     other == cell or identical(@rockers[other], (old @rockers)[other])
   }
@@ -307,7 +339,11 @@ fn Street.load_slab(edit self, cell: Cell, all_weights: [Weight]) {
 // A surge lifts each slab that it passes under, and then comes up through its joint.
 fn Street.advance_surges(edit self, seconds: F64) {
   claim stands_as(self, old self) and puddle.is_worn_from(@pavement.slabs, old @pavement.slabs)
-  claim every cell in 0..cell_count { @rockers[cell].load == (old @rockers)[cell].load }
+  claim has_no_new_water(self, old self)
+  claim every cell in 0..cell_count {
+    @rockers[cell].load == (old @rockers)[cell].load
+      and @rockers[cell].hinge == (old @rockers)[cell].hinge
+  }
 
   for surge in replace(edit @surges, []) {
     route = surge.jet.outlet.route
@@ -326,6 +362,9 @@ fn Street.erupt(edit self, jet: Jet) {
   proved require is_fed(@pavement.slabs, jet.outlet)
   claim stands_as(self, old self) and puddle.is_worn_from(@pavement.slabs, old @pavement.slabs)
   claim identical(@rockers, old @rockers)
+  claim every outlet: Outlet {
+    is_flowing(self, outlet) == (outlet == jet.outlet or is_flowing(old self, outlet))
+  }
 
   @pavement.scour(jet, @time, edit @rng)
   @spray.squirt(jet, edit @rng)
