@@ -1,6 +1,7 @@
-import ../rules/fixtures { channel }
+import ../rules/fixtures { channel, is_surrounded }
 import ../rules/laying
 import ../rules/puddle
+import ./rocker { Tilt }
 
 // The west edge of slab 7, which tips that way.
 const loose_edge = Vector { x: 50.0, y: 900.0 }
@@ -196,9 +197,47 @@ test "one quick flick of the broom moves sand, but only while it's pressed" {
   expect street.pavement.surface[0].at.x > 3400
 }
 
+// The wheels are 190 mm to either side of each axle.
+fn plain_wheels(street: Street) -> List<Vector> {
+  (front, rear) = (street.cart.front, street.cart.rear)
+  across = Vector { x: front.y - rear.y, y: rear.x - front.x } * (190.0 / 500.0)
+  [front + across, front - across, rear + across, rear - across]
+}
+
+// Where a slab's load is, worked out without the street's list of weights or the rules' sums.
+fn plain_load(street: Street, cell: Int) -> Vector {
+  var feet = plain_wheels(street).map(wheel => (wheel, 45.0))
+  if street.boot.height == 0.0 { feet.push((street.hand, 70.0)) }
+
+  var moment = Vector {}, mass = 30.0
+  for (foot, kilograms) in feet {
+    (x, y) = (foot.x.round() - F64(cell % 7 * 600), foot.y.round() - F64(cell / 7 * 600))
+    if not (0.0 <= x < 600.0 and 0.0 <= y < 600.0) { continue }
+    moment += Vector { x: x - 300.0, y: y - 300.0 } * kilograms
+    mass += kilograms
+  }
+
+  moment / mass
+}
+
+// A jet may wear a support away just after a slab was weighed, so a level one is judged by the
+// supports that it had `before` this frame.
+fn expect_balanced(street: Street, before: Pavement) {
+  expect street.tool == :boot or not street.boot.is_down()
+  for cell, rocker in street.rockers {
+    supports = street.pavement.slabs[cell]?.supports() else continue
+    error = plain_load(street, cell) - Vector.at(rocker.load)
+    expect error.x.abs() < 1.0 and error.y.abs() < 1.0
+    if rocker.hinge is none {
+      expect before.slabs[cell] is some(found) and is_surrounded(rocker.load, found.supports())
+    } else {
+      expect not is_surrounded(rocker.load, supports)
+    }
+  }
+}
+
 type Move = point(x: u8, y: u8) | press | release | pick_up(Tool)
 
-// The proofs end at the rules' functions, so this checks what the street does with their answers.
 fn expect_rules_kept(street: Street, happenings: [Happening]) {
   layout = street.pavement.slabs
   for jet in jets_in(happenings) {
@@ -206,11 +245,23 @@ fn expect_rules_kept(street: Street, happenings: [Happening]) {
     expect joints.has(jet.outlet.position())
   }
 
+  for fountain in street.spray.fountains {
+    joints = puddle.outlets(layout, fountain.outlet.route[0]).map(outlet => outlet.position())
+    expect joints.has(fountain.at.point())
+  }
+
   for cell, rocker in street.rockers {
     if rocker.hinge is none { continue }
     expect street.weights().any(weight => grid.cell_at(weight.at) == cell)
     expect layout[cell] is some(found) and balance.tip(found.supports(), rocker.load) is not none
   }
+}
+
+fn play_frame(edit street: Street) {
+  before = copy street.pavement
+  happenings = street.advance(0.15)
+  expect_rules_kept(street, happenings)
+  expect_balanced(street, before)
 }
 
 test "the rules are kept however the tools are mixed" (seed: u8, moves: [Move; 24]) {
@@ -224,9 +275,46 @@ test "the rules are kept however the tools are mixed" (seed: u8, moves: [Move; 2
       :pick_up(tool) => street.pick_up(tool)
     }
 
-    happenings = street.advance(0.15)
-    expect_rules_kept(street, happenings)
+    play_frame(edit street)
   }
 
   expect street.pavement.buried() + street.pavement.surface.size == laying.lay(seed).sand
+}
+
+// Single presses and releases seldom get the cart far, or find a slab that's in line with the gap.
+type Turn = stamp(x: u8, y: u8) | drive(x: u8, y: u8) | push_in_row(u8) | push_in_column(u8) | wait
+
+test "the rules are kept with the cart on the move, and every slab comes to rest afterward" (
+  seed: u8,
+  turns: [Turn; 12],
+) {
+  set_time_limit(120s)
+  var street = Street(laying.lay(seed))
+  street.pick_up(:cart)
+  tap(edit street, Vector { x: 3000.0, y: 1500.0 })
+  for turn in turns {
+    gap = street.pavement.gap
+    match turn {
+      :stamp(x, y) | :drive(x, y) => {
+        street.pick_up(if turn is :stamp(_, _) { :boot } else { :cart })
+        tap(edit street, Vector { x: F64(Int(x) * 457 % 4200), y: F64(Int(y) * 331 % 2400) })
+      }
+      :push_in_row(column) => push(edit street, gap / 7 * 7 + column % 7)
+      :push_in_column(row) => push(edit street, row % 4 * 7 + gap % 7)
+      :wait => {}
+    }
+
+    for _ in 0..2 { play_frame(edit street) }
+  }
+
+  // A jet can wash a support from under the parked cart, which then pumps again.
+  park(edit street, street.cart.front)
+  parked_at = street.time
+  while not jets_in(street.advance(2.0)).is_empty() or not street.surges.is_empty() {
+    expect street.time < parked_at + 30.0
+  }
+
+  for rocker in street.rockers {
+    expect (rocker.tilt == Tilt {}) == (rocker.hinge is none) and rocker.lift == 0.0
+  }
 }

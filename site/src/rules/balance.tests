@@ -1,3 +1,5 @@
+import ./fixtures { is_surrounded }
+
 fn at(x: Int, y: Int) -> Point { Point { x, y } }
 
 const tripod = [at(-100, -100), at(100, -100), at(0, 100)]
@@ -33,30 +35,37 @@ test "a load beyond a corner turns the slab on that one support" {
   expect tip(tripod, at(10, 200)) == Hinge { pivot: at(0, 100), sinking: at(10, 100) }
 }
 
-fn turn(a: Point, b: Point, c: Point) -> Int {
-  (b.x - a.x) * (c.y - a.y) - (b.y - a.y) * (c.x - a.x)
-}
+// Each bit of `chosen` says whether one of the nine heaps is a support.
+fn supports_in(chosen: Int) -> List<Point> {
+  var supports = List<Point>()
+  for i in 0..9 {
+    if ((chosen >> i) & 1) == 1 { supports.push(at((i % 3 - 1) * 180, (i / 3 - 1) * 180)) }
+  }
 
-// The bounds matter when the three corners are in a line.
-fn is_in_triangle(p: Point, a: Point, b: Point, c: Point) -> Bool {
-  turns = [turn(a, b, p), turn(b, c, p), turn(c, a, p)]
-  (turns.all(t => t >= 0) or turns.all(t => t <= 0))
-    and min(a.x, min(b.x, c.x)) <= p.x <= max(a.x, max(b.x, c.x))
-    and min(a.y, min(b.y, c.y)) <= p.y <= max(a.y, max(b.y, c.y))
+  supports
 }
 
 test "on any of nine supports, a slab tips exactly when no three surround the load" {
   for chosen in 1..512 {
-    var supports = List<Point>()
-    for i in 0..9 {
-      if ((chosen >> i) & 1) == 1 { supports.push(at((i % 3 - 1) * 180, (i / 3 - 1) * 180)) }
-    }
-
+    supports = supports_in(chosen)
     for i in 0..81 {
       load = at((i % 9 - 4) * 60, (i / 9 - 4) * 60)
-      is_held =
-        supports.any(a => supports.any(b => supports.any(c => is_in_triangle(load, a, b, c))))
-      expect (tip(supports, load) is none) == is_held
+      expect (tip(supports, load) is none) == is_surrounded(load, supports)
+    }
+  }
+}
+
+// Every edge between two supports runs through some of these points, where the answer changes.
+test "a millimeter is enough to tip a slab, over any edge of its supports" {
+  set_time_limit(120s)
+  for chosen in 1..512 {
+    supports = supports_in(chosen)
+    if not supports.has(at(0, 0)) { continue }
+    for i in 0..25 {
+      for nudge in [at(1, 0), at(-1, 0), at(0, 1), at(0, -1)] {
+        load = at((i % 5 - 2) * 90, (i / 5 - 2) * 90).plus(nudge)
+        expect (tip(supports, load) is none) == is_surrounded(load, supports)
+      }
     }
   }
 }

@@ -1,5 +1,5 @@
-// Slabs and sidewalks for tests, drawn by hand.
-import ./grid { cell_count }
+// Slabs and sidewalks for tests, drawn by hand, and a plain way to tell whether a load is held.
+import ./grid { Point, cell_count }
 import ./pavement { Pavement }
 import ./slab { Slab }
 
@@ -31,4 +31,20 @@ pub fn pavement_with(pictures: [(Int, Str)]) -> Pavement {
 pub fn channel() -> Pavement {
   pipe = "### .#. ###"
   pavement_with([(7, ".## .#. .##"), (8, pipe), (9, pipe), (10, pipe), (0, "... .#. ###")])
+}
+
+fn turn(a: Point, b: Point, c: Point) -> Int {
+  (b.x - a.x) * (c.y - a.y) - (b.y - a.y) * (c.x - a.x)
+}
+
+// The bounds matter when the three corners are in a line.
+fn is_in_triangle(p: Point, a: Point, b: Point, c: Point) -> Bool {
+  turns = [turn(a, b, p), turn(b, c, p), turn(c, a, p)]
+  (turns.all(t => t >= 0) or turns.all(t => t <= 0))
+    and min(a.x, min(b.x, c.x)) <= p.x <= max(a.x, max(b.x, c.x))
+    and min(a.y, min(b.y, c.y)) <= p.y <= max(a.y, max(b.y, c.y))
+}
+
+pub fn is_surrounded(load: Point, supports: [Point]) -> Bool {
+  supports.any(a => supports.any(b => supports.any(c => is_in_triangle(load, a, b, c))))
 }
