@@ -1,3 +1,5 @@
+import ../rules/slab { Spot }
+
 const ridge = [Point { x: 100, y: -180 }, Point { x: 100, y: 180 }, Point { x: -180 }]
 
 fn boot_at(x: Int, y: Int) -> List<Weight> { [Weight { at: Point { x, y }, kilograms: 70 }] }
@@ -13,6 +15,20 @@ test "the loaded edge sinks, the far one rises, and the hinge stays put" {
   expect rocker.height_at(Vector { x: 300.0 }) < -30.0
   expect rocker.height_at(Vector { x: -300.0 }) > 60.0
   expect rocker.height_at(Vector { x: 100.0, y: 180.0 }).is_near(0.0, 0.001)
+}
+
+test "whichever way a slab tips, its load sinks, and it rests on a support without sinking into any" (
+  heaps: [Bool; 9],
+) {
+  supports = Spot.all.filter(spot => heaps[Int(spot)] or spot == :middle).map(spot => spot.offset())
+  for rim in Spot.all.filter(spot => spot != :middle) {
+    var rocker = Rocker()
+    expect rocker.bear(supports, boot_at(290 * rim.dx, 290 * rim.dy))
+    settle(edit rocker)
+    heights = supports.map(support => rocker.height_at(Vector.at(support)))
+    expect rocker.height_at(Vector.at(rocker.load)) < -1.0
+    expect heights.all(height => height > -0.001) and heights.any(height => height < 0.001)
+  }
 }
 
 test "a slab that's let go comes to lie level, without ever tipping the other way" {

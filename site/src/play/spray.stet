@@ -75,6 +75,8 @@ pub fn Spray.advance(edit self, seconds: F64, edit rng: Rng) {
 
 // Large droplets keep together in a column, and small ones stray from it as mist.
 fn droplet_from(fountain: Fountain, edit rng: Rng) -> Droplet {
+  claim identical(result.at, fountain.at)
+
   is_mist = rng.chance(0.4)
   stray = Vector(rng.normal(), rng.normal(), rng.normal()) * (if is_mist { 240.0 } else { 60.0 })
   Droplet {

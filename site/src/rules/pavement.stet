@@ -131,7 +131,7 @@ pub fn Pavement.scour(edit self, jet: Jet, time: F64, edit rng: Rng) {
   // The grains that were already on the surface stay put, and the new ones land near the joint.
   claim every i, grain in old @surface { identical(@surface[i], grain) }
   claim every i in old @surface.size..@surface.size {
-    jets.is_near(@surface[i].at, jet.outlet.position())
+    @surface[i].origin == jet.outlet.position() and jets.is_near(@surface[i].at, @surface[i].origin)
   }
 
   for _ in 0..jet.grains() {
