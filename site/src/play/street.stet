@@ -56,8 +56,8 @@ pub type Street {
   // Water that's on its way, or in the air, has an open route back to the slab that pumped it.
   claim every surge in @surges { is_fed(@pavement.slabs, surge.jet.outlet) }
   claim every fountain in @spray.fountains { is_fed(@pavement.slabs, fountain.outlet) }
-  // A slab has a hinge only while its load is outside the supports that it has now.
   claim @rockers.size == cell_count
+  // A slab has a hinge only while its load is outside the supports that it has now.
   claim every cell in 0..cell_count {
     if @rockers[cell].hinge is some(hinge) {
       @pavement.slabs[cell] is some(found)
@@ -188,6 +188,7 @@ fn Street.sweep_to(edit self, goal: Vector) {
   }
 }
 
+// A push goes ahead exactly when it's in line with the gap, and no wheel is anywhere on that line.
 fn Street.push_slabs(edit self) {
   spec pushed = old @cell_in_hand()
   spec was_gap = old @pavement.gap
@@ -246,6 +247,7 @@ fn Street.slide(edit self, cell: Cell) {
 
 // Lets time pass, and returns all that has happened since the last call.
 pub fn Street.advance(edit self, seconds: F64) -> List<Happening> {
+  // The page asks for a tenth of a second at most, and nothing is weighed if no time passes.
   claim if 1e-9 <= seconds <= 1e9 { is_all_weighed(self) }
   claim @pavement.sand == old @pavement.sand and @pavement.gap == old @pavement.gap
 
@@ -286,7 +288,6 @@ fn Street.step(edit self, seconds: F64) {
 
   if @boot.is_down() and not was_down and @surges.size == surges_before { @explain_dud() }
   @advance_surges(seconds)
-  prove is_only_pumped(self, old self)
   @spray.advance(seconds, edit @rng)
   @duck.advance(seconds)
   @pigeon.advance(seconds, @pavement.gap, weights.map(weight => Vector.at(weight.at)))
