@@ -62,6 +62,7 @@ pub fn Rocker.bear(edit self, supports: [Point], weights: [Weight]) -> Bool {
   claim if @hinge is some(hinge) { balance.separates(hinge, supports, @load) }
   claim @hinge == balance.tip(supports, @load)
   claim if @hinge is none { not result }
+  claim identical((@tilt, @tilt_speed), (old @tilt, old @tilt_speed))
 
   @load = balance.load_of(weights)
   @hinge = balance.tip(supports, @load)

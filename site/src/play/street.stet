@@ -145,6 +145,8 @@ pub fn Street.point_at(edit self, at: Vector) {
 
 // Changing tools ends the press that the last one was making.
 pub fn Street.pick_up(edit self, tool: Tool) {
+  claim identical(@pavement, old @pavement) and has_no_new_water(self, old self)
+
   @tool = tool
   @is_pressing = false
   @boot = Boot()
@@ -169,7 +171,11 @@ pub fn Street.press(edit self) {
   }
 }
 
-pub fn Street.release(edit self) { @is_pressing = false }
+pub fn Street.release(edit self) {
+  claim identical(@pavement, old @pavement) and has_no_new_water(self, old self)
+
+  @is_pressing = false
+}
 
 fn Street.stamp(edit self) {
   @boot.stamp()

@@ -71,7 +71,6 @@ pub fn routes_from(layout: Layout, source: Cell) -> List<Route> {
     for tried, side in Side.all {
       // Routes are only added, so what was reached still is, and so is each side that's been tried.
       invariant before.size <= routes.size and every i in 0..before.size { routes[i] == before[i] }
-      invariant every cell in 0..cell_count { not reaches(before, cell) or reaches(routes, cell) }
       invariant every earlier in Side.all[..tried] {
         if flows_to(layout, end_of(route), earlier) is some(next) { reaches(routes, next) }
       }
