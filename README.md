@@ -24,32 +24,44 @@ With the focus on the sidewalk, the arrow keys move and Space presses. The note 
 
 ## The rules
 
-A slab lies on nine heaps of sand. One of 12 grains or more is a *support*, and a lower one is a *hollow*. A slab's hollows are one pool, and pools join into a *puddle* wherever two hollows face each other across a joint. A slab's *load* is where its own weight and all that stands on it come down together, to the millimeter. The birds and the broom weigh nothing. Water lifts the slabs that it's forced under, and doesn't tip them.
+A slab lies on nine heaps of sand. One of 12 grains or more is a *support*, and a lower one is a *hollow*. A slab's hollows are one pool, and pools join into a *puddle* wherever two hollows face each other across a joint. A slab's *load* is where its own 30 kg and all that stands on it come down together, to the millimeter. The boot weighs 70 kg while it's down, each of the cart's four wheels 45 kg, and the birds and the broom nothing. Water lifts the slabs that it's forced under, and doesn't tip them.
 
 **Sand is counted in whole grains, each under a slab or on the surface.**
-- Proved: those two counts always add up to what the crew put down, through any squeezing, washing out, sweeping and sliding. The floor of the gap counts as surface.
-- Only tested: that jets do wash grains out, that the wobbles spread, that sand in the gap firms up a slab, and that the page shows the right counts and grains.
+- Proved: those two counts always add up to what the crew put down. The floor of the gap counts as surface.
+- Proved: squeezing a slab, or water seeping back, moves no grain at all.
+- Proved: scouring takes a grain for every six drops of a jet, or all that's left, and only from the six heaps that line its joint. The grains land within a slab's width of the jet in each direction.
+- Proved: a slid slab keeps its heaps, and gains just the sand that lay in the gap, as far as it has room. The grains on top ride along, and those on other slabs stay put.
+- Proved: a stroke of the broom moves no heap, and no grain that's in the gap or out of its reach.
+- Only tested: that a jet does scour when it comes up, and which of the six heaps goes first; that the wobbles spread; that packed sand goes under the corners; where the broom takes a grain; and that the page shows the right counts and grains.
 
 **A slab tips only when its load falls outside its supports.**
-- Proved: a slab is only told to tip over a line that has its load on one side and none of its supports, and so never under a load that three supports could share.
-- Only tested: that it does tip otherwise, for each of the 511 sets of supports at 81 loads. So are working out the load from the boot and the wheels, and the motion that's drawn, in which a slab takes a moment to fall back level.
+- Proved: each time that the street moves on, every slab's load is within a millimeter, east and south, of where it balances with the wheels and the boot that are on it.
+- Proved: at all times, a slab is only told to tip over a line that has that load on one side and none of its present supports. So it never tips under a load that three supports could share.
+- Proved: every slab keeps the support in its middle, so a bare one is never told to tip. One that lies level and still doesn't tilt until it's told to, whatever water lifts it.
+- Only tested: where the wheels and the boot are, and when the boot is down. So is that a slab does tip otherwise: for each of the 511 sets of supports at 81 loads, a millimeter to either side of the edges of any real slab's supports, and under generated play. So is the motion that's drawn, in which the load's side sinks, and a slab takes a moment to fall back level.
 
 **Water squirts only from joints connected to the squeezed puddle.**
-- Proved: a squeeze makes jets only if its slab tips. Each jet is beside a hollow that has an unbroken route of hollows back to that slab, and the jets hold exactly the water that the slab lost.
-- Only tested: that the whole puddle is found, by comparing it with a plain flood; that a jet is drawn at its joint; and that it's still connected when it comes up a moment later. Sliding a slab cancels any water that's on its way.
+- Proved: water only starts to flow from under a slab that's tipped, and a squeeze's jets hold exactly the water that the slab lost.
+- Proved: from then until its fountain stops, a jet has an unbroken route of hollows back to that slab. Sliding a slab cancels the water that's on its way, and stops every fountain.
+- Proved: a fountain stands on the joint right beside the last hollow of its route, and never on a side that faces the gap. The sidewalk's outer edges count as joints.
+- Proved: the search for a puddle finds every slab that it runs under.
+- Only tested: that a hard step does make jets, and at which of the puddle's joints; and that a fountain's droplets and wet patch are drawn where it stands. Droplets that are already in the air finish their flight after a slide.
 
 **There's always exactly one gap.**
 - Proved: that, and that a single slide succeeds exactly when the slab is next to the gap, and changes no other slab.
-- Only tested: pushing a whole line of slabs, and that the cart blocks it.
+- Proved: a push brings the gap to the pressed slab exactly when the two are in line, and no wheel is on that line or in the gap. It changes no slab off that line, and no press ever pulls a slab from under a wheel or pushes one onto it.
+- Only tested: that the slabs of a line keep their order, and glide into place.
 
-Water isn't counted as sand is: it soaks back in from the wet ground. The sounds are played during the page tests, but nothing checks what they sound like.
+**Where the proofs stop.** They cover rules/, and the street, rockers and spray in play/. The page can only change those through their methods, but nothing is proved about which ones its handlers call, or about what's drawn. A proof is about calls that return, and doesn't show that one never panics or hangs. These are checked at run time, where the prover doesn't settle them: that no number overflows, that a heap has 0 to 24 grains, that the grains and the player's hand stay on the sidewalk, that the cart has room to turn, and that the crew lays one gap and a support under each slab's middle.
+
+Water isn't counted as sand is: it soaks back in from the wet ground, which is only tested. The sounds are played during the page tests, but nothing checks what they sound like.
 
 ## The code
 
-It's all in site/src.
+It's all in site/src. proofs/found holds the results of the prover's longer searches.
 
 - rules/ has the sand, the balance and the puddles, in whole grains and millimeters, with their claims.
-- play/ sets them in motion. It's plain values too, and knows nothing of the page.
+- play/ sets them in motion. It's plain values too, and knows nothing of the page. The claims below `Street` hold at all times.
 - picture/ paints it. There are no image or sound files.
 - game.stet has the page's state, stage.stet the canvas and its input, and app.stet puts the views together.
 
