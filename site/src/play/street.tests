@@ -100,6 +100,14 @@ test "each wheel loads its own slab, and the boot adds to that only while it's d
   expect loads(street) == parked
 }
 
+// Each axle has one wheel 81 mm north of its slab's middle, and the other 299 mm south, on the rim.
+test "a wheel that runs along the curb loads its slab" {
+  var street = Street(laying.lay(0))
+  park(edit street, Vector { x: 0.0, y: 2399.0 })
+  park(edit street, Vector { x: 3900.0, y: 2399.0 })
+  expect loads(street) == [(26, 75, 81), (27, 0, 81)]
+}
+
 test "nothing but the boot weighs on the slab that's pressed" {
   var street = Street(channel())
   street.pick_up(each(Tool.slide, Tool.broom))
