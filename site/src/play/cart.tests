@@ -1,9 +1,16 @@
+import ../rules/grid { Point }
+
+// A wheel that's in no cell weighs on nothing, which is only right on the cobbles at the west end.
+fn is_on_paving(wheel: Point) -> Bool {
+  -640 < wheel.x and grid.is_on_sidewalk(Point { ..wheel, x: max(wheel.x, 0) })
+}
+
 fn drive(edit cart: Cart, goal: Vector) {
   cart.send_to(goal)
   while cart.goal is not none {
     cart.advance(0.01)
     expect (cart.front - cart.rear).length().is_near(500.0, 0.001)
-    expect cart.wheels().all(wheel => -640.0 < wheel.x < 4330.0 and -130.0 < wheel.y < 2530.0)
+    expect cart.wheels().all(wheel => is_on_paving(wheel.point()))
   }
 }
 
@@ -24,4 +31,11 @@ test "wherever it's sent, the cart stays between the wall and the road" (stops: 
   for (x, y) in stops {
     drive(edit cart, Vector { x: F64(x) * 16.5, y: F64(y) * 9.5 })
   }
+}
+
+test "between any two corners, the cart keeps every wheel on the paving" {
+  corners = List.filled_by(4, i => Vector { x: F64(i % 2 * 4200), y: F64(i / 2 * 2400) })
+  (from, to) = (corners[each(0..4)], corners[each(0..4)])
+  var cart = Cart()
+  for goal in [from, to, from, to] { drive(edit cart, goal) }
 }
