@@ -46,16 +46,17 @@ fn trail(front: Vector, rear: Vector) -> Vector {
   for step in 0..320 {
     for swing in [0.01, -0.01] {
       axle = front + Vector.heading(angle + swing * F64(step)) * wheelbase
-      if (axle - clear_of_edges(axle)).length() < 1.0 { return axle }
+      if (axle - clear_of_edges(axle)).length() < 0.001 { return axle }
     }
   }
 
   panic("the sidewalk is wider than the cart is long")
 }
 
+// The last millimeter of paving is one short of the sidewalk's size, and a wheel has to stay on it.
 fn clear_of_edges(axle: Vector) -> Vector {
   Vector {
-    x: axle.x.clamp(parking_x, F64(grid.width) - half_track),
-    y: axle.y.clamp(half_track, F64(grid.depth) - half_track),
+    x: axle.x.clamp(parking_x, F64(grid.width - 1) - half_track),
+    y: axle.y.clamp(half_track, F64(grid.depth - 1) - half_track),
   }
 }
