@@ -39,3 +39,13 @@ test "between any two corners, the cart keeps every wheel on the paving" {
   var cart = Cart()
   for goal in [from, to, from, to] { drive(edit cart, goal) }
 }
+
+test "backed into the corner by the wall, the cart doesn't leap out of it" {
+  var cart = Cart()
+  cart.send_to(Vector { x: 100.0, y: 300.0 })
+  while cart.goal is not none {
+    rear = cart.rear
+    cart.advance(0.01)
+    expect (cart.rear - rear).length() < 100.0
+  }
+}
