@@ -5,13 +5,19 @@ fn is_on_paving(wheel: Point) -> Bool {
   -640 < wheel.x and grid.is_on_sidewalk(Point { ..wheel, x: max(wheel.x, 0) })
 }
 
+// The cart rolls there in ten seconds at most, and no wheel covers more than 50 mm in a step.
 fn drive(edit cart: Cart, goal: Vector) {
   cart.send_to(goal)
-  while cart.goal is not none {
+  for _ in 0..1000 {
+    if cart.goal is none { break }
+    before = cart.wheels()
     cart.advance(0.01)
     expect (cart.front - cart.rear).length().is_near(500.0, 0.001)
     expect cart.wheels().all(wheel => is_on_paving(wheel.point()))
+    for i, wheel in cart.wheels() { expect (wheel - before[i]).length() <= 50.0 }
   }
+
+  expect cart.goal is none and cart.front.point() == clear_of_edges(goal).point()
 }
 
 test "the cart stops at its goal, and has straightened out behind" {
@@ -47,5 +53,21 @@ test "backed into the corner by the wall, the cart doesn't leap out of it" {
     rear = cart.rear
     cart.advance(0.01)
     expect (cart.rear - rear).length() < 100.0
+  }
+}
+
+// A place that's drawn from the whole sidewalk is seldom close enough to a corner to wedge the
+// cart.
+test "however it's shunted about in a corner, the cart rolls to each stop" (
+  corner: (Bool, Bool),
+  stops: [(u8, u8); 6],
+) {
+  var cart = Cart()
+  for (x, y) in stops {
+    (east, south) = (F64(x) * 4.0, F64(y) * 4.0)
+    drive(edit cart, Vector {
+      x: if corner.0 { 4200.0 - east } else { east },
+      y: if corner.1 { 2400.0 - south } else { south },
+    })
   }
 }
