@@ -56,7 +56,7 @@ fn draw_arrows(paint: Painter, street: Street) {
     is_pushed = pushed.has(cell)
     way = Vector.at(grid.center_of(street.pavement.gap)) - center
     paint.on(Plane { origin: center + street.rockers[cell].shift }, () => {
-      paint.pen.rotate(way.y.atan2(way.x))
+      paint.pen.rotate(way.angle())
       if not is_pushed { paint.pen.scale(0.6, 0.6) }
       paint.line("#1b202990", 66.0, arrow)
       paint.line(if is_pushed { "#ffcc2e" } else { "#ffffff" }, 42.0, arrow)

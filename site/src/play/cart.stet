@@ -1,4 +1,5 @@
 // A cart of pumpkins. It's pulled by its front axle, and the rear one trails along behind.
+import math { pi, tau }
 import ../rules/grid
 import ./vector { Vector }
 
@@ -6,16 +7,22 @@ pub const wheel_kilograms: u8 = 45
 const wheelbase = 500.0
 const half_track = 190.0
 const top_speed = 1250.0
+const radians_a_second = 3.0
 
 // It starts on the cobbles, just off the west end of the sidewalk.
 const parking_x = -330.0
+const parked_front = Vector { x: parking_x, y: 1250.0 }
+const parked_rear = Vector { x: parking_x, y: 1250.0 - wheelbase }
 
 pub type Cart {
-  pub readonly front: Vector = Vector { x: parking_x, y: 1250.0 },
-  pub readonly rear: Vector = Vector { x: parking_x, y: 1250.0 - wheelbase },
+  pub readonly front: Vector = parked_front,
+  pub readonly rear: Vector = parked_rear,
   // How far the wheels have turned, in millimeters forward.
   pub readonly rolled: F64 = 0.0,
   pub readonly goal: Vector? = none,
+  // Where the axles would be, if the cart could swing out of a corner in no time.
+  ideal_front: Vector = parked_front,
+  ideal_rear: Vector = parked_rear,
 }
 
 pub fn Cart.new() -> Cart { Cart {} }
@@ -32,17 +39,28 @@ pub fn Cart.wheels(self) -> List<Vector> {
 
 pub fn Cart.advance(edit self, seconds: F64) {
   goal = @goal else return
-  speed = min(120.0 + 4.0 * (goal - @front).length(), top_speed)
-  front = @front.toward(goal, speed * seconds)
-  @rolled += (front - @rear).length() - wheelbase
-  @front = front
-  @rear = trail(front, @rear)
-  if front == goal { @goal = none }
+  speed = min(120.0 + 4.0 * (goal - @ideal_front).length(), top_speed)
+  @ideal_front = @ideal_front.toward(goal, speed * seconds)
+  @rolled += (@ideal_front - @ideal_rear).length() - wheelbase
+  @ideal_rear = trail(@ideal_front, @ideal_rear)
+  has_caught_up = @swing_toward_ideal(radians_a_second * seconds)
+  if @ideal_front == goal and has_caught_up { @goal = none }
+}
+
+// While the rear axle is swinging past an edge, it holds the front one off. Returns true once the
+// cart points the way that it should.
+fn Cart.swing_toward_ideal(edit self, most: F64) -> Bool {
+  angle = (@rear - @front).angle()
+  turn = ((@ideal_rear - @ideal_front).angle() - angle + pi).floor_mod(tau) - pi
+  rear = @ideal_front + Vector.heading(angle + turn.clamp(-most, most)) * wheelbase
+  @rear = clear_of_edges(rear)
+  @front = @ideal_front + (@rear - rear)
+  turn.abs() <= most
 }
 
 // The rear axle follows in a line, unless it's backed into an edge, which swings it aside.
 fn trail(front: Vector, rear: Vector) -> Vector {
-  angle = (rear.y - front.y).atan2(rear.x - front.x)
+  angle = (rear - front).angle()
   for step in 0..320 {
     for swing in [0.01, -0.01] {
       axle = front + Vector.heading(angle + swing * F64(step)) * wheelbase

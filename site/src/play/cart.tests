@@ -17,7 +17,7 @@ fn drive(edit cart: Cart, goal: Vector) {
     for i, wheel in cart.wheels() { expect (wheel - before[i]).length() <= 50.0 }
   }
 
-  expect cart.goal is none and cart.front.point() == clear_of_edges(goal).point()
+  expect cart.goal is none and (cart.front - clear_of_edges(goal)).length() < 0.001
 }
 
 test "the cart stops at its goal, and has straightened out behind" {

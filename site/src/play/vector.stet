@@ -9,6 +9,7 @@ pub fn Vector.at(point: Point) -> Vector { Vector { x: F64(point.x), y: F64(poin
 pub fn Vector.heading(angle: F64) -> Vector { Vector { x: angle.cos(), y: angle.sin() } }
 
 pub fn Vector.length(self) -> F64 { (@x * @x + @y * @y + @z * @z).sqrt() }
+pub fn Vector.angle(self) -> F64 { @y.atan2(@x) }
 pub fn Vector.raised(self, height: F64) -> Vector { Vector { x: @x, y: @y, z: @z + height } }
 
 // The same direction at another length. A vector of zero has no direction, and stays zero.
