@@ -139,6 +139,14 @@ test "a push slides a whole line of slabs, which glide into place" {
   expect street.rockers[25].shift == Vector {}
 }
 
+test "a slab that's pushed back while it's still gliding turns round where it is" {
+  var street = Street(channel())
+  push(edit street, 26)
+  _ = street.advance(0.1)
+  push(edit street, 27)
+  expect street.rockers[26].shift.point() == Point { x: 200 }
+}
+
 test "water doesn't come up beyond a slab that has been slid out of its way" {
   var street = Street(laying.lay(0))
   tap(edit street, Vector { x: 680.0, y: 1720.0 })
