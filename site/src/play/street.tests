@@ -147,6 +147,27 @@ test "a slab that's pushed back while it's still gliding turns round where it is
   expect street.rockers[26].shift.point() == Point { x: 200 }
 }
 
+// Where each slab is drawn, in the order that they were laid.
+fn places(street: Street) -> List<Vector> {
+  var found = List.filled(cell_count, Vector {})
+  for cell, place in street.pavement.slabs {
+    laid = place else continue
+    found[laid.id] = Vector.at(grid.center_of(cell)) + street.rockers[cell].shift
+  }
+
+  found
+}
+
+test "however fast the pushes come, no slab jumps" (pushes: [(Bool, u8); 8]) {
+  var street = Street(laying.lay(0))
+  for (is_in_row, number) in pushes {
+    (before, gap) = (places(street), street.pavement.gap)
+    push(edit street, if is_in_row { gap / 7 * 7 + number % 7 } else { number % 4 * 7 + gap % 7 })
+    for id, place in places(street) { expect (place - before[id]).length() < 0.001 }
+    _ = street.advance(0.1)
+  }
+}
+
 test "water doesn't come up beyond a slab that has been slid out of its way" {
   var street = Street(laying.lay(0))
   tap(edit street, Vector { x: 680.0, y: 1720.0 })
