@@ -242,7 +242,9 @@ fn Street.slide(edit self, cell: Cell) {
     panic("each slab in the line is next to the gap in its turn")
   }
 
-  @rockers[gap] = Rocker(shift: Vector.at(grid.center_of(cell).minus(grid.center_of(gap))))
+  // It may still be gliding from the last push.
+  back = Vector.at(grid.center_of(cell).minus(grid.center_of(gap)))
+  @rockers[gap] = Rocker(shift: back + @rockers[cell].shift)
   @rockers[cell] = Rocker()
   @duck.hop_to(cell)
 
