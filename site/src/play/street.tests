@@ -355,3 +355,34 @@ test "the rules are kept with the cart on the move, and every slab comes to rest
     expect (rocker.tilt == Tilt {}) == (rocker.hinge is none) and rocker.lift == 0.0
   }
 }
+
+// Stamps about until a jet has just thrown a grain at the cell, and returns where it will land.
+fn throw_at(edit street: Street, cell: Cell) -> Point {
+  var rng = random.new(1)
+  for _ in 0..1000 {
+    thrown = street.pavement.surface.size
+    tap(edit street, Vector { x: rng.float() * 4200.0, y: rng.float() * 2400.0 })
+    _ = street.advance(0.1)
+    fresh = street.pavement.surface[thrown..].map(grain => grain.at)
+    if fresh.first_where(at => grid.cell_at(at) == cell) is some(at) { return at }
+  }
+
+  panic("sand gets everywhere in the end")
+}
+
+test "a grain that's still in the air isn't packed under a slab, and doesn't ride on one" {
+  var street = Street(laying.lay(0))
+  at = throw_at(edit street, each(25, 18))
+  push(edit street, 18)
+  expect street.pavement.gap == 18 and street.pavement.surface.any(grain => grain.at == at)
+}
+
+test "the broom passes under a grain that's still in the air" {
+  var street = Street(laying.lay(0))
+  at = throw_at(edit street, 18)
+  street.pick_up(:broom)
+  street.point_at(Vector.at(at))
+  street.press()
+  street.point_at(Vector {})
+  expect street.pavement.surface.any(grain => grain.at == at)
+}
