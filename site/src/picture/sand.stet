@@ -10,15 +10,12 @@ import ./painter { Painter }
 const color = "#f7d488"
 const size = 19.0
 
-// Grains that are thrown together take different times to come down.
-fn flight_seconds(index: Int) -> F64 { 0.6 + 0.09 * F64(index % 7) }
-
 // Where the grains that have landed lie, for each cell.
 pub fn landed(surface: [Grain], time: F64) -> List<List<Point>> {
   var cells = List.filled(cell_count, List<Point>())
-  for index, grain in surface {
+  for grain in surface {
     cell = grid.cell_at(grain.at) else panic("grains stay on the sidewalk")
-    if time - grain.thrown_at >= flight_seconds(index) { cells[cell].push(grain.at) }
+    if grain.has_landed(time) { cells[cell].push(grain.at) }
   }
 
   cells
@@ -33,9 +30,9 @@ pub fn draw_landed(paint: Painter, grains: [Point]) {
 }
 
 pub fn draw_flying(paint: Painter, surface: [Grain], time: F64) {
-  for index, grain in surface {
-    (age, flight) = (time - grain.thrown_at, flight_seconds(index))
-    if age >= flight { continue }
+  for grain in surface {
+    if grain.has_landed(time) { continue }
+    (age, flight) = (time - grain.thrown_at, grain.lands_at - grain.thrown_at)
     (from, to) = (Vector.at(grain.origin), Vector.at(grain.at))
     at = (from + (to - from) * (age / flight)).raised(gravity / 2.0 * age * (flight - age))
     paint.standing(at, () => paint.oval(color, 0.0, 0.0, size * 0.6, size * 0.6))

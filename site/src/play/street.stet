@@ -87,6 +87,12 @@ spec fn has_no_new_water(now: Street, before: Street) -> Bool {
   every outlet: Outlet { not is_flowing(now, outlet) or is_flowing(before, outlet) }
 }
 
+// The player's tools can't reach a grain that's still in the air.
+spec fn lets_sand_fly(now: Street, before: Street) -> Bool {
+  identical(now.time, before.time)
+    and pavement.flies_on(now.pavement.surface, before.pavement.surface, before.time)
+}
+
 // Each of the cart's four wheels bears 45 kg, and the boot 70 while it's down. Nothing else counts.
 spec fn standing(street: Street) -> [Weight] {
   wheels = street.cart.wheels().map(wheel => Weight { at: wheel.point(), kilograms: 45 })
@@ -136,6 +142,7 @@ pub fn Street.cell_in_hand(self) -> Cell {
 pub fn Street.point_at(edit self, at: Vector) {
   claim @pavement.slabs == old @pavement.slabs and @pavement.sand == old @pavement.sand
   claim has_no_new_water(self, old self)
+  claim lets_sand_fly(self, old self)
 
   goal = Vector.at(grid.nearest_on_sidewalk(at.point()))
   if @is_pressing and @tool == :broom { @sweep_to(goal) }
@@ -161,6 +168,7 @@ pub fn Street.press(edit self) {
   }
 
   claim @pavement.sand == old @pavement.sand and has_no_new_water(self, old self)
+  claim lets_sand_fly(self, old self)
 
   @is_pressing = true
   match @tool {

@@ -6,8 +6,20 @@ import ./jets { Jet }
 import ./puddle { Layout, heap_at }
 import ./slab { Slab, Spot }
 
-// A grain on the surface, which a jet threw from the joint at `origin` at the time `thrown_at`.
-pub data Grain { at: Point, origin: Point, thrown_at: F64 } where grid.is_on_sidewalk(at)
+// A grain that a jet threw from the joint at `origin`. It counts as being on the surface from then
+// on, though it only comes down on `at` at the time `lands_at`.
+pub data Grain { at: Point, origin: Point, thrown_at: F64, lands_at: F64 }
+  where grid.is_on_sidewalk(at)
+
+pub fn Grain.has_landed(self, time: F64) -> Bool { @lands_at <= time }
+
+// Just as many grains are in the air as before, on their way to each place.
+pub spec fn flies_on(now: [Grain], before: [Grain], time: F64) -> Bool {
+  every point: Point {
+    now.count(grain => not grain.has_landed(time) and grain.at == point)
+      == before.count(grain => not grain.has_landed(time) and grain.at == point)
+  }
+}
 
 pub type Pavement {
   pub readonly slabs: Layout,
@@ -136,8 +148,11 @@ pub fn Pavement.scour(edit self, jet: Jet, time: F64, edit rng: Rng) {
 
   for _ in 0..jet.grains() {
     (cell, spot) = jets.heap_to_scour(@slabs, jet.outlet) else return
-    grain = Grain { at: jet.landing(edit rng), origin: jet.outlet.position(), thrown_at: time }
-    @wash_out(cell, spot, grain)
+
+    // Grains that are thrown together take different times to come down.
+    lands_at = time + 0.6 + 0.09 * F64(@surface.size % 7)
+    (at, origin) = (jet.landing(edit rng), jet.outlet.position())
+    @wash_out(cell, spot, Grain { at, origin, thrown_at: time, lands_at })
   }
 }
 
