@@ -143,7 +143,7 @@ test "dares are ticked off in any order, and the card shows the first that's lef
 test "sand that's swept into the gap goes back under the slab that's slid over it" {
   player = Player()
   player.tap(680, 1720)
-  wait(1s)
+  wait(2s)  // The grains have to come down first.
   player.tab.click("Broom")
   for y in [200, 550, 900, 1250] {
     player.hold(600, y)

@@ -197,7 +197,7 @@ fn Street.stamp(edit self) {
 fn Street.sweep_to(edit self, goal: Vector) {
   while @hand != goal {
     next = @hand.toward(goal, broom_stroke)
-    @pavement.sweep(@hand.point(), next.point())
+    @pavement.sweep(@hand.point(), next.point(), @time)
     @hand = next
   }
 }
@@ -221,6 +221,7 @@ fn Street.push_slabs(edit self) {
   }
 
   claim @pavement.sand == old @pavement.sand and has_no_new_water(self, old self)
+  claim lets_sand_fly(self, old self)
 
   (line, gap) = (@pavement.slabs_to_gap(@cell_in_hand()), @pavement.gap)
   under_wheels = @cart.wheels().filter_map(wheel => grid.cell_at(wheel.point()))
@@ -239,6 +240,7 @@ fn Street.slide(edit self, cell: Cell) {
   proved require grid.steps_between(cell, @pavement.gap) == 1
   claim @pavement.gap == cell and @pavement.sand == old @pavement.sand
   claim @surges.is_empty() and @spray.fountains.is_empty()
+  claim lets_sand_fly(self, old self)
   claim every other in 0..cell_count {
     other == cell
       or other == old @pavement.gap
@@ -246,7 +248,7 @@ fn Street.slide(edit self, cell: Cell) {
   }
 
   gap = @pavement.gap
-  if not @pavement.slide(cell) {
+  if not @pavement.slide(cell, @time) {
     panic("each slab in the line is next to the gap in its turn")
   }
 

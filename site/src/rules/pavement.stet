@@ -13,6 +13,10 @@ pub data Grain { at: Point, origin: Point, thrown_at: F64, lands_at: F64 }
 
 pub fn Grain.has_landed(self, time: F64) -> Bool { @lands_at <= time }
 
+fn Grain.lies_in(self, cell: Cell, time: F64) -> Bool {
+  @has_landed(time) and grid.cell_at(@at) == cell
+}
+
 // Just as many grains are in the air as before, on their way to each place.
 pub spec fn flies_on(now: [Grain], before: [Grain], time: F64) -> Bool {
   every point: Point {
@@ -167,29 +171,33 @@ fn Pavement.wash_out(edit self, cell: Cell, spot: Spot, take grain: Grain) {
 
 // Slides a slab into the gap, if it's next to it. The slab drags its own sand and water along, and
 // is packed with the sand that was lying in the gap, as far as it has room.
-pub fn Pavement.slide(edit self, cell: Cell) -> Bool {
+pub fn Pavement.slide(edit self, cell: Cell, time: F64) -> Bool {
   claim result == (grid.steps_between(cell, old @gap) == 1)
   claim if result {
     @gap == cell
       and old @slabs[cell] is some(before)
       and @slabs[old @gap] is some(after)
-      and is_packed_with(after, before, grains_in(old @surface, old @gap))
+      and is_packed_with(after, before, grains_in(old @surface, old @gap, time))
   }
 
   // The grains on top of it ride along, and those on other slabs stay where they are.
   claim if result {
     every point: Point {
       if grid.cell_at(point) == cell {
-        grains_at(@surface, point) == 0
-          and grains_at(@surface, point.minus(grid.center_of(cell)).plus(grid.center_of(old @gap)))
-            >= grains_at(old @surface, point)
+        grains_at(@surface, point, time) == 0
+          and grains_at(
+            @surface,
+            point.minus(grid.center_of(cell)).plus(grid.center_of(old @gap)),
+            time,
+          ) >= grains_at(old @surface, point, time)
       } else {
         grid.cell_at(point) == old @gap
-          or grains_at(@surface, point) == grains_at(old @surface, point)
+          or grains_at(@surface, point, time) == grains_at(old @surface, point, time)
       }
     }
   }
 
+  claim flies_on(@surface, old @surface, time)
   claim if not result { identical(self, old self) }
   claim every other in 0..cell_count {
     other == cell or other == old @gap or @slabs[other] == (old @slabs)[other]
@@ -199,8 +207,8 @@ pub fn Pavement.slide(edit self, cell: Cell) -> Bool {
 
   if grid.steps_between(cell, @gap) != 1 { return false }
   var moved = replace(edit @slabs[cell], none) else panic("only the gap is empty")
-  pack(edit moved, edit @surface, @gap)
-  carry(edit @surface, cell, @gap)
+  pack(edit moved, edit @surface, @gap, time)
+  carry(edit @surface, cell, @gap, time)
   @slabs[@gap] = moved
   @gap = cell
   true
@@ -215,24 +223,26 @@ pub spec fn is_packed_with(after: Slab, before: Slab, grains: Int) -> Bool {
     and every spot: Spot { after.heap(spot) >= before.heap(spot) }
 }
 
-pub spec fn grains_in(surface: [Grain], cell: Cell) -> Int {
-  surface.count(grain => grid.cell_at(grain.at) == cell)
+pub spec fn grains_in(surface: [Grain], cell: Cell, time: F64) -> Int {
+  surface.count(grain => grain.has_landed(time) and grid.cell_at(grain.at) == cell)
 }
 
-pub spec fn grains_at(surface: [Grain], point: Point) -> Int {
-  surface.count(grain => grain.at == point)
+pub spec fn grains_at(surface: [Grain], point: Point, time: F64) -> Int {
+  surface.count(grain => grain.has_landed(time) and grain.at == point)
 }
 
-fn pack(edit packed: Slab, edit surface: List<Grain>, cell: Cell) {
+fn pack(edit packed: Slab, edit surface: List<Grain>, cell: Cell, time: F64) {
+  claim flies_on(surface, old surface, time)
   claim packed.grains() + surface.size == old packed.grains() + old surface.size
-  claim is_packed_with(packed, old packed, grains_in(old surface, cell))
+  claim is_packed_with(packed, old packed, grains_in(old surface, cell, time))
   claim every point: Point {
-    grid.cell_at(point) == cell or grains_at(surface, point) == grains_at(old surface, point)
+    grid.cell_at(point) == cell
+      or grains_at(surface, point, time) == grains_at(old surface, point, time)
   }
 
-  while surface.find_last_where(grain => grid.cell_at(grain.at) == cell) is some(index) {
-    invariant packed.grains() + grains_in(surface, cell)
-      == old packed.grains() + grains_in(old surface, cell)
+  while surface.find_last_where(grain => grain.lies_in(cell, time)) is some(index) {
+    invariant packed.grains() + grains_in(surface, cell, time)
+      == old packed.grains() + grains_in(old surface, cell, time)
 
     spot = packed.neediest_spot() else return
     _ = surface.swap_remove(index)
@@ -240,10 +250,10 @@ fn pack(edit packed: Slab, edit surface: List<Grain>, cell: Cell) {
   }
 }
 
-fn carry(edit surface: List<Grain>, from: Cell, to: Cell) {
+fn carry(edit surface: List<Grain>, from: Cell, to: Cell, time: F64) {
   shift = grid.center_of(to).minus(grid.center_of(from))
   for edit grain in surface {
-    if grid.cell_at(grain.at) == from { grain = Grain { ..grain, at: grain.at.plus(shift) } }
+    if grain.lies_in(from, time) { grain = Grain { ..grain, at: grain.at.plus(shift) } }
   }
 }
 
@@ -294,8 +304,9 @@ spec fn steps_along(from: Cell, side: Side, to: Cell) -> Int {
 pub const broom_reach = 260.0
 
 // One short stroke of a broom, which takes along the grains within its reach and bunches them up.
-// It passes over any that have dropped into the gap.
-pub fn Pavement.sweep(edit self, from: Point, to: Point) {
+// It passes over any that have dropped into the gap, and under any that are still in the air.
+pub fn Pavement.sweep(edit self, from: Point, to: Point, time: F64) {
+  claim flies_on(@surface, old @surface, time)
   claim @slabs == old @slabs and @surface.size == old @surface.size and @sand == old @sand
   claim every i, grain in old @surface {
     if grid.cell_at(grain.at) == @gap or grain.at.minus(from).length() > broom_reach {
@@ -305,6 +316,7 @@ pub fn Pavement.sweep(edit self, from: Point, to: Point) {
 
   gap = @gap
   for edit grain in @surface {
+    if not grain.has_landed(time) { continue }
     offset = grain.at.minus(from)
     if offset.length() > broom_reach or grid.cell_at(grain.at) == gap { continue }
     bunched = Point { x: offset.x - offset.x / 90 * 4, y: offset.y - offset.y / 60 * 4 }

@@ -78,8 +78,8 @@ fn spill(edit paved: Pavement, count: Int, at: Point) {
 test "only a slab beside the gap slides, and the sand on top rides along" {
   var paved = pavement_with([(26, "### ### ##.")])
   spill(edit paved, 1, Point { x: 3010, y: 2000 })
-  expect not paved.slide(19) and not paved.slide(27) and not paved.slide(25)
-  expect paved.slide(26)
+  expect not paved.slide(19, 0.0) and not paved.slide(27, 0.0) and not paved.slide(25, 0.0)
+  expect paved.slide(26, 0.0)
   expect paved.gap == 26 and paved.slabs[27] == slab_on("### ### ##.")
   expect paved.surface[0].at == Point { x: 3610, y: 2000 }
 }
@@ -87,14 +87,14 @@ test "only a slab beside the gap slides, and the sand on top rides along" {
 test "sand in the gap firms up the slab that's slid over it" {
   var paved = pavement_with([(26, ".## ### ##.")])
   spill(edit paved, 16, grid.center_of(27))
-  expect paved.slide(26)
+  expect paved.slide(26, 0.0)
   expect paved.wobbly_count() == 0 and paved.surface.is_empty()
 }
 
 test "sand that a slab has no room for stays on the surface" {
   var paved = pavement_with([])
   spill(edit paved, 100, grid.center_of(27))
-  expect paved.slide(20)
+  expect paved.slide(20, 0.0)
   expect paved.surface.size == 10 and paved.slabs[27]?.grains() == 9 * 24
 }
 
@@ -110,10 +110,10 @@ test "the broom takes sand as far as the gap, and misses what's out of its reach
   spill(edit paved, 1, Point { x: 2500, y: 2200 })
   spill(edit paved, 1, Point { x: 2500, y: 1800 })
   for x in 2000..4100 by 50 {
-    paved.sweep(Point { x, y: 2100 }, Point { x: x + 50, y: 2100 })
+    paved.sweep(Point { x, y: 2100 }, Point { x: x + 50, y: 2100 }, 0.0)
   }
 
-  paved.sweep(grid.center_of(27), grid.center_of(20))
+  paved.sweep(grid.center_of(27), grid.center_of(20), 0.0)
   expect grid.cell_at(paved.surface[0].at) == 27
   expect paved.surface[1].at == Point { x: 2500, y: 1800 }
 }
