@@ -29,6 +29,16 @@ test "the arrow keys and Space work the boot" {
   expect player.washed_out() == 15
 }
 
+test "the arrow keys move a mark over slabs that can't slide" {
+  player = Player()
+  player.tab.press("3")
+  player.tab.focus(sidewalk())
+  player.tab.press("up")
+  wait(200ms)
+  mark = player.color(750, 1650)
+  expect mark.r > 220 and mark.b < 120
+}
+
 test "a held Space is let go when the focus moves on" {
   player = Player()
   player.point(1100, 560)
