@@ -1,4 +1,5 @@
 import test_tabs { css, wait }
+import ./play/street { Tool }
 import ./player { Player, sidewalk }
 
 with test_tabs
@@ -37,6 +38,20 @@ test "the arrow keys move a mark over slabs that can't slide" {
   wait(200ms)
   mark = player.color(750, 1650)
   expect mark.r > 220 and mark.b < 120
+}
+
+// Slab 14 is out of line with the gap, and both birds are far from it.
+test "whatever the tool, the picture shows where the arrow keys have taken it" {
+  player = Player()
+  player.tab.press("{Int(each(Tool.all)) + 1}")
+  player.point(3000, 300)
+  wait(200ms)
+  bare = player.color(300, 1500)
+  player.point(300, 1300)
+  player.tab.focus(sidewalk())
+  for _ in 0..2 { player.tab.press("down") }
+  wait(200ms)
+  expect player.color(300, 1500) != bare
 }
 
 test "a held Space is let go when the focus moves on" {
