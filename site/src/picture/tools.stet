@@ -17,8 +17,8 @@ pub fn draw(paint: Painter, street: Street) {
 
 // The other two tools show as marks on the ground.
 pub fn draw_marks(paint: Painter, street: Street) {
-  if street.tool == :cart { draw_target(paint, street) }
   if street.tool == :slide { draw_arrows(paint, street) }
+  if street.tool is :cart | :slide { draw_target(paint, street) }
 }
 
 fn draw_target(paint: Painter, street: Street) {
@@ -47,7 +47,7 @@ fn draw_boot(paint: Painter, street: Street) {
   })
 }
 
-// Every slab that's in line with the gap has an arrow, which is bold if a press would move it.
+// Every slab that's in line with the gap has an arrow, which is bold if a press would push it.
 fn draw_arrows(paint: Painter, street: Street) {
   pushed = street.pavement.slabs_to_gap(street.cell_in_hand())
   for cell in 0..grid.cell_count {
