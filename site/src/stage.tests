@@ -95,6 +95,10 @@ test "on a phone the sidewalk is turned, everything fits, and a finger finds its
   expect player.washed_out() == 15
 }
 
+test "the page fits a phone that's 320 pixels wide" {
+  expect not Player(width: 320, height: 568).tab.overflows_horizontally(css("html"))
+}
+
 test "the arrow keys follow the screen when the sidewalk is turned" {
   player = Player(width: 500, height: 900)
   player.point(1500, 1500)
