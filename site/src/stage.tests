@@ -99,6 +99,20 @@ test "the page fits a phone that's 320 pixels wide" {
   expect not Player(width: 320, height: 568).tab.overflows_horizontally(css("html"))
 }
 
+// These are the narrowest widths of the layouts in style.css, on a low screen and on a tall one.
+test "every layout keeps its buttons on the screen" {
+  player = Player()
+  for width in [320, 351, 640, 681, 801, 1121] {
+    for height in [320, 700] {
+      player.tab.resize(width, height)
+      for label in ["Boot", "Broom", "Peek under", "How it works"] {
+        box = player.tab.bounding_box(label)
+        expect 0.0 <= box.x <= F64(width) - box.width and box.y + box.height <= F64(height)
+      }
+    }
+  }
+}
+
 test "the arrow keys follow the screen when the sidewalk is turned" {
   player = Player(width: 500, height: 900)
   player.point(1500, 1500)
