@@ -107,6 +107,13 @@ h1 {
   .tally dd { font-size: 0.95rem }
 }
 
+@media (max-width: 350px) {
+  .tools button { padding-inline: 0.2rem }
+  .options button { width: 2rem }
+  .tally { gap: 0.4rem }
+  .caption { font-size: 0.82rem }
+}
+
 /* The caption always has room for two lines here, so that a long one doesn't move the sidewalk. */
 @media (max-width: 800px) {
   .caption { display: grid; place-items: center; height: 2lh }
