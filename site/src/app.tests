@@ -185,6 +185,15 @@ test "after two new sidewalks there's one Undo, which goes back by one" {
   expect player.tally() == second
 }
 
+test "a double click on the button for a new sidewalk can be undone" {
+  player = Player()
+  player.tap(680, 1720)
+  wait(1s)
+  player.tab.double_click("Lay a new sidewalk")
+  player.tab.click("Undo")
+  expect player.washed_out() == 15
+}
+
 test "the help opens and closes" {
   player = Player()
   player.tab.click("How it works")
