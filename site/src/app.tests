@@ -194,6 +194,22 @@ test "a double click on the button for a new sidewalk can be undone" {
   expect player.washed_out() == 15
 }
 
+// No time passes, so each sidewalk keeps the tally that it was laid with.
+test "of several sidewalks in a row, Undo brings back the last that was played on" {
+  played = [each(false, true), each(false, true), each(false, true)]
+  player = Player()
+  var tallies = List<List<Text>>()
+  for is_played in played {
+    if is_played { player.tap(2100, 900) }
+    tallies.push(player.tally())
+    player.tab.click("Lay a new sidewalk")
+  }
+
+  player.tab.click("Undo")
+  expect Set.of(tallies).size == 3
+  expect player.tally() == tallies[played.find_last_where(it => it) else 2]
+}
+
 test "the help opens and closes" {
   player = Player()
   player.tab.click("How it works")
