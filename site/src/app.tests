@@ -210,6 +210,17 @@ test "of several sidewalks in a row, Undo brings back the last that was played o
   expect player.tally() == tallies[played.find_last_where(it => it) else 2]
 }
 
+test "once an Undo has lapsed, the next one doesn't go back that far" {
+  player = Player()
+  player.tap(300, 300)
+  player.tab.click("Lay a new sidewalk")
+  second = player.tally()
+  player.tab.click("Dismiss")
+  player.tab.click("Lay a new sidewalk")
+  player.tab.click("Undo")
+  expect player.tally() == second
+}
+
 test "the help opens and closes" {
   player = Player()
   player.tab.click("How it works")

@@ -12,6 +12,8 @@ pub var street = Street(laying.lay(0))
 pub var is_peeking = false
 pub var done = Set<Dare>()
 var sidewalks_laid = 1
+// What Undo would bring back, for as long as it's on offer.
+var replaced: Street? = none
 var news: Text? = none
 
 pub live tool = @street.tool
@@ -58,10 +60,13 @@ pub fn toggle_peek() {
 pub action lay_again() {
   restart if running
 
-  previous = @street
+  // A double click mustn't trade the player's own sidewalk for one that they've never touched.
+  if @street.was_played_on or @replaced?.was_played_on != true { @replaced = @street }
   move_to(Street(laying.lay(@sidewalks_laid)))
   @sidewalks_laid += 1
-  if await toasts.show_with_button("The crew has had another go.", "Undo") { move_to(previous) }
+  is_undone = await toasts.show_with_button("The crew has had another go.", "Undo")
+  previous = @replaced.take() else panic("only this action clears it")
+  if is_undone { move_to(previous) }
 }
 
 // The player keeps hold of the same tool.

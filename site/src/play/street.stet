@@ -45,6 +45,7 @@ pub type Street {
   // Where on the ground the player is pointing.
   pub readonly hand: Vector = Vector { x: 750.0, y: 1750.0 },
   pub readonly is_pressing: Bool = false,
+  pub readonly was_played_on: Bool = false,
   pub readonly tool: Tool = :boot,
   pub readonly boot: Boot = Boot(),
   pub readonly cart: Cart = Cart(),
@@ -171,6 +172,7 @@ pub fn Street.press(edit self) {
   claim lets_sand_fly(self, old self)
 
   @is_pressing = true
+  @was_played_on = true
   match @tool {
     :boot => @stamp()
     :cart => @cart.send_to(@hand)
