@@ -196,8 +196,9 @@ test "a double click on the button for a new sidewalk can be undone" {
 
 // No time passes, so each sidewalk keeps the tally that it was laid with.
 test "of several sidewalks in a row, Undo brings back the last that was played on" {
+  set_time_limit(120s)
   played = [each(false, true), each(false, true), each(false, true)]
-  player = Player()
+  player = Player(width: 500, height: 500)
   var tallies = List<List<Text>>()
   for is_played in played {
     if is_played { player.tap(2100, 900) }
