@@ -12,6 +12,7 @@ pub var street = Street(laying.lay(0))
 pub var is_peeking = false
 pub var done = Set<Dare>()
 var sidewalks_laid = 1
+
 // What Undo would bring back, for as long as it's on offer.
 var replaced: Street? = none
 var news: Text? = none

@@ -1,6 +1,7 @@
 // The water above ground, from the moment that it leaves a joint until it has dried.
 import math { pi, tau }
 import random { Rng }
+import ../rules/grid { cell_count }
 import ../rules/jets { Jet }
 import ../rules/puddle { Outlet }
 import ./vector { Vector }
@@ -50,6 +51,11 @@ pub fn Spray.cut_off(edit self) { @fountains.clear() }
 pub fn Spray.advance(edit self, seconds: F64, edit rng: Rng) {
   claim every fountain in @fountains {
     any earlier in old @fountains { earlier.outlet == fountain.outlet }
+  }
+
+  claim every cell in 0..cell_count {
+    @fountains.count(fountain => fountain.outlet.route[0] == cell)
+      <= old @fountains.count(fountain => fountain.outlet.route[0] == cell)
   }
 
   for edit fountain in @fountains {

@@ -84,6 +84,12 @@ spec fn is_only_pumped(now: Street, before: Street) -> Bool {
   }
 }
 
+// How many jets from this slab are on their way or running.
+spec fn jets_from(street: Street, cell: Cell) -> Int {
+  street.surges.count(surge => surge.jet.outlet.route[0] == cell)
+    + street.spray.fountains.count(fountain => fountain.outlet.route[0] == cell)
+}
+
 spec fn has_no_new_water(now: Street, before: Street) -> Bool {
   every outlet: Outlet { not is_flowing(now, outlet) or is_flowing(before, outlet) }
 }
@@ -284,6 +290,12 @@ pub fn Street.advance(edit self, seconds: F64) -> List<Happening> {
 
 fn Street.step(edit self, seconds: F64) {
   claim is_all_weighed(self) and is_only_pumped(self, old self)
+
+  // Nor can a level slab repeat a jet, at a joint where one is running already.
+  claim every cell in 0..cell_count {
+    @rockers[cell].hinge is not none or jets_from(self, cell) <= jets_from(old self, cell)
+  }
+
   claim @pavement.sand == old @pavement.sand and @pavement.gap == old @pavement.gap
 
   seeps_before = (@time * seeps_a_second).floor()
@@ -300,6 +312,11 @@ fn Street.step(edit self, seconds: F64) {
       if is_flowing(self, outlet) and not is_flowing(old self, outlet) {
         outlet.route[0] < cell and @rockers[outlet.route[0]].hinge is not none
       }
+    }
+
+    invariant every other in 0..cell_count {
+      (other < cell and @rockers[other].hinge is not none)
+        or jets_from(self, other) == jets_from(old self, other)
     }
 
     @load_slab(cell, weights)
@@ -341,6 +358,11 @@ fn Street.load_slab(edit self, cell: Cell, all_weights: [Weight]) {
   }
 
   claim every other in 0..cell_count {
+    (other == cell and @rockers[cell].hinge is not none)
+      or jets_from(self, other) == jets_from(old self, other)
+  }
+
+  claim every other in 0..cell_count {
     other == cell or identical(@rockers[other], (old @rockers)[other])
   }
 
@@ -361,6 +383,7 @@ fn Street.load_slab(edit self, cell: Cell, all_weights: [Weight]) {
 fn Street.advance_surges(edit self, seconds: F64) {
   claim stands_as(self, old self) and puddle.is_worn_from(@pavement.slabs, old @pavement.slabs)
   claim has_no_new_water(self, old self)
+  claim every cell in 0..cell_count { jets_from(self, cell) == jets_from(old self, cell) }
   claim every cell in 0..cell_count {
     @rockers[cell].load == (old @rockers)[cell].load
       and @rockers[cell].hinge == (old @rockers)[cell].hinge
@@ -383,6 +406,11 @@ fn Street.erupt(edit self, jet: Jet) {
   proved require is_fed(@pavement.slabs, jet.outlet)
   claim stands_as(self, old self) and puddle.is_worn_from(@pavement.slabs, old @pavement.slabs)
   claim identical(@rockers, old @rockers)
+  claim every cell in 0..cell_count {
+    jets_from(self, cell)
+      == jets_from(old self, cell) + if cell == jet.outlet.route[0] { 1 } else { 0 }
+  }
+
   claim every outlet: Outlet {
     is_flowing(self, outlet) == (outlet == jet.outlet or is_flowing(old self, outlet))
   }
