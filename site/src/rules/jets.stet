@@ -32,7 +32,7 @@ pub spec fn is_near(grain: Point, joint: Point) -> Bool {
 
 // The further past the hinge a load falls, the more of the water it drives out.
 pub fn drops_pumped(water: Drops, overhang: F64) -> Drops {
-  claim result <= water
+  claim water / 4 <= result <= water
 
   percent = (25.0 + overhang / 2.0).to_int_clamped(25, 75)
   water * percent / 100
@@ -41,6 +41,7 @@ pub fn drops_pumped(water: Drops, overhang: F64) -> Drops {
 // Shares the drops between the few outlets that the water is pushed toward the hardest.
 pub fn share(drops: Drops, outlets: [Outlet], hinge: Hinge, edit rng: Rng) -> List<Jet> {
   claim every jet in result { outlets.has(jet.outlet) }
+  claim result.is_empty() == (drops == 0 or outlets.is_empty())
 
   wanted = min(drops.ceil_div(drops_for_another_jet), most_jets)
   pulls = outlets.map(outlet => pull(outlet, hinge) + rng.below(350))

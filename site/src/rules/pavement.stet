@@ -96,6 +96,14 @@ pub fn Pavement.squeeze(edit self, cell: Cell, weights: [Weight], edit rng: Rng)
   claim result.is_empty()
     or (old @slabs[cell] is some(before)
       and balance.tip(before.supports(), balance.load_of(weights)) is not none)
+
+  // A slab that tips does squirt, if it has a few drops under it and they have a way out.
+  claim if old @slabs[cell] is some(before)
+      and balance.tip(before.supports(), balance.load_of(weights)) is not none
+      and before.water >= 4 {
+    result.is_empty() == puddle.outlets(old @slabs, cell).is_empty()
+  }
+
   claim if old @slabs[cell] is some(before) {
     @slabs[cell] is some(after) and before.water - after.water == result.sum(jet => Int(jet.drops))
   }

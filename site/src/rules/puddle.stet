@@ -171,13 +171,30 @@ pub proof fn water_comes_up_in_a_crack(layout: Layout, source: Cell, outlet: Out
   claim (at.x - hollow.x).abs() + (at.y - hollow.y).abs() == 120
 }
 
+spec fn has_outlets_of(layout: Layout, found: [Outlet], route: Route) -> Bool {
+  every side: Side { has_outlets_on(layout, found, route, side) }
+}
+
+spec fn has_outlets_on(layout: Layout, found: [Outlet], route: Route, side: Side) -> Bool {
+  every spot: Spot {
+    if is_outlet(layout, end_of(route), side, spot) { found.has(Outlet { route, side, spot }) }
+  }
+}
+
 // Every outlet of the puddle.
 pub fn outlets(layout: Layout, source: Cell) -> List<Outlet> {
   claim every outlet in result { is_connected(layout, source, outlet) }
+  claim every route in routes_from(layout, source) { has_outlets_of(layout, result, route) }
 
   var found = List<Outlet>()
-  for route in routes_from(layout, source) {
-    for side in Side.all {
+  routes = routes_from(layout, source)
+  for done, route in routes {
+    invariant every earlier in routes[..done] { has_outlets_of(layout, found, earlier) }
+
+    for tried, side in Side.all {
+      invariant every earlier in routes[..done] { has_outlets_of(layout, found, earlier) }
+      invariant every earlier in Side.all[..tried] { has_outlets_on(layout, found, route, earlier) }
+
       if grid.neighbor(end_of(route), side) is some(next) and layout[next] is none { continue }
       for spot in Spot.all {
         if spot.is_along(side) and is_hollow(layout, end_of(route), spot) {
