@@ -9,6 +9,18 @@ It's a web page that draws on a 2D canvas, written in Stet. Stet's pages are exp
     stet prove
     stet release        # writes the site to site/dist
 
+## Questions for the owner
+
+The spec leaves these open. Each says what's built, and then the alternative.
+
+1. **Are the sidewalk's outer edges joints?** They are, and about a fifth of the early jets come up there. They could be sealed, so that water only squirts between two slabs.
+2. **Should a puddle drain into the gap?** The side of a slab that faces the gap lets no water out. It could spill there, with no jet.
+3. **Are all the hollows under one slab connected?** They are, even with a row of three supports between them. Such a row could be a dam, which would make the puddles shorter.
+4. **Should a slide stop water that's nowhere near it?** It cancels every jet, on its way or running, though droplets that are already in the air finish their flight. It could cancel only those whose route it breaks.
+5. **Should a firm slab tip?** One with all four corners does, and can squirt, under a boot within about 4 cm of its edge, since the load is then outside its heaps. The heaps could lie further out.
+6. **Should a parked cart go on pumping?** It does for a second or so, while its jets wash out its own supports. It could pump only as it moves.
+7. **Should a sidewalk outlast a reload?** Nothing is saved, not even the dares. Both could be kept in the browser.
+
 ## How to play
 
 | Key | | |
@@ -20,37 +32,39 @@ It's a web page that draws on a 2D canvas, written in Stet. Stet's pages are exp
 | P | Peek under | Shows the heaps, the puddles, and where a load falls among its supports. |
 | M | Mute | Turns the sound off or on. |
 
-With the focus on the sidewalk, the arrow keys move and Space presses. The note on the wall has eight dares, one of which concerns the pigeon. Nothing is saved, so a reload starts afresh.
+With the focus on the sidewalk, the arrow keys move and Space presses. The note on the wall has eight dares, one of which concerns the pigeon. Laying a new sidewalk can be undone for ten seconds, and after several in a row, Undo goes back to the last that was played on.
 
 ## The rules
 
 A slab lies on nine heaps of sand. One of 12 grains or more is a *support*, and a lower one is a *hollow*. A slab's hollows are one pool, and pools join into a *puddle* wherever two hollows face each other across a joint. A slab's *load* is where its own 30 kg and all that stands on it come down together, to the millimeter. The boot weighs 70 kg while it's down, each of the cart's four wheels 45 kg, and the birds and the broom nothing. Water lifts the slabs that it's forced under, and doesn't tip them.
 
 **Sand is counted in whole grains, each under a slab or on the surface.**
-- Proved: those two counts always add up to what the crew put down. The floor of the gap counts as surface.
+- Proved: those two counts always add up to what the crew put down. The floor of the gap counts as surface, and so does a grain that a jet has thrown, while it's still in the air.
 - Proved: squeezing a slab, or water seeping back, moves no grain at all.
 - Proved: scouring takes a grain for every six drops of a jet, or all that's left, and only from the six heaps that line its joint. The grains land within a slab's width of the jet in each direction.
 - Proved: a slid slab keeps its heaps, and gains just the sand that lay in the gap, as far as it has room. The grains on top ride along, and those on other slabs stay put.
 - Proved: a stroke of the broom moves no heap, and no grain that's in the gap or out of its reach.
-- Only tested: that a jet does scour when it comes up, and which of the six heaps goes first; that the wobbles spread; that packed sand goes under the corners; where the broom takes a grain; and that the page shows the right counts and grains.
+- Proved: neither the broom nor a slide takes a grain that's still in the air, or changes where it will land.
+- Only tested: that a jet does scour when it comes up, and which of the six heaps goes first; that the wobbles spread; that packed sand goes under the corners; that a thrown grain does come down; where the broom takes a grain; and that the page shows the right counts and grains.
 
 **A slab tips only when its load falls outside its supports.**
 - Proved: each time that the street moves on, every slab's load is within a millimeter, east and south, of where it balances with the wheels and the boot that are on it.
 - Proved: at all times, a slab is only told to tip over a line that has that load on one side and none of its present supports. So it never tips under a load that three supports could share.
 - Proved: every slab keeps the support in its middle, so a bare one is never told to tip. One that lies level and still doesn't tilt until it's told to, whatever water lifts it.
-- Only tested: where the wheels and the boot are, and when the boot is down. So is that a slab does tip otherwise: for each of the 511 sets of supports at 81 loads, a millimeter to either side of the edges of any real slab's supports, and under generated play. So is the motion that's drawn, in which the load's side sinks, and a slab takes a moment to fall back level.
+- Only tested: where the wheels and the boot are, and when the boot is down; and that the cart reaches its goal without a jump, with no wheel past the last slab on any side but the west. So is that a slab does tip otherwise: for each of the 511 sets of supports at 81 loads, a millimeter to either side of the edges of any real slab's supports, and under generated play. So is the motion that's drawn, in which the load's side sinks, and a slab takes a moment to fall back level.
 
 **Water squirts only from joints connected to the squeezed puddle.**
-- Proved: water only starts to flow from under a slab that's tipped, and a squeeze's jets hold exactly the water that the slab lost.
+- Proved: in each step of time, only a slab that's tipped gains a jet, and no tool starts water at a new place by itself. A squeeze's jets hold exactly the water that the slab lost.
+- Proved: a squeeze that tips a slab with four drops or more under it makes a jet, unless its puddle has no way out.
 - Proved: from then until its fountain stops, a jet has an unbroken route of hollows back to that slab. Sliding a slab cancels the water that's on its way, and stops every fountain.
 - Proved: a fountain stands on the joint right beside the last hollow of its route, and never on a side that faces the gap. The sidewalk's outer edges count as joints.
-- Proved: the search for a puddle finds every slab that it runs under.
-- Only tested: that a hard step does make jets, and at which of the puddle's joints; and that a fountain's droplets and wet patch are drawn where it stands. Droplets that are already in the air finish their flight after a slide.
+- Proved: the search for a puddle finds every slab that it runs under, and every joint beside their hollows.
+- Only tested: when a step squeezes its slab, which of the puddle's joints squirt, and that the water then comes up; and that a fountain's droplets and wet patch are drawn where it stands.
 
 **There's always exactly one gap.**
 - Proved: that, and that a single slide succeeds exactly when the slab is next to the gap, and changes no other slab.
 - Proved: a push brings the gap to the pressed slab exactly when the two are in line, and no wheel is on that line or in the gap. It changes no slab off that line, and no press ever pulls a slab from under a wheel or pushes one onto it.
-- Only tested: that the slabs of a line keep their order, and glide into place.
+- Only tested: that the slabs of a line keep their order, and glide into place from wherever they are.
 
 **Where the proofs stop.** They cover rules/, and the street, rockers and spray in play/. The page can only change those through their methods, but nothing is proved about which ones its handlers call, or about what's drawn. A proof is about calls that return, and doesn't show that one never panics or hangs. These are checked at run time, where the prover doesn't settle them: that no number overflows, that a heap has 0 to 24 grains, that the grains and the player's hand stay on the sidewalk, that the cart has room to turn, and that the crew lays one gap and a support under each slab's middle.
 
