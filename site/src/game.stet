@@ -12,10 +12,10 @@ pub var street = Street(laying.lay(0))
 pub var is_peeking = false
 pub var done = Set<Dare>()
 var sidewalks_laid = 1
+var news: Text? = none
 
 // What Undo would bring back, for as long as it's on offer.
 var replaced: Street? = none
-var news: Text? = none
 
 pub live tool = @street.tool
 pub live caption: Text = @news else captions.hint(@tool, @is_peeking)

@@ -291,7 +291,7 @@ pub fn Street.advance(edit self, seconds: F64) -> List<Happening> {
 fn Street.step(edit self, seconds: F64) {
   claim is_all_weighed(self) and is_only_pumped(self, old self)
 
-  // Nor can a level slab repeat a jet, at a joint where one is running already.
+  // A level slab gains no jet, even at a joint where it has one running already.
   claim every cell in 0..cell_count {
     @rockers[cell].hinge is not none or jets_from(self, cell) <= jets_from(old self, cell)
   }
