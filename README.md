@@ -9,18 +9,6 @@ It's a web page that draws on a 2D canvas, written in Stet. Stet's pages are exp
     stet prove
     stet release        # writes the site to site/dist
 
-## Questions for the owner
-
-The spec leaves these open. Each says what's built, and then the alternative.
-
-1. **Are the sidewalk's outer edges joints?** They are, and about a fifth of the early jets come up there. They could be sealed, so that water only squirts between two slabs.
-2. **Should a puddle drain into the gap?** The side of a slab that faces the gap lets no water out. It could spill there, with no jet.
-3. **Are all the hollows under one slab connected?** They are, even with a row of three supports between them. Such a row could be a dam, which would make the puddles shorter.
-4. **Should a slide stop water that's nowhere near it?** It cancels every jet, on its way or running, though droplets that are already in the air finish their flight. It could cancel only those whose route it breaks.
-5. **Should a firm slab tip?** One with all four corners does, and can squirt, under a boot within about 4 cm of its edge, since the load is then outside its heaps. The heaps could lie further out.
-6. **Should a parked cart go on pumping?** It does for a second or so, while its jets wash out its own supports. It could pump only as it moves.
-7. **Should a sidewalk outlast a reload?** Nothing is saved, not even the dares. Both could be kept in the browser.
-
 ## How to play
 
 | Key | | |
@@ -37,6 +25,14 @@ With the focus on the sidewalk, the arrow keys move and Space presses. The note 
 ## The rules
 
 A slab lies on nine heaps of sand. One of 12 grains or more is a *support*, and a lower one is a *hollow*. A slab's hollows are one pool, and pools join into a *puddle* wherever two hollows face each other across a joint. A slab's *load* is where its own 30 kg and all that stands on it come down together, to the millimeter. The boot weighs 70 kg while it's down, each of the cart's four wheels 45 kg, and the birds and the broom nothing. Water lifts the slabs that it's forced under, and doesn't tip them.
+
+- The sidewalk's outer edges are joints, and jets come up there too.
+- Nothing drains into the gap. The side of a slab that faces it lets no water out.
+- A slab's hollows are one pool even with a row of three supports between them.
+- A slide stops all water, however far away, but for the droplets that are already in the air.
+- A firm slab tips, and can squirt, under a boot within about 4 cm of its edge, which is outside its heaps.
+- A parked cart may go on pumping for a moment, while its jets wash out its own supports.
+- A reload lays the first sidewalk again.
 
 **Sand is counted in whole grains, each under a slab or on the surface.**
 - Proved: those two counts always add up to what the crew put down. The floor of the gap counts as surface, and so does a grain that a jet has thrown, while it's still in the air.
@@ -57,7 +53,7 @@ A slab lies on nine heaps of sand. One of 12 grains or more is a *support*, and 
 - Proved: in each step of time, only a slab that's tipped gains a jet, and no tool starts water at a new place by itself. A squeeze's jets hold exactly the water that the slab lost.
 - Proved: a squeeze that tips a slab with four drops or more under it makes a jet, unless its puddle has no way out.
 - Proved: from then until its fountain stops, a jet has an unbroken route of hollows back to that slab. Sliding a slab cancels the water that's on its way, and stops every fountain.
-- Proved: a fountain stands on the joint right beside the last hollow of its route, and never on a side that faces the gap. The sidewalk's outer edges count as joints.
+- Proved: a fountain stands on the joint right beside the last hollow of its route, and never on a side that faces the gap.
 - Proved: the search for a puddle finds every slab that it runs under, and every joint beside their hollows.
 - Only tested: when a step squeezes its slab, which of the puddle's joints squirt, and that the water then comes up; and that a fountain's droplets and wet patch are drawn where it stands.
 
