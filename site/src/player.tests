@@ -44,3 +44,4 @@ pub fn Player.color(self, x: Int, y: Int, z: Int = 0) -> TestColor {
 pub fn Player.tally(self) -> List<Text> { @tab.texts(css(".tally dd")) }
 pub fn Player.washed_out(self) -> Int { @tally()[1].to_int() else panic("it isn't a number") }
 pub fn Player.caption(self) -> Text { @tab.texts(css(".caption"))[0] }
+pub fn Player.dares(self) -> Text { @tab.texts(css("summary small"))[0] }

@@ -132,3 +132,35 @@ test "random clicks and keys break nothing" {
   player.tab.run_random_steps(30)
   expect player.tab.count(sidewalk()) == 1
 }
+
+test "the street waits while its tab is hidden" {
+  player = Player(width: 1280, height: 800)
+  player.tab.click("Cart")
+  player.tap(4000, 300)
+  wait(300ms)
+  player.tab.hide()
+  wait(1m)
+  player.tab.show()
+  wait(200ms)
+  expect player.washed_out() == 0 and player.dares() == "Dares: 0 of 8"
+
+  // The cart then goes on its way.
+  wait(2s)
+  expect player.washed_out() > 0
+}
+
+test "leaving the window ends a press" {
+  player = Player(width: 1280, height: 800)
+  player.hold(300, 300)
+  wait(300ms)
+  expect_no_step_after_leaving(player)
+}
+
+fn expect_no_step_after_leaving(player: Player) {
+  player.tab.hide()
+  wait(1s)
+  player.tab.show()
+  player.point(680, 1720)
+  wait(2s)
+  expect player.washed_out() == 0
+}
