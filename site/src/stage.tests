@@ -156,6 +156,12 @@ test "leaving the window ends a press" {
   expect_no_step_after_leaving(player)
 }
 
+test "a step that had only just begun doesn't land elsewhere when the player comes back" {
+  player = Player()
+  player.hold(300, 300)
+  expect_no_step_after_leaving(player)
+}
+
 fn expect_no_step_after_leaving(player: Player) {
   player.tab.hide()
   wait(1s)
