@@ -162,6 +162,21 @@ test "a step that had only just begun doesn't land elsewhere when the player com
   expect_no_step_after_leaving(player)
 }
 
+test "however a step began, and however lately, it's over once the player has left" {
+  set_time_limit(120s)
+  player = Player(width: 500, height: 500)
+  player.point(300, 300)
+  player.tab.focus(sidewalk())
+  match each("mouse", "tap", "space") {
+    "mouse" => player.tab.pointer_down()
+    "tap" => player.tap(300, 300)
+    else => player.tab.key_down("space")
+  }
+
+  wait(each(0ms, 100ms, 400ms))
+  expect_no_step_after_leaving(player)
+}
+
 fn expect_no_step_after_leaving(player: Player) {
   player.tab.hide()
   wait(1s)
