@@ -46,6 +46,7 @@ action announce(text: Text) {
 pub fn point_at(at: Vector) { @street.point_at(at) }
 pub fn press() { @street.press() }
 pub fn release() { @street.release() }
+pub fn lift_boot() { @street.lift_boot() }
 
 pub fn pick_up(chosen: Tool) {
   @street.pick_up(chosen)

@@ -75,11 +75,13 @@ fn let_go(by: Holder) {
   game.release()
 }
 
-// A button that's let go in another window is never reported.
+// A button that's let go in another window is never reported. And the rest of a brief step would
+// come down wherever the player next pointed.
 task let_go_on_leaving {
   loop {
     await Window.wait_for(["blur"])
     if @holder is some(by) { let_go(by) }
+    game.lift_boot()
   }
 }
 

@@ -163,7 +163,7 @@ pub fn Street.pick_up(edit self, tool: Tool) {
 
   @tool = tool
   @is_pressing = false
-  @boot = Boot()
+  @lift_boot()
 }
 
 pub fn Street.press(edit self) {
@@ -192,6 +192,8 @@ pub fn Street.release(edit self) {
 
   @is_pressing = false
 }
+
+pub fn Street.lift_boot(edit self) { @boot = Boot() }
 
 fn Street.stamp(edit self) {
   @boot.stamp()
