@@ -2,6 +2,7 @@ import test_tabs { TestColor, css, wait }
 import ./play/street { Street }
 import ./play/vector { Vector }
 import ./player { Player }
+import ./rules/grid
 import ./rules/laying
 
 with test_tabs
@@ -256,4 +257,41 @@ test "a jet is drawn at its puddle's joint, and its grains where they land" {
   _ = twin.advance(0.3)
   expect player.washed_out() == 3 and twin.pavement.surface.size == 3
   for grain in twin.pavement.surface { expect is_sand(player.color(grain.at.x, grain.at.y)) }
+}
+
+// The cells that have an arrow of this color. Its tip is just past the slab's middle.
+fn arrows(player: Player, is_its_color: fn(TestColor) -> Bool, tip: Int) -> List<Int> {
+  gap = grid.center_of(25)
+  List.filled_by(grid.cell_count, cell => cell).filter(cell => {
+    center = grid.center_of(cell)
+    at = center.plus(Vector.at(gap.minus(center)).with_length(F64(tip)).point())
+    is_its_color(player.color(at.x, at.y))
+  })
+}
+
+fn plain_arrows(player: Player) -> List<Int> {
+  arrows(player, color => min(color.r, color.b) > 245, 35)
+}
+
+fn bold_arrows(player: Player) -> List<Int> {
+  arrows(player, color => color == TestColor { r: 255, g: 204, b: 46, a: 255 }, 55)
+}
+
+test "the slabs that the cart blocks have no arrows, and pressing one says why" {
+  player = Player(width: 1280, height: 800)
+  player.tab.click("Cart")
+  player.tap(1700, 2100)
+  wait(5s)
+  player.tab.click("Slide")
+  player.point(300, 2100)
+  wait(200ms)
+  expect bold_arrows(player).is_empty()
+  expect plain_arrows(player) == [4, 11, 18, 24, 26, 27]
+  player.tap(300, 2100)
+  wait(200ms)
+  expect player.caption() == "The cart is in the way."
+
+  player.point(2500, 700)
+  wait(200ms)
+  expect bold_arrows(player) == [11, 18] and plain_arrows(player) == [4, 24, 26, 27]
 }
