@@ -49,9 +49,9 @@ fn draw_boot(paint: Painter, street: Street) {
 
 // Every slab that's in line with the gap has an arrow, which is bold if a press would push it.
 fn draw_arrows(paint: Painter, street: Street) {
-  pushed = street.pavement.slabs_to_gap(street.cell_in_hand())
+  pushed = street.pushed_from(street.cell_in_hand())
   for cell in 0..grid.cell_count {
-    if street.pavement.slabs_to_gap(cell).is_empty() { continue }
+    if not street.pushed_from(cell).has(cell) { continue }
     center = Vector.at(grid.center_of(cell))
     is_pushed = pushed.has(cell)
     way = Vector.at(grid.center_of(street.pavement.gap)) - center

@@ -131,6 +131,16 @@ spec fn stands_as(now: Street, before: Street) -> Bool {
     and now.pavement.sand == before.pavement.sand
 }
 
+// The cell is in line with the gap, and no wheel is anywhere on that line, or in the gap.
+spec fn is_clear_to_push(street: Street, pushed: Cell) -> Bool {
+  gap = street.pavement.gap
+  is_blocked = any wheel in street.cart.wheels() {
+    grid.cell_at(wheel.point()) is some(cell) and grid.is_in_line(cell, gap, pushed)
+  }
+
+  grid.is_in_line(pushed, gap, pushed) and not is_blocked
+}
+
 pub fn Street.new(take pavement: Pavement) -> Street {
   Street { duck: Duck(pavement.gap), pavement }
 }
@@ -212,15 +222,22 @@ fn Street.sweep_to(edit self, goal: Vector) {
   }
 }
 
-// A push goes ahead exactly when it's in line with the gap, and no wheel is anywhere on that line.
+// The slabs that a press on this cell would push. The arrows are drawn from it.
+pub fn Street.pushed_from(self, pushed: Cell) -> List<Cell> {
+  claim every cell in 0..cell_count {
+    result.has(cell)
+      == (is_clear_to_push(self, pushed)
+        and cell != @pavement.gap
+        and grid.is_in_line(cell, @pavement.gap, pushed))
+  }
+
+  @pavement.slabs_to_gap(pushed)
+}
+
 fn Street.push_slabs(edit self) {
   spec pushed = old @cell_in_hand()
   spec was_gap = old @pavement.gap
-  spec is_blocked = any wheel in old @cart.wheels() {
-    grid.cell_at(wheel.point()) is some(cell) and grid.is_in_line(cell, was_gap, pushed)
-  }
-
-  claim if grid.is_in_line(pushed, was_gap, pushed) and not is_blocked {
+  claim if is_clear_to_push(old self, pushed) {
     @pavement.gap == pushed
   } else {
     identical(@pavement, old @pavement)

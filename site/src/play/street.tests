@@ -386,3 +386,28 @@ test "the broom passes under a grain that's still in the air" {
   street.point_at(Vector {})
   expect street.pavement.surface.any(grain => grain.at == at)
 }
+
+test "as the cart rolls, the arrows show just the slabs that a press would move" (
+  seed: u8,
+  stops: [(u8, u8); 2],
+) {
+  var street = Street(laying.lay(seed))
+  for (x, y) in stops {
+    street.pick_up(:cart)
+    tap(edit street, Vector { x: F64(Int(x) * 457 % 4200), y: F64(Int(y) * 331 % 2400) })
+    for _ in 0..4 {
+      _ = street.advance(0.4)
+      for cell in 0..cell_count {
+        var tried = copy street
+        push(edit tried, cell)
+        moved = List
+          .filled_by(cell_count, other => other)
+          .filter(
+            other => street.pavement.slabs[other] is some(found)
+              and tried.pavement.slabs[other]?.id != found.id
+          )
+        expect street.pushed_from(cell).sorted() == moved
+      }
+    }
+  }
+}
