@@ -47,7 +47,7 @@ fn draw_boot(paint: Painter, street: Street) {
   })
 }
 
-// Every slab that's in line with the gap has an arrow, which is bold if a press would push it.
+// Every slab that can be pushed has an arrow, which is bold if a press here would move it.
 fn draw_arrows(paint: Painter, street: Street) {
   pushed = street.pushed_from(street.cell_in_hand())
   for cell in 0..grid.cell_count {

@@ -231,7 +231,13 @@ pub fn Street.pushed_from(self, pushed: Cell) -> List<Cell> {
         and grid.is_in_line(cell, @pavement.gap, pushed))
   }
 
-  @pavement.slabs_to_gap(pushed)
+  line = @pavement.slabs_to_gap(pushed)
+  if @is_cart_in_way(line) { [] } else { line }
+}
+
+fn Street.is_cart_in_way(self, line: [Cell]) -> Bool {
+  under_wheels = @cart.wheels().filter_map(wheel => grid.cell_at(wheel.point()))
+  under_wheels.any(cell => cell == @pavement.gap or line.has(cell))
 }
 
 fn Street.push_slabs(edit self) {
@@ -251,10 +257,9 @@ fn Street.push_slabs(edit self) {
   claim lets_sand_fly(self, old self)
 
   (line, gap) = (@pavement.slabs_to_gap(@cell_in_hand()), @pavement.gap)
-  under_wheels = @cart.wheels().filter_map(wheel => grid.cell_at(wheel.point()))
   if line.is_empty() {
     @happenings.push(:out_of_line)
-  } else if under_wheels.any(cell => cell == gap or line.has(cell)) {
+  } else if @is_cart_in_way(line) {
     @happenings.push(:blocked_by_cart)
   } else {
     before = @pavement.slabs[line[0]] else panic("only the gap is empty")
