@@ -185,3 +185,14 @@ fn expect_no_step_after_leaving(player: Player) {
   wait(2s)
   expect player.washed_out() == 0
 }
+
+test "on a phone, a step on the last row doesn't land on Undo" {
+  player = Player(width: 390, height: 800)
+  player.tab.click("Lay a new sidewalk")
+  wait(1s)
+  laid = player.tally()
+  player.tap(4100, 500)
+  wait(100ms)
+  expect has_boot_at(player, 4100, 500)
+  expect player.tally() == laid and player.tab.is_visible("Undo")
+}
