@@ -1,5 +1,7 @@
-import test_tabs { css, wait }
+import test_tabs { BoundingBox, css, wait }
+import ./picture/camera { Camera }
 import ./play/street { Tool }
+import ./play/vector { Vector }
 import ./player { Player, sidewalk }
 
 with test_tabs
@@ -195,4 +197,47 @@ test "on a phone, a step on the last row doesn't land on Undo" {
   wait(100ms)
   expect has_boot_at(player, 4100, 500)
   expect player.tally() == laid and player.tab.is_visible("Undo")
+}
+
+// The part of the window that the slabs take up.
+fn slabs_box(player: Player) -> BoundingBox {
+  canvas = player.tab.bounding_box(sidewalk())
+  fitted = Camera(canvas.width.round(), canvas.height.round())
+  corners = [(0.0, 0.0), (4200.0, 0.0), (0.0, 2400.0), (4200.0, 2400.0)].map(
+    ((x, y)) => fitted.project(Vector { x, y })
+  )
+  (xs, ys) = (corners.map(at => at.x).sorted(), corners.map(at => at.y).sorted())
+  BoundingBox {
+    x: canvas.x + xs[0],
+    y: canvas.y + ys[0],
+    width: xs[3] - xs[0],
+    height: ys[3] - ys[0],
+  }
+}
+
+fn expect_notice_clear(player: Player, others: Str) {
+  notice = player.tab.bounding_box(css(".toasts"))
+  expect not notice.overlaps(slabs_box(player))
+  for box in player.tab.bounding_boxes(css(others)) { expect not notice.overlaps(box) }
+}
+
+// These are the ticket's sizes, the narrowest of each layout, and some that are smaller still.
+test "at any size, the notice covers no slab and no button, and moves no slab" {
+  set_time_limit(120s)
+  player = Player()
+  player.tab.click(css("summary"))
+  width = each(280, 320, 351, 390, 640, 681, 801, 1121, 1280)
+  for height in [260, 320, 501, 640, 800] {
+    player.tab.resize(width, height)
+    before = player.tab.bounding_box(sidewalk())
+    player.tab.click("Lay a new sidewalk")
+    expect_notice_clear(player, ".dock button, .dares")
+    after = player.tab.bounding_box(sidewalk())
+    expect (after.width, after.height) == (before.width, before.height)
+
+    player.tab.click("How it works")
+    expect_notice_clear(player, "dialog")
+    player.tab.press("escape")
+    player.tab.click("Undo")
+  }
 }
