@@ -20,7 +20,7 @@ It's a web page that draws on a 2D canvas, written in Stet. Stet's pages are exp
 | P | Peek under | Shows the heaps, the puddles, and where a load falls among its supports. |
 | M | Mute | Turns the sound off or on. |
 
-With the focus on the sidewalk, the arrow keys move and Space presses. The note on the wall has eight dares, one of which concerns the pigeon. Laying a new sidewalk can be undone for ten seconds, and after several in a row, Undo goes back to the last that was played on.
+With the focus on the sidewalk, the arrow keys move and Space presses. The note on the wall has eight dares, one of which concerns the pigeon. Laying a new sidewalk can be undone for ten seconds, and after several in a row, Undo goes back to the last that was played on. That notice has a strip of its own along the bottom of the window, so it covers no slab and no button, and nothing shifts as it comes and goes.
 
 ## The rules
 

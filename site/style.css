@@ -2,9 +2,12 @@
 
 @palette { color: #ffc933; gray: cool }
 
-body { margin: 0; background: #1b2029 }
+html, body { margin: 0; background: #1b2029 }
 
-main { display: grid; grid-template: minmax(0, 1fr) auto / minmax(0, 1fr); height: 100dvh; min-height: 20rem }
+/* A strip along the bottom of the window is kept for the notice, so that it covers and moves nothing. */
+:root { --notice-height: 2.25rem }
+
+main { display: grid; grid-template: minmax(7.5rem, 1fr) auto / minmax(0, 1fr); height: calc(100dvh - var(--notice-height)); overflow: auto }
 
 .stage { position: relative; overflow: hidden; user-select: none; -webkit-user-select: none }
 .stage canvas { position: absolute; inset: 0; width: 100%; height: 100%; touch-action: none }
@@ -33,7 +36,7 @@ h1 {
   grid-template: "caption caption caption" "tally tools options" / 1fr auto 1fr;
   align-items: center;
   gap: 0.6rem 1.5rem;
-  padding: 0.4rem 1.5rem 1rem;
+  padding: 0.4rem 1.5rem 0.25rem;
   background: #1b2029;
   color: #e9edf3;
 }
@@ -84,18 +87,30 @@ h1 {
 @keyframes arrive { from { opacity: 0; translate: 0 0.6rem; color: #27734a } }
 
 #sidewalk { cursor: pointer; outline-offset: -3px; -webkit-tap-highlight-color: transparent }
-.toasts { --toasts-inset: auto 1rem 7.5rem auto }
+
+.toasts {
+  --toasts-inset: auto 0 0;
+  place-content: center;
+  width: max-content;
+  max-width: calc(100% - 1.2rem);
+  height: var(--notice-height);
+  margin: 0 auto;
+  padding: 0;
+  overflow: clip;
+}
+.toast { margin: 0; padding-block: 0; box-shadow: none; white-space: nowrap }
+.toast > :not(button) { min-width: 0; overflow: hidden; text-overflow: ellipsis }
+dialog { bottom: var(--notice-height); max-height: calc(100dvh - var(--notice-height) - 1rem) }
 
 @media (max-width: 1120px) {
   .dock { grid-template: "caption caption" "tools tools" "tally options" / 1fr auto }
-  .toasts { --toasts-inset: auto 1rem 11rem auto }
 }
 
 @media (max-width: 680px), (max-height: 500px) {
   h1 { top: 0.6rem; left: 0.6rem; width: 8.4rem; font-size: 0.9rem; padding-inline: 0.6em; text-align: center }
   .dares { top: 0.6rem; right: 0.6rem; width: min(100% - 10.4rem, 14rem); font-size: 0.78rem }
   .dares summary { padding: 0.35rem 0.6rem }
-  .dock { gap: 0.45rem; padding: 0 0.6rem 0.6rem }
+  .dock { gap: 0.45rem; padding: 0 0.6rem 0.25rem }
   .caption { font-size: 0.88rem; line-height: 1.25 }
   .tools button { gap: 0.3rem; height: 2.6rem; padding-inline: 0.4rem; font-size: 0.88rem }
   .options { gap: 0.2rem }
@@ -112,6 +127,7 @@ h1 {
   .options button { width: 2rem }
   .tally { gap: 0.4rem }
   .caption { font-size: 0.82rem }
+  .toast { font-size: 0.78rem }
 }
 
 /* The caption always has room for two lines here, so that a long one doesn't move the sidewalk. */

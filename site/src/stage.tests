@@ -231,6 +231,7 @@ test "at any size, the notice covers no slab and no button, and moves no slab" {
     player.tab.resize(width, height)
     before = player.tab.bounding_box(sidewalk())
     player.tab.click("Lay a new sidewalk")
+    player.tab.scroll_by("Boot", 0.0, 500.0)  // In the lowest window, this shows the whole dock.
     expect_notice_clear(player, ".dock button, .dares")
     after = player.tab.bounding_box(sidewalk())
     expect (after.width, after.height) == (before.width, before.height)
