@@ -295,3 +295,25 @@ test "the slabs that the cart blocks have no arrows, and pressing one says why" 
   wait(200ms)
   expect bold_arrows(player) == [11, 18] and plain_arrows(player) == [4, 24, 26, 27]
 }
+
+// Two of slab 1's patches are at (985, 450) and (1083, 284), and slab 0 is dry at those places.
+test "wet patches ride with their slab, and then dry" {
+  set_time_limit(120s)
+  player = Player(width: 1280, height: 800)
+  for _ in 0..2 {
+    player.tap(680, 1720)
+    wait(1500ms)
+  }
+
+  player.tab.click("Slide")
+  player.tap(2700, 300)
+  player.tap(300, 300)
+  player.tab.click("Broom")
+  wait(700ms)
+  places = [(985, 450), (1083, 284), (1585, 450), (1683, 284)]
+  early = places.map(((x, y)) => player.color(x, y).r)
+  wait(8s)
+  dry = places.map(((x, y)) => player.color(x, y).r)
+  expect early[..2] == dry[..2]
+  expect early[2] < dry[2] - 20 and early[3] < dry[3] - 20
+}
