@@ -65,21 +65,18 @@ fn draw_light(paint: Painter, top: Plane) {
 
 // A splash on a joint wets the slabs on both sides, and each draws its own part of it.
 fn draw_litter(paint: Painter, street: Street, cell: Cell, grains: [Point]) {
-  center = Vector.at(grid.center_of(cell))
-  paint.pen.translate(-center.x, -center.y)
-  splashes = street.spray.splashes.filter(
-    splash => max((splash.at.x - center.x).abs(), (splash.at.y - center.y).abs())
-      < half + splash.size
-  )
+  splashes = street.wet_on(cell)
   if not splashes.is_empty() {
     paint.pen.save()
     paint.pen.begin_path()
-    paint.pen.rect(center.x - half, center.y - half, 2.0 * half, 2.0 * half)
+    paint.pen.rect(-half, -half, 2.0 * half, 2.0 * half)
     paint.pen.clip()
     water.draw_splashes(paint, splashes)
     paint.pen.restore()
   }
 
+  center = grid.center_of(cell)
+  paint.pen.translate(-center.x, -center.y)
   sand.draw_landed(paint, grains)
 }
 

@@ -10,7 +10,7 @@ import ./birds { Duck, Pigeon }
 import ./boot { Boot }
 import ./cart { Cart }
 import ./rocker { Rocker }
-import ./spray { Spray }
+import ./spray { Splash, Spray }
 import ./vector { Vector }
 
 pub const gap_depth = 60.0
@@ -152,6 +152,15 @@ pub fn Street.ground(self, at: Vector) -> Vector {
   Vector { ..at, z: @rockers[cell].height_at(at - Vector.at(grid.center_of(cell))) }
 }
 
+// The splashes that have wetted the slab in this cell, measured from its middle.
+pub fn Street.wet_on(self, cell: Cell) -> List<Splash> {
+  if cell == @pavement.gap { return [] }
+  middle = Vector.at(grid.center_of(cell))
+  @spray.splashes
+    .map(splash => Splash { ..splash, at: splash.at - middle })
+    .filter(splash => max(splash.at.x.abs(), splash.at.y.abs()) < 300.0 + splash.size)
+}
+
 pub fn Street.cell_in_hand(self) -> Cell {
   grid.cell_at(@hand.point()) else panic("the hand stays on the sidewalk")
 }
@@ -277,6 +286,14 @@ fn Street.slide(edit self, cell: Cell) {
     other == cell
       or other == old @pavement.gap
       or @pavement.slabs[other] == (old @pavement.slabs)[other]
+  }
+
+  // The slab arrives with just the wet that it had, and no other slab's changes.
+  claim identical(@wet_on(old @pavement.gap), old @wet_on(cell))
+  claim every other in 0..cell_count {
+    other == cell
+      or other == old @pavement.gap
+      or identical(@wet_on(other), (old self).wet_on(other))
   }
 
   gap = @pavement.gap

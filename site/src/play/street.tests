@@ -411,3 +411,27 @@ test "as the cart rolls, the arrows show just the slabs that a press would move"
     }
   }
 }
+
+// The wet on each slab, in the order that they were laid.
+fn wet_by_slab(street: Street) -> List<List<Splash>> {
+  var found = List.filled(cell_count, List<Splash>())
+  for cell, place in street.pavement.slabs {
+    if place is some(laid) { found[laid.id] = street.wet_on(cell) }
+  }
+
+  found
+}
+
+// The cart's jets wet the gap and the slabs all round it, and it ends up out of the way.
+test "no push changes the wet on any slab" (seed: u8, pushes: [(Bool, u8); 8]) {
+  var street = Street(laying.lay(seed))
+  park(edit street, Vector { x: 4000.0, y: 2100.0 })
+  park(edit street, Vector { x: 300.0, y: 300.0 })
+  expect not street.spray.splashes.is_empty()
+  for (is_in_row, number) in pushes {
+    (before, gap) = (wet_by_slab(street), street.pavement.gap)
+    push(edit street, if is_in_row { gap / 7 * 7 + number % 7 } else { number % 4 * 7 + gap % 7 })
+    expect wet_by_slab(street) == before
+    _ = street.advance(0.1)
+  }
+}
