@@ -65,13 +65,13 @@ fn draw_light(paint: Painter, top: Plane) {
 
 // A splash on a joint wets the slabs on both sides, and each draws its own part of it.
 fn draw_litter(paint: Painter, street: Street, cell: Cell, grains: [Point]) {
-  splashes = street.wet_on(cell)
-  if not splashes.is_empty() {
+  patches = street.wet_on(cell)
+  if not patches.is_empty() {
     paint.pen.save()
     paint.pen.begin_path()
     paint.pen.rect(-half, -half, 2.0 * half, 2.0 * half)
     paint.pen.clip()
-    water.draw_splashes(paint, splashes)
+    water.draw_patches(paint, patches)
     paint.pen.restore()
   }
 

@@ -1,7 +1,7 @@
 // Jets in the air, and the marks that they leave.
 import browser
 import math { tau }
-import ../play/spray { Droplet, Fountain, Splash, Spray, drying_seconds }
+import ../play/spray { Droplet, Fountain, Patch, Spray, drying_seconds }
 import ../play/vector { Vector }
 import ./painter { Painter, Plane }
 
@@ -38,23 +38,23 @@ fn draw_droplets(paint: Painter, droplets: [Droplet], color: Str, share: F64) {
   }
 }
 
-// The pen is on the ground. A splash ripples, leaves a dark spot, and shrinks as it dries.
-pub fn draw_splashes(paint: Painter, splashes: [Splash]) {
+// The pen is on a slab. A splash ripples, leaves a dark spot, and shrinks as it dries.
+pub fn draw_patches(paint: Painter, patches: [Patch]) {
   pen = paint.pen
   pen.begin_path()
-  for splash in splashes {
-    radius = splash.size * min(splash.age * 12.0, 1.0) * (1.0 - splash.age / drying_seconds).sqrt()
-    pen.move_to(splash.at.x + radius, splash.at.y)
-    pen.arc(splash.at.x, splash.at.y, radius, 0, tau)
+  for patch in patches {
+    radius = patch.size * min(patch.age * 12.0, 1.0) * (1.0 - patch.age / drying_seconds).sqrt()
+    pen.move_to(patch.at.x + radius, patch.at.y)
+    pen.arc(patch.at.x, patch.at.y, radius, 0, tau)
   }
 
   pen.fill_style = "#1b3a5e4a"
   pen.fill()
-  for splash in splashes {
-    spread = splash.age / ripple_seconds
+  for patch in patches {
+    spread = patch.age / ripple_seconds
     if spread >= 1.0 { continue }
     color = "rgb(235 248 255 / {0.8 - 0.8 * spread})"
-    paint.ring(color, splash.at.x, splash.at.y, splash.size * 0.5 + 60.0 * spread, 6.0)
+    paint.ring(color, patch.at.x, patch.at.y, patch.size * 0.5 + 60.0 * spread, 6.0)
   }
 }
 

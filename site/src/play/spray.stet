@@ -14,7 +14,22 @@ const most_splashes = 500
 
 pub data Fountain { outlet: Outlet, at: Vector, velocity: Vector, width: F64, age: F64 = 0.0 }
 pub data Droplet { at: Vector, velocity: Vector, size: F64 }
-pub data Splash { at: Vector, size: F64, age: F64 = 0.0 }
+
+// Where the slab with this id has its middle, which is between two cells while it glides.
+pub data SlabPlace { id: Int, middle: Vector }
+
+// `wetted` has the slabs that it reached, where they were when it fell. In the gap there are none.
+data Splash { at: Vector, size: F64, wetted: List<SlabPlace>, age: F64 = 0.0 }
+
+// One slab's share of a splash, measured from that slab's middle.
+pub data Patch { at: Vector, size: F64, age: F64 }
+
+fn Splash.new(at: Vector, size: F64, slabs: [SlabPlace]) -> Splash {
+  reach = F64(grid.pitch / 2) + size
+  wetted =
+    slabs.filter(place => max((at.x - place.middle.x).abs(), (at.y - place.middle.y).abs()) < reach)
+  Splash { at, size, wetted }
+}
 
 // How hard it's running, from 1 at first to 0 as it ends.
 pub fn Fountain.flow(self) -> F64 { max((@age / squirt_seconds * pi / 2.0).cos(), 0.0) }
@@ -25,7 +40,7 @@ fn Fountain.thrown(self) -> Int { (@age * @width * 5.0).to_int_clamped() }
 pub type Spray {
   pub readonly fountains: List<Fountain> = [],
   pub readonly droplets: List<Droplet> = [],
-  pub readonly splashes: List<Splash> = [],
+  splashes: List<Splash> = [],
 }
   // A fountain stands on its outlet for as long as it runs.
   claim every fountain in @fountains {
@@ -34,7 +49,15 @@ pub type Spray {
 
 pub fn Spray.new() -> Spray { Spray {} }
 
-pub fn Spray.squirt(edit self, jet: Jet, edit rng: Rng) {
+pub fn Spray.patches_on(self, id: Int) -> List<Patch> {
+  @splashes.filter_map(
+    splash => splash.wetted
+      .first_where(place => place.id == id)
+      .map(place => Patch { at: splash.at - place.middle, size: splash.size, age: splash.age })
+  )
+}
+
+pub fn Spray.squirt(edit self, jet: Jet, slabs: [SlabPlace], edit rng: Rng) {
   claim @fountains.map(fountain => fountain.outlet)
     == old @fountains.map(fountain => fountain.outlet) + [jet.outlet]
 
@@ -43,12 +66,12 @@ pub fn Spray.squirt(edit self, jet: Jet, edit rng: Rng) {
   lean = Vector.heading(rng.float() * tau) * (120.0 + 260.0 * rng.float())
   velocity = lean.raised((2.0 * gravity * height).sqrt())
   @fountains.push(Fountain { outlet, at, velocity, width: 14.0 + 1.25 * F64(drops) })
-  @splashes.push(Splash { at, size: 70.0 + 3.0 * F64(drops) })
+  @splashes.push(Splash(at, 70.0 + 3.0 * F64(drops), slabs))
 }
 
 pub fn Spray.cut_off(edit self) { @fountains.clear() }
 
-pub fn Spray.advance(edit self, seconds: F64, edit rng: Rng) {
+pub fn Spray.advance(edit self, seconds: F64, slabs: [SlabPlace], edit rng: Rng) {
   claim every fountain in @fountains {
     any earlier in old @fountains { earlier.outlet == fountain.outlet }
   }
@@ -68,7 +91,7 @@ pub fn Spray.advance(edit self, seconds: F64, edit rng: Rng) {
     droplet.velocity.z -= gravity * seconds
     droplet.at += droplet.velocity * seconds
     if droplet.at.z < 0.0 and rng.chance(0.22) {
-      @splashes.push(Splash { at: Vector { ..droplet.at, z: 0.0 }, size: 12.0 + droplet.size })
+      @splashes.push(Splash(Vector { ..droplet.at, z: 0.0 }, 12.0 + droplet.size, slabs))
     }
   }
 

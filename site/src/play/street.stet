@@ -10,7 +10,7 @@ import ./birds { Duck, Pigeon }
 import ./boot { Boot }
 import ./cart { Cart }
 import ./rocker { Rocker }
-import ./spray { Splash, Spray }
+import ./spray { Patch, SlabPlace, Spray }
 import ./vector { Vector }
 
 pub const gap_depth = 60.0
@@ -152,13 +152,19 @@ pub fn Street.ground(self, at: Vector) -> Vector {
   Vector { ..at, z: @rockers[cell].height_at(at - Vector.at(grid.center_of(cell))) }
 }
 
-// The splashes that have wetted the slab in this cell, measured from its middle.
-pub fn Street.wet_on(self, cell: Cell) -> List<Splash> {
-  if cell == @pavement.gap { return [] }
-  middle = Vector.at(grid.center_of(cell))
-  @spray.splashes
-    .map(splash => Splash { ..splash, at: splash.at - middle })
-    .filter(splash => max(splash.at.x.abs(), splash.at.y.abs()) < 300.0 + splash.size)
+// The wet belongs to the slab and not to its cell, so it goes wherever the slab does.
+pub fn Street.wet_on(self, cell: Cell) -> List<Patch> {
+  if @pavement.slabs[cell] is some(found) { @spray.patches_on(found.id) } else { [] }
+}
+
+fn Street.slab_places(self) -> List<SlabPlace> {
+  var places = List<SlabPlace>()
+  for cell in 0..cell_count {
+    id = @pavement.slabs[cell]?.id else continue
+    places.push(SlabPlace { id, middle: Vector.at(grid.center_of(cell)) + @rockers[cell].shift })
+  }
+
+  places
 }
 
 pub fn Street.cell_in_hand(self) -> Cell {
@@ -366,7 +372,7 @@ fn Street.step(edit self, seconds: F64) {
 
   if @boot.is_down() and not was_down and @surges.size == surges_before { @explain_dud() }
   @advance_surges(seconds)
-  @spray.advance(seconds, edit @rng)
+  @spray.advance(seconds, @slab_places(), edit @rng)
   @duck.advance(seconds)
   @pigeon.advance(seconds, @pavement.gap, weights.map(weight => Vector.at(weight.at)))
 }
@@ -457,7 +463,7 @@ fn Street.erupt(edit self, jet: Jet) {
   }
 
   @pavement.scour(jet, @time, edit @rng)
-  @spray.squirt(jet, edit @rng)
+  @spray.squirt(jet, @slab_places(), edit @rng)
   @happenings.push(:squirted(jet))
   if @pigeon.soak(Vector.at(jet.outlet.position())) { @happenings.push(:soaked_pigeon) }
 }

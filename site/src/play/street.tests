@@ -413,8 +413,8 @@ test "as the cart rolls, the arrows show just the slabs that a press would move"
 }
 
 // The wet on each slab, in the order that they were laid.
-fn wet_by_slab(street: Street) -> List<List<Splash>> {
-  var found = List.filled(cell_count, List<Splash>())
+fn wet_by_slab(street: Street) -> List<List<Patch>> {
+  var found = List.filled(cell_count, List<Patch>())
   for cell, place in street.pavement.slabs {
     if place is some(laid) { found[laid.id] = street.wet_on(cell) }
   }
@@ -427,11 +427,38 @@ test "no push changes the wet on any slab" (seed: u8, pushes: [(Bool, u8); 8]) {
   var street = Street(laying.lay(seed))
   park(edit street, Vector { x: 4000.0, y: 2100.0 })
   park(edit street, Vector { x: 300.0, y: 300.0 })
-  expect not street.spray.splashes.is_empty()
+  expect wet_by_slab(street).any(patches => not patches.is_empty())
   for (is_in_row, number) in pushes {
     (before, gap) = (wet_by_slab(street), street.pavement.gap)
     push(edit street, if is_in_row { gap / 7 * 7 + number % 7 } else { number % 4 * 7 + gap % 7 })
     expect wet_by_slab(street) == before
     _ = street.advance(0.1)
   }
+}
+
+// The jets' droplets come down while the top row is being pushed to and fro beneath them.
+test "a droplet wets a gliding slab where that slab is, and not where it's going" {
+  var street = Street(laying.lay(0)), checked = 0
+  push(edit street, 4)
+  street.pick_up(:boot)
+  tap(edit street, Vector { x: 680.0, y: 1720.0 })
+  _ = street.advance(0.9)
+  for frame in 0..120 {
+    if frame % 30 == 0 {
+      push(edit street, if street.pavement.gap == 4 { 0 } else { 4 })
+    }
+
+    falling = street.spray.droplets.map(droplet => droplet.at + droplet.velocity * 0.009)
+    _ = street.advance(0.009)
+    for id, patches in wet_by_slab(street) {
+      for patch in patches.filter(patch => patch.age <= 0.009) {
+        at = places(street)[id] + patch.at
+        expect falling.any(drop => (Vector { ..drop, z: 0.0 } - at).length() < 0.001)
+        expect max(patch.at.x.abs(), patch.at.y.abs()) < 300.0 + patch.size
+        if id < 4 { checked += 1 }
+      }
+    }
+  }
+
+  expect checked > 10
 }
