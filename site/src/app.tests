@@ -317,3 +317,24 @@ test "wet patches ride with their slab, and then dry" {
   expect early[..2] == dry[..2]
   expect early[2] < dry[2] - 20 and early[3] < dry[3] - 20
 }
+
+test "a press on the cobbles takes the cart off the slabs, so that it blocks no push" {
+  set_time_limit(120s)
+  player = Player(width: 1280, height: 800)
+  player.tab.click("Cart")
+  player.tap(2900, 2100)
+  wait(5s)
+  player.tab.click("Slide")
+  wait(100ms)
+  expect plain_arrows(player).is_empty() and bold_arrows(player).is_empty()
+
+  player.tab.click("Cart")
+  player.tap(-330, 1250)
+  wait(8s)
+  player.tab.click("Slide")
+  for y in [2100, 300] {
+    player.tap(300, y)
+    wait(500ms)
+    expect player.caption() != "The cart is in the way." and is_water(player.color(100, y + 150))
+  }
+}
