@@ -462,3 +462,37 @@ test "a droplet wets a gliding slab where that slab is, and not where it's going
 
   expect checked > 10
 }
+
+// No wheel covers more than 50 mm in a hundredth of a second, and each loads the slab that it's on.
+fn roll(edit street: Street, hundredths: Int) {
+  for _ in 0..hundredths {
+    if street.cart.goal is none { return }
+    before = street.cart.wheels()
+    _ = street.advance(0.01)
+    for i, wheel in street.cart.wheels() {
+      expect (wheel - before[i]).length() <= 50.0
+      cell = grid.cell_at(wheel.point()) else continue
+      error = plain_load(street, cell) - Vector.at(street.rockers[cell].load)
+      expect cell == street.pavement.gap or error.length() < 1.5
+    }
+  }
+}
+
+// Some of the stops are on the cobbles too, and the cart may be called away before it reaches one.
+test "wherever the cart has got to, a press on the cobbles rolls every wheel off the slabs" (
+  stops: [(u8, u8, u8); 3],
+  cobble: (u8, u8),
+) {
+  set_time_limit(120s)
+  var street = Street(channel())
+  street.pick_up(:cart)
+  for (x, y, time) in stops {
+    tap(edit street, Vector { x: F64(Int(x) * 457 % 5000 - 800), y: F64(Int(y) * 331 % 2400) })
+    roll(edit street, Int(time) * 97 % 400)
+  }
+
+  tap(edit street, Vector { x: -1.0 - 4.0 * F64(cobble.0), y: F64(Int(cobble.1) * 331 % 2400) })
+  roll(edit street, 800)
+  expect street.cart.goal is none and street.cart.wheels().all(wheel => wheel.point().x < 0)
+  expect street.rockers.all(rocker => rocker.load == Point {})
+}
