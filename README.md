@@ -14,13 +14,13 @@ It's a web page that draws on a 2D canvas, written in Stet. Stet's pages are exp
 | Key | | |
 |-|-|-|
 | 1 | Boot | Press anywhere. Drag to rock a slab from side to side. |
-| 2 | Cart | Press where it should go, or drag to lead it. Each wheel is a load. |
-| 3 | Slide | Press a slab that's in line with the gap. It takes its sand along, which reroutes the puddles. |
+| 2 | Cart | Press where it should go, or drag to lead it. Each wheel is a load. Press the cobbles at the west end, and it rolls back to where it started and swings its rear wheels off the slabs. |
+| 3 | Slide | Press a slab that has an arrow: one that's in line with the gap, where the cart isn't in the way. It takes its sand along, which reroutes the puddles. |
 | 4 | Broom | Sweep sand into the gap. The next slab to slide there is packed with it, and may sit firm again. |
 | P | Peek under | Shows the heaps, the puddles, and where a load falls among its supports. |
 | M | Mute | Turns the sound off or on. |
 
-With the focus on the sidewalk, the arrow keys move and Space presses. The note on the wall has eight dares, one of which concerns the pigeon. Laying a new sidewalk can be undone for ten seconds, and after several in a row, Undo goes back to the last that was played on. That notice has a strip of its own along the bottom of the window, so it covers no slab and no button, and nothing shifts as it comes and goes.
+With the focus on the sidewalk, the arrow keys move and Space presses, and with the cart they go on to the cobbles. The note on the wall has eight dares, one of which concerns the pigeon. Laying a new sidewalk can be undone for ten seconds, and after several in a row, Undo goes back to the last that was played on. That notice has a strip of its own along the bottom of the window, so it covers no slab and no button, and nothing shifts as it comes and goes.
 
 ## The rules
 

@@ -242,3 +242,23 @@ test "at any size, the notice covers no slab and no button, and moves no slab" {
     player.tab.click("Undo")
   }
 }
+
+fn is_cart_home(player: Player) -> Bool { player.color(-330, 1000, z: 320).a == 255 }
+
+// West is up when the sidewalk is turned.
+test "the keys can park the cart, as its hint says" {
+  (width, height, west) = each((700, 500, "left"), (390, 800, "up"))
+  player = Player(width: width, height: height)
+  player.tab.press("2")
+  expect player.caption().contains("To park it, press the cobbles")
+  player.tab.press_in(sidewalk(), "space")
+  wait(2s)
+  expect not is_cart_home(player)
+  for _ in 0..8 { player.tab.press(west) }
+  player.tab.press("space")
+  player.tab.press("p")  // Peeking looks for the slab in hand, and there isn't one.
+  wait(500ms)
+  player.tab.press("p")
+  wait(2s)
+  expect is_cart_home(player)
+}

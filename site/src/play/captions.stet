@@ -5,7 +5,7 @@ import ./street { Happening, Tool }
 pub table hint(tool: Tool, is_peeking: Bool) -> Str {
   :boot  | false => "Step on a slab. The damp corners are the loose ones."
   :boot  | true  => "Press and drag. A slab tips when the dot, its load, leaves the outline of its supports."
-  :cart  | _     => "Press where the cart should go, or drag to lead it."
+  :cart  | _     => "Press or drag to lead the cart. To park it, press the cobbles where it started."
   :slide | _     => "Press a slab that has an arrow, to push it toward the gap."
   :broom | _     => "Drag to sweep sand into the gap, and then slide a wobbly slab over it."
 }

@@ -10,7 +10,7 @@ const top_speed = 1250.0
 const radians_a_second = 3.0
 
 // It starts on the cobbles, just off the west end of the sidewalk.
-const parking_x = -330.0
+pub const parking_x = -330.0
 const parked_front = Vector { x: parking_x, y: 1250.0 }
 const parked_rear = Vector { x: parking_x, y: 1250.0 - wheelbase }
 
@@ -28,6 +28,7 @@ pub type Cart {
 pub fn Cart.new() -> Cart { Cart {} }
 pub fn Cart.forward(self) -> Vector { (@front - @rear).with_length(1.0) }
 pub fn Cart.send_to(edit self, goal: Vector) { @goal = clear_of_edges(goal) }
+pub fn Cart.send_home(edit self) { @goal = parked_front }
 
 // Front left, front right, rear right and rear left.
 pub fn Cart.wheels(self) -> List<Vector> {
@@ -42,7 +43,12 @@ pub fn Cart.advance(edit self, seconds: F64) {
   speed = min(120.0 + 4.0 * (goal - @ideal_front).length(), top_speed)
   @ideal_front = @ideal_front.toward(goal, speed * seconds)
   @rolled += (@ideal_front - @ideal_rear).length() - wheelbase
-  @ideal_rear = trail(@ideal_front, @ideal_rear)
+  @ideal_rear = if @ideal_front == parked_front {
+    tuck_in(@ideal_rear)
+  } else {
+    trail(@ideal_front, @ideal_rear)
+  }
+
   has_caught_up = @swing_toward_ideal(radians_a_second * seconds)
   if @ideal_front == goal and has_caught_up { @goal = none }
 }
@@ -69,6 +75,11 @@ fn trail(front: Vector, rear: Vector) -> Vector {
   }
 
   panic("the sidewalk is wider than the cart is long")
+}
+
+// Once the front axle is home, the rear one swings onto the cobbles too, by the shorter way.
+fn tuck_in(rear: Vector) -> Vector {
+  parked_front + Vector { y: if rear.y > parked_front.y { wheelbase } else { -wheelbase } }
 }
 
 // The last millimeter of paving is one short of the sidewalk's size, and a wheel has to stay on it.

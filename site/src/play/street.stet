@@ -42,7 +42,7 @@ pub type Street {
   pub readonly surges: List<Surge> = [],
   pub readonly spray: Spray = Spray(),
   pub readonly time: F64 = 0.0,
-  // Where on the ground the player is pointing.
+  // Where on the ground the player is pointing. Only the cart's tool reaches off the sidewalk.
   pub readonly hand: Vector = Vector { x: 750.0, y: 1750.0 },
   pub readonly is_pressing: Bool = false,
   pub readonly was_played_on: Bool = false,
@@ -167,8 +167,16 @@ fn Street.slab_places(self) -> List<SlabPlace> {
   places
 }
 
+// The cell that's nearest to the hand.
 pub fn Street.cell_in_hand(self) -> Cell {
-  grid.cell_at(@hand.point()) else panic("the hand stays on the sidewalk")
+  grid.cell_at(grid.nearest_on_sidewalk(@hand.point())) else panic("that's on the sidewalk")
+}
+
+// Every tool reaches the whole sidewalk, and the cart's also reaches the cobbles at the west end.
+fn Tool.nearest_in_reach(self, at: Vector) -> Vector {
+  nearest = Vector.at(grid.nearest_on_sidewalk(at.point()))
+  if self != :cart or at.point().x >= 0 { return nearest }
+  Vector { ..nearest, x: max(at.x.round(), cart.parking_x) }
 }
 
 pub fn Street.point_at(edit self, at: Vector) {
@@ -176,10 +184,14 @@ pub fn Street.point_at(edit self, at: Vector) {
   claim has_no_new_water(self, old self)
   claim lets_sand_fly(self, old self)
 
-  goal = Vector.at(grid.nearest_on_sidewalk(at.point()))
+  goal = @tool.nearest_in_reach(at)
   if @is_pressing and @tool == :broom { @sweep_to(goal) }
   @hand = goal
-  if @is_pressing and @tool == :cart { @cart.send_to(@hand) }
+  if @is_pressing and @tool == :cart { @lead_cart() }
+}
+
+fn Street.lead_cart(edit self) {
+  if @hand.x < 0.0 { @cart.send_home() } else { @cart.send_to(@hand) }
 }
 
 // Changing tools ends the press that the last one was making.
@@ -187,6 +199,7 @@ pub fn Street.pick_up(edit self, tool: Tool) {
   claim identical(@pavement, old @pavement) and has_no_new_water(self, old self)
 
   @tool = tool
+  @hand = tool.nearest_in_reach(@hand)
   @is_pressing = false
   @lift_boot()
 }
@@ -206,7 +219,7 @@ pub fn Street.press(edit self) {
   @was_played_on = true
   match @tool {
     :boot => @stamp()
-    :cart => @cart.send_to(@hand)
+    :cart => @lead_cart()
     :slide => @push_slabs()
     :broom => {}
   }

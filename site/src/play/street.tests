@@ -496,3 +496,28 @@ test "wherever the cart has got to, a press on the cobbles rolls every wheel off
   expect street.cart.goal is none and street.cart.wheels().all(wheel => wheel.point().x < 0)
   expect street.rockers.all(rocker => rocker.load == Point {})
 }
+
+test "only the cart's tool reaches the cobbles, even if the hand was there already" {
+  var street = Street(channel())
+  street.pick_up(:cart)
+  street.point_at(Vector { x: -900.0, y: 900.0 })
+  expect street.hand == Vector { x: -330.0, y: 900.0 } and street.cell_in_hand() == 7
+  street.pick_up(each(Tool.boot, Tool.slide, Tool.broom))
+  expect street.hand == Vector { y: 900.0 }
+  street.point_at(Vector { x: -200.0, y: 1000.0 })
+  expect street.hand == Vector { y: 1000.0 }
+}
+
+test "a cart that's dragged onto the cobbles parks, and one that's parked stays put" {
+  var street = Street(channel())
+  street.pick_up(:cart)
+  street.point_at(Vector { x: 1500.0, y: 300.0 })
+  street.press()
+  roll(edit street, 200)
+  for y in [300.0, 2000.0] {
+    street.point_at(Vector { x: -50.0, y })
+    roll(edit street, 400)
+    expect street.cart.wheels().map(wheel => wheel.point())
+      == Cart().wheels().map(wheel => wheel.point())
+  }
+}
