@@ -338,3 +338,16 @@ test "a press on the cobbles takes the cart off the slabs, so that it blocks no 
     expect player.caption() != "The cart is in the way." and is_water(player.color(100, y + 150))
   }
 }
+
+test "the duck is seen under a cart that stands over the gap, and not through its side" {
+  player = Player(width: 1280, height: 800)
+  head = player.color(2670, 2100, z: 75)
+  expect head.g > head.b + 80
+  player.tab.click("Cart")
+  player.tap(2900, 2100)
+  wait(5s)
+  side = player.color(2670, 2100, z: 75)
+  expect side.r > side.g + 120
+  under = player.color(2660, 2100, z: -45)
+  expect under.g > under.b + 80
+}
