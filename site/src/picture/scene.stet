@@ -4,7 +4,7 @@ import ../play/street { Street }
 import ../play/vector { Vector }
 import ./backdrop
 import ./birds
-import ./camera
+import ./camera { Camera }
 import ./cart
 import ./painter { Painter }
 import ./sand
@@ -45,6 +45,11 @@ fn Figure.place(self, street: Street) -> Vector {
   }
 }
 
+// The figures are painted in order of this.
+fn Figure.nearness(self, seen_by: Camera, street: Street) -> F64 {
+  seen_by.nearness(@place(street))
+}
+
 fn Figure.draw(self, paint: Painter, street: Street) {
   match self {
     :tool => tools.draw(paint, street)
@@ -57,8 +62,8 @@ fn Figure.draw(self, paint: Painter, street: Street) {
 // The figures go on from back to front, each after the spray that's behind it.
 fn draw_above_ground(paint: Painter, street: Street, opacity: F64) {
   var drawn_to = F64.min_value()
-  for figure in Figure.all.sorted_by(figure => paint.camera.nearness(figure.place(street))) {
-    nearness = paint.camera.nearness(figure.place(street))
+  for figure in Figure.all.sorted_by(figure => figure.nearness(paint.camera, street)) {
+    nearness = figure.nearness(paint.camera, street)
     water.draw_spray(paint, street.spray, drawn_to, nearness)
     paint.faded(opacity, () => figure.draw(paint, street))
     drawn_to = nearness

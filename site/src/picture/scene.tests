@@ -1,0 +1,47 @@
+import ../play/street { Tool }
+import ../rules/grid
+import ../rules/laying
+
+// Whether the tray stands between this place and the viewer, found by walking up the line of sight.
+fn is_behind_tray(seen_by: Camera, street: Street, at: Vector) -> Bool {
+  (pixel, forward) = (seen_by.project(at), street.cart.forward())
+  List.filled_by(16, i => 170.0 + 10.0 * F64(i)).any(height => {
+    level = Camera { ..seen_by, origin: seen_by.project(Vector { z: height }) }
+    offset = level.ground_under(pixel) - (street.cart.front + street.cart.rear) / 2.0
+    height >= at.z
+      and (offset.x * forward.x + offset.y * forward.y).abs() < 350.0
+      and (offset.x * forward.y - offset.y * forward.x).abs() < 160.0
+  })
+}
+
+// The cart is driven about the gap, where a stamp then makes the duck hop.
+test "a bird is painted before a cart that hides it, and after one that it stands in front of" (
+  seed: u8,
+  stops: [(u8, u8); 3],
+) {
+  var street = Street(laying.lay(seed))
+  gap = Vector.at(grid.center_of(street.pavement.gap))
+  for (x, y) in stops {
+    stop = gap + Vector { x: F64(Int(x) * 457 % 1200 - 600), y: F64(Int(y) * 331 % 1200 - 600) }
+    for (tool, at) in [(Tool.cart, stop), (Tool.boot, gap)] {
+      street.pick_up(tool)
+      street.point_at(at)
+      street.press()
+      street.release()
+      for _ in 0..6 {
+        _ = street.advance(0.2)
+        expect_birds_in_order(Camera(1280.0, 660.0), street)
+        expect_birds_in_order(Camera(390.0, 600.0), street)
+      }
+    }
+  }
+}
+
+fn expect_birds_in_order(seen_by: Camera, street: Street) {
+  for bird in [Figure.duck, Figure.pigeon] {
+    at = bird.place(street)
+    is_first = bird.nearness(seen_by, street) < Figure.cart.nearness(seen_by, street)
+    if is_behind_tray(seen_by, street, at.raised(100.0)) { expect is_first }
+    if seen_by.nearness(at - Figure.cart.place(street)) > 600.0 { expect not is_first }
+  }
+}
