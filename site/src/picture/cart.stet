@@ -8,11 +8,23 @@ import ./painter { Painter, Plane }
 const wheel_radius = 105.0
 const tray_height = 320.0
 const tray_depth = 150.0
+const tray_half_length = 350.0
+const tray_half_width = 160.0
+const top_of_load = 530.0
+const half_bird = 130.0
 
 // How far forward and to the right each pumpkin is, and its radius.
 const pumpkins = [
   (-215.0, -30.0, 108.0), (-20.0, 50.0, 90.0), (40.0, -65.0, 76.0), (215.0, 10.0, 112.0),
 ]
+
+// Whether any of a bird at this place is within the tray's outline, and not flying over it.
+pub fn stands_over(street: Street, bird: Vector) -> Bool {
+  (forward, offset) = (street.cart.forward(), bird - (street.cart.front + street.cart.rear) / 2.0)
+  (offset.x * forward.x + offset.y * forward.y).abs() < tray_half_length + half_bird
+    and (offset.x * forward.y - offset.y * forward.x).abs() < tray_half_width + half_bird
+    and bird.z < top_of_load
+}
 
 pub fn draw(paint: Painter, street: Street) {
   wheels = street.cart.wheels().map(wheel => street.ground(wheel))
@@ -42,7 +54,7 @@ pub fn draw(paint: Painter, street: Street) {
 }
 
 fn draw_tray(paint: Painter, tray: Plane) {
-  rim = tray.corners(350.0, 160.0)
+  rim = tray.corners(tray_half_length, tray_half_width)
   paint.sides("4 72%", 48.0, rim, tray_depth)
   paint.face("#6e1d19", rim)
   paint.rod("#f2695a", 22.0, rim + [rim[0]])

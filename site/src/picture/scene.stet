@@ -45,9 +45,12 @@ fn Figure.place(self, street: Street) -> Vector {
   }
 }
 
-// The figures are painted in order of this.
+// The figures are painted in order of this. A bird that's under the cart goes before it, even if
+// it's nearer than the cart's middle.
 fn Figure.nearness(self, seen_by: Camera, street: Street) -> F64 {
-  seen_by.nearness(@place(street))
+  own = seen_by.nearness(@place(street))
+  is_covered = self is :duck | :pigeon and cart.stands_over(street, @place(street))
+  if is_covered { min(own, Figure.cart.nearness(seen_by, street) - 1.0) } else { own }
 }
 
 fn Figure.draw(self, paint: Painter, street: Street) {
