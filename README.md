@@ -32,7 +32,7 @@ A slab lies on nine heaps of sand. One of 12 grains or more is a *support*, and 
 - A slide stops all water, however far away, but for the droplets that are already in the air.
 - A firm slab tips, and can squirt, under a boot within about 4 cm of its edge, which is outside its heaps.
 - A parked cart may go on pumping for a moment, while its jets wash out its own supports.
-- A reload lays the first sidewalk again.
+- A reload lays the first sidewalk again, but the dares that are done stay done in that browser, in all its tabs, with no chime as the page opens. "Start the dares again", on the open card, clears them for good, and any that the sidewalk still meets is ticked afresh. If nothing can be saved, they last until the page is closed, and a save that can't be read counts as none done.
 
 **Sand is counted in whole grains, each under a slab or on the surface.**
 - Proved: those two counts always add up to what the crew put down. The floor of the gap counts as surface, and so does a grain that a jet has thrown, while it's still in the air.

@@ -82,6 +82,8 @@ h1 {
 .dares small { color: #75623f }
 .dares ul { display: grid; gap: 0.4rem; margin: 0; padding: 0.6rem 0.8rem 0.8rem; border-top: 1px dashed #c9b991 }
 .dares li { display: flex; align-items: center; gap: 0.5rem; margin: 0 }
+.dares button { width: calc(100% - 1.6rem); margin: 0 0.8rem 0.8rem; padding-inline: 0.3rem; border: 1px solid #c9b991; background: #f1e6c6; color: inherit; font-size: inherit; white-space: normal }
+.dares button:hover { background: #e8d9ae }
 .dares .done { color: #27734a; text-decoration: line-through }
 
 @keyframes arrive { from { opacity: 0; translate: 0 0.6rem; color: #27734a } }

@@ -25,5 +25,6 @@ pub view DareCard() {
         </li>
       }
     </ul>
+    <button on.click={game.start_dares_again()}>"Start the dares again"</button>
   </details>
 }

@@ -1,22 +1,28 @@
 // The page's state, and all that the player can do to it.
+import storage
 import widgets/toasts
 import ./play/captions
-import ./play/dares { Dare }
+import ./play/dares { Dare, Progress }
 import ./play/noises
 import ./play/street { Street, Tool }
 import ./play/vector { Vector }
 import ./rules/laying
 import ./speaker
 
+const dares_key = "dares"
+
 pub var street = Street(laying.lay(0))
 pub var is_peeking = false
-pub var done = Set<Dare>()
 var sidewalks_laid = 1
 var news: Text? = none
 
 // What Undo would bring back, for as long as it's on offer.
 var replaced: Street? = none
 
+// If nothing can be saved, the dares last until the page is closed, and the player isn't bothered.
+live saved = storage.slot(dares_key, Progress {}, shows_notice: false)
+
+pub live done = @saved.value.done
 pub live tool = @street.tool
 pub live caption: Text = @news else captions.hint(@tool, @is_peeking)
 pub live buried = @street.pavement.buried()
@@ -29,10 +35,18 @@ pub fn advance(seconds: F64) {
   if happenings.filter_map(captions.caption).last() is some(text) { announce(text) }
   for dare in Dare.all {
     if not @done.has(dare) and dare.is_met(@street, happenings) {
-      @done.add(dare)
+      _ = @saved.change(progress => progress.done.add(dare))
       speaker.play(noises.chime)
     }
   }
+}
+
+// The next frame ticks any that the sidewalk still meets.
+pub fn start_dares_again() {
+  @saved.set(Progress {})
+
+  // Storage that's too full to write to can still forget.
+  if @saved.has_failed { _ = Storage.set(:local, dares_key, none) }
 }
 
 action announce(text: Text) {

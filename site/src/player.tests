@@ -7,13 +7,23 @@ pub data Player { tab: BrowserTab, camera: Camera }
 
 // The page always starts with the same sidewalk, which is the first plan in rules/laying.stet.
 pub fn Player.new(width: Int = 1000, height: Int = 700) -> Player {
-  tab = open_blank_tab()
+  Player.in_tab(open_blank_tab(), width, height)
+}
+
+// For a blank tab whose storage the test has set up.
+pub fn Player.in_tab(tab: BrowserTab, width: Int, height: Int) -> Player {
   tab.resize(width, height)
   tab.visit("/")
   tab.set_frame_rate(10)
   wait(100ms)
   box = tab.bounding_box(sidewalk())
   Player { tab, camera: Camera(box.width.round(), box.height.round()) }
+}
+
+pub fn Player.reload(self) {
+  @tab.reload()
+  @tab.set_frame_rate(10)
+  wait(100ms)
 }
 
 pub fn sidewalk() -> Text { css("#sidewalk") }

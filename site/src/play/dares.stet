@@ -1,4 +1,5 @@
 // Things to try, in an order that shows off the sidewalk.
+import json { Json }
 import ../rules/grid
 import ./street { Happening, Street }
 
@@ -12,6 +13,12 @@ pub table Dare | text: Str {
   repair       | "Firm up a slab with sand in the gap"
   ruin         | "Make every slab wobbly"
 }
+
+Dare is Json
+
+// What's kept in the browser.
+pub data Progress { done: Set<Dare> = Set() }
+Progress is Json
 
 pub fn Dare.is_met(self, street: Street, happenings: [Happening]) -> Bool {
   match self {

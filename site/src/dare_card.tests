@@ -1,0 +1,121 @@
+import test_tabs { css, open_blank_tab, wait }
+import ./player { Player }
+
+with test_tabs
+
+const squirt = "Make a joint squirt"
+const slide = "Slide a slab into the gap"
+const delivery = "Roll the cart to the far end"
+
+fn do_squirt(player: Player) {
+  player.tab.click("Boot")
+  player.tap(680, 1720)
+  wait(2s)
+}
+
+fn do_slide(player: Player) {
+  player.tab.click("Slide")
+  player.tap(2100, 2100)
+  wait(200ms)
+}
+
+fn ticked(player: Player) -> List<Text> {
+  player.tab.click(css("summary"))
+  words = player.tab.texts(css(".done .words"))
+  player.tab.click(css("summary"))
+  words
+}
+
+fn start_again(player: Player) {
+  player.tab.click(css("summary"))
+  player.tab.click("Start the dares again")
+  player.tab.click(css("summary"))
+  wait(200ms)
+}
+
+test "a reload lays the first sidewalk, and keeps the dares until they're started again" {
+  player = Player(width: 1280, height: 800)
+  do_squirt(player)
+  player.reload()
+  expect player.dares() == "Dares: 1 of 8" and player.tally() == ["3,188", "0", "15 of 27"]
+  start_again(player)
+  expect player.dares() == "Dares: 0 of 8"
+  player.reload()
+  expect player.dares() == "Dares: 0 of 8"
+}
+
+test "a dare that the sidewalk still meets is ticked afresh, and saved" {
+  player = Player(width: 600, height: 500)
+  player.tab.click("Cart")
+  player.tap(4000, 300)
+  wait(6s)
+  expect ticked(player).has(squirt)
+  start_again(player)
+  expect ticked(player) == [delivery]
+  player.reload()
+  expect ticked(player) == [delivery]
+}
+
+test "with storage that's full or holds nonsense, the page plays on and says nothing" {
+  tab = open_blank_tab()
+  match each(none, some("%!"), some("[1]"), some(`{"done":["fly"]}`)) {
+    some(nonsense) => tab.store(:local, "dares", nonsense)
+    none => tab.set_storage_full(true)
+  }
+
+  player = Player.in_tab(tab, 600, 500)
+  expect player.dares() == "Dares: 0 of 8"
+  do_squirt(player)
+  expect player.dares() == "Dares: 1 of 8"
+  do_slide(player)
+  expect ticked(player) == [squirt, slide]
+  expect tab.screen().trim().ends_with("[How it works]")
+}
+
+test "starting again is for good even if the storage has filled up" {
+  player = Player(width: 600, height: 500)
+  do_slide(player)
+  player.tab.set_storage_full(true)
+  start_again(player)
+  expect player.dares() == "Dares: 0 of 8"
+  player.reload()
+  expect player.dares() == "Dares: 0 of 8"
+}
+
+test "a dare stays done through a new sidewalk, its Undo, and a save that's spoiled" {
+  player = Player(width: 600, height: 500)
+  player.tab.click("Lay a new sidewalk")
+  player.tab.click("Slide")
+  player.tap(2100, 1500)
+  wait(200ms)
+  player.tab.click("Undo")
+  expect ticked(player) == [slide]
+  player.tab.click("Lay a new sidewalk")
+  player.tab.store(:local, "dares", "%!")
+  do_squirt(player)
+  expect ticked(player).has(slide)
+}
+
+test "two tabs add to the same dares, and starting again in one clears both" {
+  set_time_limit(120s)
+  (first, second) = (Player(width: 600, height: 500), Player(width: 600, height: 500))
+  first.tap(680, 1720)
+  do_slide(second)
+  wait(2s)
+  expect ticked(first) == [squirt, slide] and ticked(second) == [squirt, slide]
+
+  // The second tab mustn't bring back what it knew before.
+  start_again(first)
+  second.tap(2700, 2100)
+  wait(200ms)
+  first.reload()
+  expect ticked(first) == [slide]
+}
+
+test "a tab that missed another's save doesn't write over it" {
+  player = Player(width: 600, height: 500)
+  player.tab.store(:local, "dares", `{"done":["delivery"]}`, is_heard: false)
+  do_slide(player)
+  player.reload()
+  expect ticked(player) == [delivery, slide]
+}
