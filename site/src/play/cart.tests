@@ -71,3 +71,14 @@ test "however it's shunted about in a corner, the cart rolls to each stop" (
     })
   }
 }
+
+test "whichever way round it has parked, the cart sets off again and arrives" (
+  stops: [(u8, u8); 4],
+) {
+  var cart = Cart()
+  for (x, y) in stops {
+    drive(edit cart, Vector { x: F64(x) * 16.5, y: F64(y) * 9.5 })
+    drive(edit cart, parked_front)
+    expect cart.wheels().all(wheel => wheel.point().x < 0)
+  }
+}
