@@ -20,7 +20,7 @@ It's a web page that draws on a 2D canvas, written in Stet. Stet's pages are exp
 | P | Peek under | Shows the heaps, the puddles, and where a load falls among its supports. |
 | M | Mute | Turns the sound off or on. |
 
-With the focus on the sidewalk, the arrow keys move and Space presses, and with the cart they go on to the cobbles. The note on the wall has eight dares, one of which concerns the pigeon. Laying a new sidewalk can be undone for ten seconds, and after several in a row, Undo goes back to the last that was played on. That notice has a strip of its own along the bottom of the window, so it covers no slab and no button, and nothing shifts as it comes and goes.
+With the focus on the sidewalk, the arrow keys move and Space presses, and with the cart in hand the arrows also reach the cobbles. The note on the wall has eight dares, one of which concerns the pigeon. Laying a new sidewalk can be undone for ten seconds, and after several in a row, Undo goes back to the last that was played on. That notice has a strip of its own along the bottom of the window, so it covers no slab and no button, and nothing shifts as it comes and goes.
 
 ## The rules
 
@@ -47,7 +47,7 @@ A slab lies on nine heaps of sand. One of 12 grains or more is a *support*, and 
 - Proved: each time that the street moves on, every slab's load is within a millimeter, east and south, of where it balances with the wheels and the boot that are on it.
 - Proved: at all times, a slab is only told to tip over a line that has that load on one side and none of its present supports. So it never tips under a load that three supports could share.
 - Proved: every slab keeps the support in its middle, so a bare one is never told to tip. One that lies level and still doesn't tilt until it's told to, whatever water lifts it.
-- Only tested: where the wheels and the boot are, and when the boot is down; and that the cart reaches its goal without a jump, with no wheel past the last slab on any side but the west. So is that a slab does tip otherwise: for each of the 511 sets of supports at 81 loads, a millimeter to either side of the edges of any real slab's supports, and under generated play. So is the motion that's drawn, in which the load's side sinks, and a slab takes a moment to fall back level.
+- Only tested: where the wheels and the boot are, and when the boot is down; that the cart reaches its goal without a jump, with no wheel past the last slab on any side but the west; and that a press on the cobbles has every wheel off the slabs within eight seconds. So is that a slab does tip otherwise: for each of the 511 sets of supports at 81 loads, a millimeter to either side of the edges of any real slab's supports, and under generated play. So is the motion that's drawn, in which the load's side sinks, and a slab takes a moment to fall back level.
 
 **Water squirts only from joints connected to the squeezed puddle.**
 - Proved: in each step of time, only a slab that's tipped gains a jet, and no tool starts water at a new place by itself. A squeeze's jets hold exactly the water that the slab lost.
@@ -62,13 +62,27 @@ A slab lies on nine heaps of sand. One of 12 grains or more is a *support*, and 
 - Proved: a push brings the gap to the pressed slab exactly when the two are in line, and no wheel is on that line or in the gap. It changes no slab off that line, and no press ever pulls a slab from under a wheel or pushes one onto it.
 - Only tested: that the slabs of a line keep their order, and glide into place from wherever they are.
 
-**Where the proofs stop.** They cover rules/, and the street, rockers and spray in play/. The page can only change those through their methods, but nothing is proved about which ones its handlers call, or about what's drawn. A proof is about calls that return, and doesn't show that one never panics or hangs. These are checked at run time, where the prover doesn't settle them: that no number overflows, that a heap has 0 to 24 grains, that the grains and the player's hand stay on the sidewalk, that the cart has room to turn, and that the crew lays one gap and a support under each slab's middle.
+**A slab has an arrow exactly when a press would push it.**
+- Proved: wherever the cart is, the slabs that the street lists for a press are those from the pressed one up to the gap if that push would go ahead, and otherwise none.
+- Only tested: that the arrows are drawn from that list, and are bold on the slabs that a press under the pointer would move.
+
+**The wet rides with its own slab.** A patch that lies across a joint parts there, and what fell in the gap wets no slab.
+- Proved: a slab that slides arrives with just the patches that it had, and no other slab's patches change.
+- Only tested: which slabs a splash wets, even while they glide, and that the patches are drawn there and dry.
+
+**These rules are only tested.**
+- A dare that's done stays done until the dares are started again.
+- The street waits while its tab is hidden, and leaving the window ends a press and lifts the boot.
+- A bird that's under the cart is drawn beneath it, so the cart may hide some or all of it.
+- The notice with Undo covers no slab and no button, which is tried at 45 sizes of window.
+
+**Where the proofs stop.** They cover rules/, and the street, rockers and spray in play/. The page can only change those through their methods, but nothing is proved about which ones its handlers call, or about what's drawn. A proof is about calls that return, and doesn't show that one never panics or hangs. These are checked at run time, where the prover doesn't settle them: that no number overflows, that a heap has 0 to 24 grains, that the grains stay on the sidewalk, that the cart has room to turn, and that the crew lays one gap and a support under each slab's middle.
 
 Water isn't counted as sand is: it soaks back in from the wet ground, which is only tested. The sounds are played during the page tests, but nothing checks what they sound like.
 
 ## The code
 
-It's all in site/src. proofs/found holds the results of the prover's longer searches.
+It's all in site/src. proofs/found holds the results of the prover's longer searches, and saved/ the layout of the dares that the browser keeps.
 
 - rules/ has the sand, the balance and the puddles, in whole grains and millimeters, with their claims.
 - play/ sets them in motion. It's plain values too, and knows nothing of the page. The claims below `Street` hold at all times.
