@@ -17,10 +17,11 @@ It's a web page that draws on a 2D canvas, written in Stet. Stet's pages are exp
 | 2 | Cart | Press where it should go, or drag to lead it. Each wheel is a load. Press the cobbles at the west end, and it rolls back to where it started and swings its rear wheels off the slabs. |
 | 3 | Slide | Press a slab that has an arrow: one that's in line with the gap, where the cart isn't in the way. It takes its sand along, which reroutes the puddles. |
 | 4 | Broom | Sweep sand into the gap. The next slab to slide there is packed with it, and may sit firm again. |
+| 5 | Call | Press a row, and someone walks along it. Pointing shows the footprints of that walk, round the gap and the cart as they are now. |
 | P | Peek under | Shows the heaps, the puddles, and where a load falls among its supports. |
 | M | Mute | Turns the sound off or on. |
 
-With the focus on the sidewalk, the arrow keys move and Space presses, and with the cart in hand the arrows also reach the cobbles. The note on the wall has eight dares, one of which concerns the pigeon. Laying a new sidewalk can be undone for ten seconds, and after several in a row, Undo goes back to the last that was played on. That notice has a strip of its own along the bottom of the window, so it covers no slab and no button, and nothing shifts as it comes and goes.
+With the focus on the sidewalk, the arrow keys move and Space presses, and with the cart in hand the arrows also reach the cobbles. The note on the wall has eleven dares, one of which concerns the pigeon, and it folds when the sidewalk is pressed. Laying a new sidewalk can be undone for ten seconds, and after several in a row, Undo goes back to the last that was played on. That notice has a strip of its own along the bottom of the window, so it covers no slab and no button, and nothing shifts as it comes and goes.
 
 ## The rules
 
@@ -33,6 +34,18 @@ A slab lies on nine heaps of sand. One of 12 grains or more is a *support*, and 
 - A firm slab tips, and can squirt, under a boot within about 4 cm of its edge, which is outside its heaps.
 - A parked cart may go on pumping for a moment, while its jets wash out its own supports.
 - A reload lays the first sidewalk again, but the dares that are done stay done in that browser, in all its tabs, with no chime as the page opens. "Start the dares again", on the open card, clears them for good, and any that the sidewalk still meets is ticked afresh. If nothing can be saved, they last until the page is closed, and a save that can't be read counts as none done.
+
+### Passers-by
+
+- **Calling.** They come from the nearer end, or the east on a tie, and in turn: a shopper of 60 kg, a courier of 90, a child of 30. While three are walking or waiting, a call is refused and uses no turn. Someone who has stepped off isn't one of the three.
+- **Walking.** If the way is clear, the first step lands a second after the press, and another every half second. A slab gets two: 150 mm before its middle and 100 to their left, then 150 past it and 100 to their right. On a turn, the second goes by the way that they mean to leave. All their weight is on the foot last put down, and it's a load like the boot's.
+- **Giving way.** They go round the gap, the cart and each other, from slab to adjoining slab, and return to their row as soon as they can. They never share a slab with a wheel or a person, or step on one that's gliding. After three seconds with no way on, they give up and leave by the nearest free edge. The cart waits for anyone in its way. No push moves a slab that someone stands on or is stepping onto.
+- **Soaking.** A jet that comes up less than 450 mm from the foot that someone has on a slab soaks them, whoever pumped it, and the caption names them for at least two seconds. "Soaked" counts them at once, and "dry" when they step off the far end unsoaked. Nobody is counted twice, and someone who gives up dry is in neither.
+- **Their dares.** A path is laid when someone crosses and no slab is tipped while they stand on it. The boot soaks someone if the slab that pumped the jet bore only the boot.
+- A new sidewalk clears the people and their counts, and begins again with the shopper. Undo brings all that back.
+- If things are left alone, everyone is gone within 30 seconds, and the cart gets where it was sent.
+
+### What's proved and what's tested
 
 **Sand is counted in whole grains, each under a slab or on the surface.**
 - Proved: those two counts always add up to what the crew put down. The floor of the gap counts as surface, and so does a grain that a jet has thrown, while it's still in the air.
