@@ -63,6 +63,8 @@ pub table Side | dx: Int | dy: Int {
   west         | -1      | 0
 }
 
+pub fn Side.opposite(self) -> Side { Side.all[(Int(self) + 2) % 4] }
+
 pub fn neighbor(cell: Cell, side: Side) -> Cell? {
   claim if result is some(next) {
     column_of(next) == column_of(cell) + side.dx and row_of(next) == row_of(cell) + side.dy

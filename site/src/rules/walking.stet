@@ -1,0 +1,105 @@
+// Where a passer-by's feet fall, and which way they go round whatever is in their row.
+import ./grid { Cell, Point, Side, column_of, columns, row_of }
+import ./puddle { Route, end_of }
+
+const half_stride = 150
+const half_stance = 100
+
+// A left foot comes down before the middle of a slab, and then a right foot past it.
+pub type Foot = left | right
+
+pub fn footprint(cell: Cell, facing: Side, foot: Foot) -> Point {
+  sign = if foot == :left { -1 } else { 1 }
+  grid.center_of(cell).plus(Point {
+    x: sign * (half_stride * facing.dx - half_stance * facing.dy),
+    y: sign * (half_stride * facing.dy + half_stance * facing.dx),
+  })
+}
+
+// A walk along a row, of which `passed` columns are behind. That never goes down, so nobody goes
+// back for a slab that they've been round.
+pub data Course { row: Int, heading: Side, passed: Int = 0 }
+
+// From the nearer end, or the east on a tie.
+pub fn Course.through(cell: Cell, x: Int) -> Course {
+  Course { row: row_of(cell), heading: if x < grid.width - x { :east } else { :west } }
+}
+
+fn Course.columns_before(self, cell: Cell) -> Int {
+  if @heading == :east { column_of(cell) } else { columns - 1 - column_of(cell) }
+}
+
+fn Course.rows_from(self, cell: Cell) -> Int { (row_of(cell) - @row).abs() }
+
+pub fn Course.reach(edit self, cell: Cell) {
+  @passed = max(@passed, @columns_before(cell) + if row_of(cell) == @row { 1 } else { 0 })
+}
+
+// The open slabs at the near end that are worth stepping onto, best first. Their own row is worth a
+// try even if it leads nowhere, since the cart may have moved by the time that they get there.
+pub fn Course.entrances(self, blocked: [Cell]) -> List<Cell> {
+  near_end = List
+    .filled_by(grid.cell_count, cell => Cell(cell))
+    .filter(cell => @columns_before(cell) == 0 and not blocked.has(cell))
+    .sorted_by(cell => @rows_from(cell))
+  leading_across = near_end.filter(
+    cell => @routes(cell, blocked).any(route => @columns_before(end_of(route)) == columns - 1)
+  )
+  leading_across + near_end.filter(cell => row_of(cell) == @row and not leading_across.has(cell))
+}
+
+// The side to leave a slab by: toward the first slab of their own row that they can get to, or
+// else off the far end. `is_free` says whether there's room to step off a slab at an outer edge.
+pub fn Course.way_on(self, from: Cell, blocked: [Cell], is_free: fn(Cell, Side) -> Bool) -> Side? {
+  routes = @routes(from, blocked)
+  in_row = routes.filter(
+    route => row_of(end_of(route)) == @row and @columns_before(end_of(route)) >= @passed
+  )
+  if in_row.min_by(route => @columns_before(end_of(route))) is some(route) {
+    return first_side(route) else @heading
+  }
+
+  way_off(routes, [@heading], is_free)
+}
+
+// The side to leave a slab by, for the nearest free edge.
+pub fn Course.way_out(self, from: Cell, blocked: [Cell], is_free: fn(Cell, Side) -> Bool) -> Side? {
+  way_off(@routes(from, blocked), [:east, :west, :south, :north], is_free)
+}
+
+fn way_off(routes: [Route], edges: [Side], is_free: fn(Cell, Side) -> Bool) -> Side? {
+  for route in routes {
+    for edge in edges {
+      if grid.neighbor(end_of(route), edge) is none and is_free(end_of(route), edge) {
+        return first_side(route) else edge
+      }
+    }
+  }
+
+  none
+}
+
+fn first_side(route: Route) -> Side? {
+  next = try route.get(1)
+  Side.all.first_where(side => grid.neighbor(route[0], side) == next)
+}
+
+// A shortest route to each slab that can be reached, nearest first. Of two that are as short, it's
+// the one that goes straight on for longer.
+fn Course.routes(self, from: Cell, blocked: [Cell]) -> List<Route> {
+  sides: [Side; 4] = [@heading, :north, :south, @heading.opposite()]
+  var routes: List<Route> = [[from]]
+  var seen: List<Cell> = blocked + [from], done = 0
+  while done < routes.size {
+    for side in sides {
+      next = grid.neighbor(end_of(routes[done]), side) else continue
+      if seen.has(next) { continue }
+      seen.push(next)
+      routes.push(routes[done] + [next])
+    }
+
+    done += 1
+  }
+
+  routes
+}
