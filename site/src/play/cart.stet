@@ -1,6 +1,6 @@
 // A cart of pumpkins. It's pulled by its front axle, and the rear one trails along behind.
 import math { pi, tau }
-import ../rules/grid
+import ../rules/grid { Cell }
 import ./vector { Vector }
 
 pub const wheel_kilograms: u8 = 45
@@ -8,6 +8,15 @@ const wheelbase = 500.0
 const half_track = 190.0
 const top_speed = 1250.0
 const radians_a_second = 3.0
+
+// Seen from above, the cart is a box that takes in its tray and wheels, and a handle ahead of that.
+const half_length = 355.0
+const half_width = 200.0
+const handle_reach = 560.0
+const half_handle = 70.0
+
+// With the cart this far from the middle of a slab, there's room to walk across it and on.
+const slab_clearance = 330.0
 
 // It starts on the cobbles, just off the west end of the sidewalk.
 pub const parking_x = -330.0
@@ -36,6 +45,27 @@ pub fn Cart.wheels(self) -> List<Vector> {
 
   right = Vector { x: -@forward().y, y: @forward().x } * half_track
   [@front - right, @front + right, @rear + right, @rear - right]
+}
+
+// The nearest place that the cart stands over.
+pub fn Cart.nearest_to(self, at: Vector) -> Vector {
+  (middle, forward) = ((@front + @rear) / 2.0, @forward())
+  (right, offset) = (Vector { x: -forward.y, y: forward.x }, at - middle)
+  (along, across) = (offset.dot(forward), offset.dot(right))
+  on_box =
+    forward * along.clamp(-half_length, half_length) + right * across.clamp(-half_width, half_width)
+  on_handle =
+    forward * along.clamp(0.0, handle_reach) + right * across.clamp(-half_handle, half_handle)
+  middle
+    + if (on_box - offset).length() < (on_handle - offset).length() { on_box } else { on_handle }
+}
+
+pub fn Cart.distance_to(self, at: Vector) -> F64 { (@nearest_to(at) - at).length() }
+
+// Whether it has a wheel in this cell, or hangs too far over it for anyone to walk there.
+pub fn Cart.covers(self, cell: Cell) -> Bool {
+  @wheels().any(wheel => grid.cell_at(wheel.point()) == cell)
+    or @distance_to(Vector.at(grid.center_of(cell))) < slab_clearance
 }
 
 pub fn Cart.advance(edit self, seconds: F64) {

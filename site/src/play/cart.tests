@@ -82,3 +82,20 @@ test "whichever way round it has parked, the cart sets off again and arrives" (
     expect cart.wheels().all(wheel => wheel.point().x < 0)
   }
 }
+
+fn covered(cart: Cart) -> List<Int> {
+  List.filled_by(grid.cell_count, cell => cell).filter(cell => cart.covers(cell))
+}
+
+test "the cart covers the slabs under its wheels and its handle, and none while it's parked" {
+  var cart = Cart()
+  expect covered(cart).is_empty()
+  drive(edit cart, Vector { x: 500.0, y: 900.0 })
+  drive(edit cart, Vector { x: 3250.0, y: 900.0 })
+  expect covered(cart) == [11, 12]
+  drive(edit cart, Vector { x: 3500.0, y: 900.0 })
+  expect covered(cart) == [11, 12, 13]
+  expect cart.distance_to(Vector { x: 3300.0, y: 900.0 }).is_near(0.0, 0.001)
+  expect cart.distance_to(Vector { x: 3300.0, y: 1500.0 }).is_near(400.0, 1.0)
+  expect cart.distance_to(Vector { x: 4000.0, y: 900.0 }).is_near(190.0, 1.0)
+}

@@ -1,4 +1,4 @@
-import ../rules/grid { Point }
+import ../rules/grid { Point, Side }
 
 // A place or a speed in millimeters, with x running east, y south and z up from the paving.
 pub data Vector { x: F64 = 0.0, y: F64 = 0.0, z: F64 = 0.0 }
@@ -6,9 +6,11 @@ pub Vector is vector
 
 pub fn Vector.new(x: F64, y: F64, z: F64) -> Vector { Vector { x, y, z } }
 pub fn Vector.at(point: Point) -> Vector { Vector { x: F64(point.x), y: F64(point.y) } }
+pub fn Vector.facing(side: Side) -> Vector { Vector { x: F64(side.dx), y: F64(side.dy) } }
 pub fn Vector.heading(angle: F64) -> Vector { Vector { x: angle.cos(), y: angle.sin() } }
 
 pub fn Vector.length(self) -> F64 { (@x * @x + @y * @y + @z * @z).sqrt() }
+pub fn Vector.dot(self, other: Vector) -> F64 { @x * other.x + @y * other.y + @z * other.z }
 pub fn Vector.angle(self) -> F64 { @y.atan2(@x) }
 pub fn Vector.raised(self, height: F64) -> Vector { Vector { x: @x, y: @y, z: @z + height } }
 
