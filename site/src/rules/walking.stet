@@ -25,6 +25,10 @@ pub fn Course.through(cell: Cell, x: Int) -> Course {
   Course { row: row_of(cell), heading: if x < grid.width - x { :east } else { :west } }
 }
 
+pub fn Course.first_cell(self) -> Cell {
+  @row * columns + if @heading == :east { 0 } else { columns - 1 }
+}
+
 fn Course.columns_before(self, cell: Cell) -> Int {
   if @heading == :east { column_of(cell) } else { columns - 1 - column_of(cell) }
 }

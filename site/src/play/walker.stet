@@ -1,0 +1,90 @@
+// One passer-by, who goes a step at a time.
+import ../rules/grid { Cell, Point, Side }
+import ../rules/walking { Course, Foot }
+import ./vector { Vector }
+
+const step_seconds = 0.5
+const patience_seconds = 3.0
+
+// The frames that make up half a second may add up to a hair less.
+const rounding = 1e-6
+
+pub table Passerby | kilograms: u8 {
+  shopper          | 60
+  courier          | 90
+  child            | 30
+}
+
+pub type Stage = arriving | crossing(Foot) | leaving
+pub data Step { at: Point, facing: Side, stage: Stage }
+
+// Someone who has been called hurries up to the edge.
+fn Step.seconds(self) -> F64 { if @stage == :arriving { step_seconds / 2.0 } else { step_seconds } }
+
+pub type Walker {
+  pub readonly who: Passerby,
+  pub readonly course: Course,
+  // The foot last put down, which has all their weight.
+  pub readonly last: Step,
+  // Where the other foot was, and where it's going unless they're standing still.
+  pub readonly lifted: Point,
+  pub readonly next: Step? = none,
+  pub readonly steps_taken: Int = 0,
+  pub readonly has_given_up: Bool = false,
+  swung_for: F64 = 0.0,
+  stuck_for: F64 = 0.0,
+}
+
+pub fn Walker.new(who: Passerby, course: Course, lifted: Point, at: Point) -> Walker {
+  Walker { who, course, lifted, last: Step { at, facing: course.heading, stage: :arriving } }
+}
+
+// Whether they stand on this cell's slab, or are stepping onto it.
+pub fn Walker.holds(self, cell: Cell) -> Bool {
+  grid.cell_at(@last.at) == cell or (@next is some(step) and grid.cell_at(step.at) == cell)
+}
+
+// The step that they're taking, or else the one that they stand on.
+pub fn Walker.latest(self) -> Step { @next else @last }
+pub fn Walker.has_stepped_off(self) -> Bool { @last.stage == :leaving }
+pub fn Walker.is_stuck(self) -> Bool { @stuck_for > 0.0 }
+
+// How far through their step they are, from 0 to 1.
+pub fn Walker.swing(self) -> F64 {
+  if @next is some(step) { @swung_for / step.seconds() } else { 0.0 }
+}
+
+// Their body is halfway between their feet.
+pub fn Walker.position(self) -> Vector {
+  (from, to) = (Vector.at(@lifted), Vector.at(@latest().at))
+  (Vector.at(@last.at) + from + (to - from) * @swing()) / 2.0
+}
+
+pub fn Walker.begin(edit self, step: Step) {
+  @next = step
+  @stuck_for = 0.0
+}
+
+pub fn Walker.stand(edit self, seconds: F64, has_way_on: Bool) {
+  @swung_for = 0.0
+  if not has_way_on { @stuck_for += seconds }
+  if @stuck_for >= patience_seconds { @has_given_up = true }
+}
+
+pub fn Walker.advance(edit self, seconds: F64) {
+  step = @next else return
+  @swung_for += seconds
+  if @swung_for < step.seconds() - rounding { return }
+
+  // What's left over goes toward the next step, so that the pace is the same at any frame rate.
+  @swung_for -= step.seconds()
+  @land(step)
+}
+
+pub fn Walker.land(edit self, step: Step) {
+  @lifted = @last.at
+  @last = step
+  @next = none
+  @steps_taken += 1
+  if grid.cell_at(step.at) is some(cell) { @course.reach(cell) }
+}
