@@ -6,6 +6,9 @@ import ./vector { Vector }
 const step_seconds = 0.5
 const patience_seconds = 3.0
 
+// This far from the sidewalk, someone is out of sight.
+pub const sight = 1180.0
+
 // The frames that make up half a second may add up to a hair less.
 const rounding = 1e-6
 
@@ -60,6 +63,12 @@ pub fn Walker.position(self) -> Vector {
   (Vector.at(@last.at) + from + (to - from) * @swing()) / 2.0
 }
 
+pub fn Walker.distance_from_sidewalk(self) -> F64 {
+  (@position() - Vector.at(grid.nearest_on_sidewalk(@position().point()))).length()
+}
+
+pub fn Walker.is_gone(self) -> Bool { @has_stepped_off() and @distance_from_sidewalk() >= sight }
+
 pub fn Walker.begin(edit self, step: Step) {
   @next = step
   @stuck_for = 0.0
@@ -72,8 +81,8 @@ pub fn Walker.stand(edit self, seconds: F64, has_way_on: Bool) {
 }
 
 pub fn Walker.advance(edit self, seconds: F64) {
-  step = @next else return
   @swung_for += seconds
+  step = @next else return
   if @swung_for < step.seconds() - rounding { return }
 
   // What's left over goes toward the next step, so that the pace is the same at any frame rate.
