@@ -12,6 +12,7 @@ const commands: List<Command<Shortcut>> = [
   Command { id: Shortcut.pick_up(:cart), label: "Cart", keys: "2" },
   Command { id: Shortcut.pick_up(:slide), label: "Slide", keys: "3" },
   Command { id: Shortcut.pick_up(:broom), label: "Broom", keys: "4" },
+  Command { id: Shortcut.pick_up(:call), label: "Call", keys: "5" },
   Command { id: Shortcut.peek, label: "Peek under", keys: "p" },
   Command { id: Shortcut.mute, label: "Sound on or off", keys: "m" },
 ]

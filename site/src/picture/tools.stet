@@ -15,10 +15,10 @@ pub fn draw(paint: Painter, street: Street) {
   if street.tool == :broom { draw_broom(paint, street) }
 }
 
-// The other two tools show as marks on the ground.
+// The other tools show as marks on the ground.
 pub fn draw_marks(paint: Painter, street: Street) {
   if street.tool == :slide { draw_arrows(paint, street) }
-  if street.tool is :cart | :slide { draw_target(paint, street) }
+  if street.tool is :cart | :slide | :call { draw_target(paint, street) }
 }
 
 fn draw_target(paint: Painter, street: Street) {

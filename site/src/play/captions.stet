@@ -8,6 +8,7 @@ pub table hint(tool: Tool, is_peeking: Bool) -> Str {
   :cart  | _     => "Press or drag to lead the cart. To park it, press the cobbles where it started."
   :slide | _     => "Press a slab that has an arrow, to push it toward the gap."
   :broom | _     => "Drag to sweep sand into the gap, and then slide a wobbly slab over it."
+  :call  | _     => "Press a row, and someone will walk along it from the nearer end."
 }
 
 pub fn caption(happening: Happening) -> Text? {
@@ -19,6 +20,9 @@ pub fn caption(happening: Happening) -> Text? {
     :slid(before, after) => about_slide(before, after)
     :out_of_line => "Only a slab that's in line with the gap can slide."
     :blocked_by_cart => "The cart is in the way."
+    :blocked_by_person => "Someone is in the way."
+    :called(who) => "Here comes the {who.name}."
+    :too_busy => "The sidewalk is busy enough."
     :soaked_pigeon => "You got the pigeon!"
     :squeaked_duck => "Squeak."
   }

@@ -8,8 +8,12 @@ import ./wayfinding { Surroundings }
 
 const most_at_once = 3
 
+// People who keep dodging each other are never stuck, and might go on for ever. So this long after
+// the player last did anything, they give up, which leaves them time to be gone within 30 seconds.
+const last_call_seconds = 22.0
+
 // What the people need to know about the street.
-pub data Ground { gap: Cell, cart: Cart, gliding: List<Cell> = [] }
+pub data Ground { gap: Cell, cart: Cart, gliding: List<Cell> = [], seconds_left_alone: F64 = 0.0 }
 
 pub type Crowd {
   // They're in the order that they were called, and stay until they're out of sight.
@@ -47,6 +51,7 @@ pub fn Crowd.is_in_way(self, before: Cart, after: Cart) -> Bool {
 pub fn Crowd.advance(edit self, seconds: F64, ground: Ground) {
   for i in 0..@walkers.size {
     @walkers[i].advance(seconds)
+    if ground.seconds_left_alone >= last_call_seconds { @walkers[i].give_up() }
     if @walkers[i].next is none { @choose_step(i, seconds, ground) }
   }
 

@@ -115,6 +115,21 @@ test "someone goes on if the way opens within three seconds" {
   expect trails(edit crowd) == [[26, 19, 18, 17, 24, 23, 22, 21]]
 }
 
+test "anyone who's still about 22 seconds after the last press is gone in eight more" {
+  var crowd = Crowd()
+  for (row, heading) in [(1, Side.east), (1, Side.east), (2, Side.west)] {
+    _ = call(edit crowd, row, heading)
+  }
+
+  pass(edit crowd, 50 * each(0..12), ground())
+  pass(edit crowd, 1, Ground { ..ground(), seconds_left_alone: 21.9 })
+  expect not crowd.walkers.any(walker => walker.has_given_up)
+  pass(edit crowd, 1, Ground { ..ground(), seconds_left_alone: 22.0 })
+  expect crowd.walkers.all(walker => walker.has_given_up)
+  pass(edit crowd, 799, ground())
+  expect crowd.walkers.is_empty()
+}
+
 test "someone whose first slab is pushed away as they come goes in by the next row" {
   var crowd = Crowd()
   _ = call(edit crowd, 0, :west)

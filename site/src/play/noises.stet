@@ -22,7 +22,10 @@ pub fn of(happening: Happening) -> List<Noise> {
     :stood_firm | :ran_dry => [tone(120.0, 55.0, 0.12, 0.35)]
     :squirted(jet) => squirt(F64(jet.outlet.cell()), min(F64(jet.drops) / 30.0, 1.0))
     :slid(_, _) => [hiss(330.0, 210.0, 0.6, 0.9), tone(150.0, 70.0, 0.12, 0.4, delay: 0.3)]
-    :out_of_line | :blocked_by_cart => [tone(170.0, 150.0, 0.15, 0.2)]
+    :out_of_line | :blocked_by_cart | :blocked_by_person | :too_busy => [
+      tone(170.0, 150.0, 0.15, 0.2),
+    ]
+    :called(_) => [tone(900.0, 1500.0, 0.14, 0.1), tone(1500.0, 1000.0, 0.2, 0.1, delay: 0.14)]
     :soaked_pigeon => List.filled_by(7, i => hiss(900.0, 500.0, 0.08, 0.6, delay: F64(i) * 0.1))
     :squeaked_duck => [
       tone(1100.0, 1900.0, 0.2, 0.2),

@@ -6,12 +6,15 @@ import ../rules/jets { Jet }
 import ../rules/pavement { Pavement }
 import ../rules/puddle { Layout, Outlet }
 import ../rules/slab { Slab }
+import ../rules/walking { Course }
 import ./birds { Duck, Pigeon }
 import ./boot { Boot }
 import ./cart { Cart }
+import ./crowd { Crowd, Ground }
 import ./rocker { Rocker }
 import ./spray { Patch, SlabPlace, Spray }
 import ./vector { Vector }
+import ./walker { Passerby }
 
 pub const gap_depth = 60.0
 const longest_step = 1.0 / 110.0
@@ -19,7 +22,7 @@ const broom_stroke = 50.0
 const seeps_a_second = 45.0
 const surge_slabs_a_second = 9.0
 
-pub type Tool = boot | cart | slide | broom
+pub type Tool = boot | cart | slide | broom | call
 
 // What the sounds and the captions are told about.
 pub type Happening =
@@ -30,6 +33,9 @@ pub type Happening =
   | slid(before: Slab, after: Slab)
   | out_of_line
   | blocked_by_cart
+  | blocked_by_person
+  | called(Passerby)
+  | too_busy
   | soaked_pigeon
   | squeaked_duck
 
@@ -49,8 +55,10 @@ pub type Street {
   pub readonly tool: Tool = :boot,
   pub readonly boot: Boot = Boot(),
   pub readonly cart: Cart = Cart(),
+  pub readonly crowd: Crowd = Crowd(),
   pub readonly pigeon: Pigeon = Pigeon(),
   pub readonly duck: Duck,
+  last_played_at: F64 = 0.0,
   happenings: List<Happening> = [],
   rng: Rng = random.new(7),
 }
@@ -191,6 +199,7 @@ pub fn Street.point_at(edit self, at: Vector) {
 }
 
 fn Street.lead_cart(edit self) {
+  @last_played_at = @time
   if @hand.x < 0.0 { @cart.send_home() } else { @cart.send_to(@hand) }
 }
 
@@ -217,11 +226,13 @@ pub fn Street.press(edit self) {
 
   @is_pressing = true
   @was_played_on = true
+  @last_played_at = @time
   match @tool {
     :boot => @stamp()
     :cart => @lead_cart()
     :slide => @push_slabs()
     :broom => {}
+    :call => @call_someone()
   }
 }
 
@@ -239,6 +250,14 @@ fn Street.stamp(edit self) {
     @duck.hop_to(@pavement.gap)
     @happenings.push(:squeaked_duck)
   }
+}
+
+// The walk that a call would start.
+pub fn Street.course_in_hand(self) -> Course { Course.through(@cell_in_hand(), @hand.point().x) }
+
+fn Street.call_someone(edit self) {
+  coming = @crowd.call(@course_in_hand(), @pavement.gap, @cart)
+  @happenings.push(if coming is some(who) { :called(who) } else { :too_busy })
 }
 
 // However fast the pointer moves, the broom covers all the ground between.
@@ -260,13 +279,15 @@ pub fn Street.pushed_from(self, pushed: Cell) -> List<Cell> {
   }
 
   line = @pavement.slabs_to_gap(pushed)
-  if @is_cart_in_way(line) { [] } else { line }
+  if @is_cart_in_way(line) or @is_anyone_on(line) { [] } else { line }
 }
 
 fn Street.is_cart_in_way(self, line: [Cell]) -> Bool {
   under_wheels = @cart.wheels().filter_map(wheel => grid.cell_at(wheel.point()))
   under_wheels.any(cell => cell == @pavement.gap or line.has(cell))
 }
+
+fn Street.is_anyone_on(self, line: [Cell]) -> Bool { line.any(cell => @crowd.holds(cell)) }
 
 fn Street.push_slabs(edit self) {
   spec pushed = old @cell_in_hand()
@@ -289,6 +310,8 @@ fn Street.push_slabs(edit self) {
     @happenings.push(:out_of_line)
   } else if @is_cart_in_way(line) {
     @happenings.push(:blocked_by_cart)
+  } else if @is_anyone_on(line) {
+    @happenings.push(:blocked_by_person)
   } else {
     before = @pavement.slabs[line[0]] else panic("only the gap is empty")
     for cell in line { @slide(cell) }
@@ -364,7 +387,7 @@ fn Street.step(edit self, seconds: F64) {
 
   (was_down, surges_before) = (@boot.is_down(), @surges.size)
   @boot.advance(seconds, @is_pressing and @tool == :boot)
-  @cart.advance(seconds)
+  @move_traffic(seconds)
   weights = @weights()
   for cell in 0..cell_count {
     invariant every done in 0..cell { is_weighed(self, done, weights) }
@@ -390,6 +413,24 @@ fn Street.step(edit self, seconds: F64) {
   @pigeon.advance(seconds, @pavement.gap, weights.map(weight => Vector.at(weight.at)))
 }
 
+fn Street.move_traffic(edit self, seconds: F64) {
+  if @crowd.walkers.is_empty() {
+    @cart.advance(seconds)
+    return
+  }
+
+  var rolled = @cart
+  rolled.advance(seconds)
+  if not @crowd.is_in_way(@cart, rolled) { @cart = rolled }
+  gliding = grid.cells().filter(cell => @rockers[cell].shift != Vector {})
+  @crowd.advance(seconds, Ground {
+    gap: @pavement.gap,
+    cart: @cart,
+    gliding,
+    seconds_left_alone: @time - @last_played_at,
+  })
+}
+
 // The boot has just come down, and pumped nothing.
 fn Street.explain_dud(edit self) {
   cell = @cell_in_hand()
@@ -406,7 +447,7 @@ fn Street.weights(self) -> List<Weight> {
     weights.push(Weight { at: @hand.point(), kilograms: boot.kilograms })
   }
 
-  weights
+  weights + @crowd.weights()
 }
 
 fn Street.load_slab(edit self, cell: Cell, all_weights: [Weight]) {

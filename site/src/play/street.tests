@@ -110,7 +110,7 @@ test "a wheel that runs along the curb loads its slab" {
 
 test "nothing but the boot weighs on the slab that's pressed" {
   var street = Street(channel())
-  street.pick_up(each(Tool.slide, Tool.broom))
+  street.pick_up(each(Tool.slide, Tool.broom, Tool.call))
   street.point_at(loose_edge)
   street.press()
   _ = street.advance(0.5)
@@ -245,6 +245,9 @@ fn plain_wheels(street: Street) -> List<Vector> {
 fn plain_load(street: Street, cell: Int) -> Vector {
   var feet = plain_wheels(street).map(wheel => (wheel, 45.0))
   if street.boot.height == 0.0 { feet.push((street.hand, 70.0)) }
+  for person in street.crowd.walkers {
+    feet.push((Vector.at(person.last.at), [60.0, 90.0, 30.0][Int(person.who)]))
+  }
 
   var moment = Vector {}, mass = 30.0
   for (foot, kilograms) in feet {
@@ -502,7 +505,7 @@ test "only the cart's tool reaches the cobbles, even if the hand was there alrea
   street.pick_up(:cart)
   street.point_at(Vector { x: -900.0, y: 900.0 })
   expect street.hand == Vector { x: -330.0, y: 900.0 } and street.cell_in_hand() == 7
-  street.pick_up(each(Tool.boot, Tool.slide, Tool.broom))
+  street.pick_up(each(Tool.boot, Tool.slide, Tool.broom, Tool.call))
   expect street.hand == Vector { y: 900.0 }
   street.point_at(Vector { x: -200.0, y: 1000.0 })
   expect street.hand == Vector { y: 1000.0 }

@@ -22,7 +22,9 @@ pub type Stage = arriving | crossing(Foot) | leaving
 pub data Step { at: Point, facing: Side, stage: Stage }
 
 // Someone who has been called hurries up to the edge.
-fn Step.seconds(self) -> F64 { if @stage == :arriving { step_seconds / 2.0 } else { step_seconds } }
+fn Step.seconds(self) -> F64 {
+  if @stage == :arriving { step_seconds / 2.0 } else { step_seconds }
+}
 
 pub type Walker {
   pub readonly who: Passerby,
@@ -57,11 +59,16 @@ pub fn Walker.swing(self) -> F64 {
   if @next is some(step) { @swung_for / step.seconds() } else { 0.0 }
 }
 
-// Their body is halfway between their feet.
-pub fn Walker.position(self) -> Vector {
-  (from, to) = (Vector.at(@lifted), Vector.at(@latest().at))
-  (Vector.at(@last.at) + from + (to - from) * @swing()) / 2.0
+// Their body is halfway between their feet as a step lands, and sways over the one that's down.
+// This blends anything that's measured at each foot in the same way.
+pub fn Walker.between_feet(self, measure: fn(Vector) -> Vector) -> Vector {
+  (before, after) = ((1.0 - @swing()).powi(2) / 2.0, @swing().powi(2) / 2.0)
+  measure(Vector.at(@lifted)) * before
+    + measure(Vector.at(@last.at)) * (1.0 - before - after)
+    + measure(Vector.at(@latest().at)) * after
 }
+
+pub fn Walker.position(self) -> Vector { @between_feet(at => at) }
 
 pub fn Walker.distance_from_sidewalk(self) -> F64 {
   (@position() - Vector.at(grid.nearest_on_sidewalk(@position().point()))).length()
@@ -77,7 +84,12 @@ pub fn Walker.begin(edit self, step: Step) {
 pub fn Walker.stand(edit self, seconds: F64, has_way_on: Bool) {
   @swung_for = 0.0
   if not has_way_on { @stuck_for += seconds }
-  if @stuck_for >= patience_seconds { @has_given_up = true }
+  if @stuck_for >= patience_seconds { @give_up() }
+}
+
+// It's too late for that once they're stepping off.
+pub fn Walker.give_up(edit self) {
+  if @latest().stage != :leaving { @has_given_up = true }
 }
 
 pub fn Walker.advance(edit self, seconds: F64) {

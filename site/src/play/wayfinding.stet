@@ -1,6 +1,6 @@
 // Where a passer-by would like to step next. Off the sidewalk they keep to a lane that runs
 // straight out from its edge, and a lane's *threshold* is its last place before the slabs.
-import ../rules/grid { Cell, Point, Side, cell_count }
+import ../rules/grid { Cell, Point, Side }
 import ../rules/walking { Course }
 import ./cart { Cart }
 import ./vector { Vector }
@@ -63,9 +63,13 @@ pub fn room_for(walker: Walker) -> List<Vector> {
 
 fn Surroundings.others(self) -> List<Walker> { @ahead + @behind }
 
-fn Surroundings.blocked(self, people: [Walker]) -> List<Cell> {
-  covered = List.filled_by(cell_count, cell => Cell(cell)).filter(cell => @cart.covers(cell))
-  covered + people.filter_map(other => grid.cell_at(other.latest().at)) + [@gap]
+fn Surroundings.blocked(self) -> List<Cell> {
+  grid.cells().filter(cell => cell == @gap or @cart.covers(cell))
+}
+
+// A slab that someone is stepping off will soon be free, so it isn't one of these.
+fn slabs_of(people: [Walker]) -> List<Cell> {
+  people.filter_map(other => grid.cell_at(other.latest().at))
 }
 
 fn Surroundings.clears_cart(self, places: [Vector], room: F64) -> Bool {
@@ -100,7 +104,7 @@ fn Surroundings.step_off(self, from: Point, edge: Side) -> Step? {
 // who's leaving. It may be shared with others who are coming, who then form a queue.
 pub fn Surroundings.arrival(self, who: Passerby, course: Course) -> Walker {
   edge = course.heading.opposite()
-  cell = course.entrances(@blocked([])).first() else course.first_cell()
+  cell = course.entrances(@blocked()).first() else course.first_cell()
   first_step = walking.footprint(cell, course.heading, :left)
   leavers = @others().filter(other => other.latest().stage == :leaving)
   best = thresholds_near(first_step, edge).min_by(
@@ -138,21 +142,24 @@ fn step_on(cell: Cell, facing: Side, foot: walking.Foot) -> Step {
   Step { at: walking.footprint(cell, facing, foot), facing, stage: :crossing(foot) }
 }
 
-// They follow someone who was called before them and is going their way, and go round anyone else.
 fn Surroundings.way_from(self, cell: Cell, walker: Walker) -> Side? {
-  course = walker.course
-  not_followed = @ahead.filter(
-    other => other.course.heading != course.heading
-      or other.is_stuck()
-      or other.has_given_up
-      or walker.has_given_up
-  )
-  blocked = @blocked(not_followed + @behind)
+  (course, blocked) = (walker.course, @blocked())
   if walker.has_given_up {
-    course.way_out(cell, blocked, (end, edge) => @is_free_edge(end, edge, walker))
-  } else {
-    course.way_on(cell, blocked, (end, edge) => @is_free_edge(end, edge, walker))
+    return course.way_out(
+      cell,
+      blocked + slabs_of(@others()),
+      (end, edge) => @is_free_edge(end, edge, walker),
+    )
   }
+
+  // Nobody waits behind someone later who's standing still, so two never wait for each other.
+  in_way = @ahead.filter(other => not can_follow(walker, other))
+    + @behind.filter(other => not can_follow(walker, other) or other.next is none)
+  course.way_on(cell, blocked, slabs_of(in_way), (end, edge) => @is_free_edge(end, edge, walker))
+}
+
+fn can_follow(walker: Walker, other: Walker) -> Bool {
+  other.course.heading == walker.course.heading and not other.is_stuck() and not other.has_given_up
 }
 
 fn Surroundings.is_free_edge(self, cell: Cell, edge: Side, walker: Walker) -> Bool {
@@ -172,7 +179,9 @@ fn Surroundings.step_in(self, walker: Walker) -> Step? {
     return @step_off(last.at, edge) else Step { ..last, facing: edge, stage: :leaving }
   }
 
-  for cell in walker.course.entrances(@blocked(@others().filter(other => other.is_stuck()))) {
+  for cell in walker.course.entrances(
+    @blocked() + slabs_of(@others().filter(other => other.is_stuck()))
+  ) {
     step = step_on(cell, heading, :left)
     if not @is_stride_clear(last.at, step.at) { continue }
     if step.at.minus(last.at).length() <= longest_stride { return step }

@@ -8,7 +8,7 @@ fn cart_at(stops: [(Int, Int)]) -> Cart {
   cart
 }
 
-fn slabs_of(steps: [Step]) -> List<Cell> {
+fn trail_of(steps: [Step]) -> List<Cell> {
   steps.filter(step => step.stage == :crossing(:left)).filter_map(step => grid.cell_at(step.at))
 }
 
@@ -27,9 +27,9 @@ test "the parked cart is passed on the cobbles, so a clear row is walked straigh
 
 test "a walk goes round the cart, and stops where the cart and the gap leave no way" {
   course = Course { row: 1, heading: :west }
-  expect slabs_of(footprints(course, 25, cart_at([(500, 900), (2600, 900)])))
+  expect trail_of(footprints(course, 25, cart_at([(500, 900), (2600, 900)])))
     == [13, 12, 5, 4, 3, 2, 9, 8, 7]
-  expect slabs_of(footprints(course, 25, cart_at([(2700, 2200), (2700, 900)]))) == [13, 12]
+  expect trail_of(footprints(course, 25, cart_at([(2700, 2200), (2700, 900)]))) == [13, 12]
 }
 
 test "wherever the cart and the gap are, a walk ends, and keeps off both" (

@@ -19,6 +19,7 @@ pub fn Point.length(self) -> F64 { F64(@dot(self)).sqrt() }
 // The room for one slab. Cells are numbered row by row from the northwest corner.
 pub type Cell = Int where 0 <= it < cell_count
 
+pub fn cells() -> List<Cell> { List.filled_by(cell_count, cell => Cell(cell)) }
 pub fn column_of(cell: Cell) -> Int { cell % columns }
 pub fn row_of(cell: Cell) -> Int { cell / columns }
 

@@ -42,25 +42,35 @@ pub fn Course.reach(edit self, cell: Cell) {
 // The open slabs at the near end that are worth stepping onto, best first. Their own row is worth a
 // try even if it leads nowhere, since the cart may have moved by the time that they get there.
 pub fn Course.entrances(self, blocked: [Cell]) -> List<Cell> {
-  near_end = List
-    .filled_by(grid.cell_count, cell => Cell(cell))
+  near_end = grid.cells()
     .filter(cell => @columns_before(cell) == 0 and not blocked.has(cell))
     .sorted_by(cell => @rows_from(cell))
-  leading_across = near_end.filter(
-    cell => @routes(cell, blocked).any(route => @columns_before(end_of(route)) == columns - 1)
-  )
+  leading_across = near_end.filter(cell => @leads_across(cell, blocked))
   leading_across + near_end.filter(cell => row_of(cell) == @row and not leading_across.has(cell))
 }
 
+fn Course.leads_across(self, from: Cell, blocked: [Cell]) -> Bool {
+  @routes(from, blocked).any(route => @columns_before(end_of(route)) == columns - 1)
+}
+
 // The side to leave a slab by: toward the first slab of their own row that they can get to, or
-// else off the far end. `is_free` says whether there's room to step off a slab at an outer edge.
-pub fn Course.way_on(self, from: Cell, blocked: [Cell], is_free: fn(Cell, Side) -> Bool) -> Side? {
-  routes = @routes(from, blocked)
-  in_row = routes.filter(
-    route => row_of(end_of(route)) == @row and @columns_before(end_of(route)) >= @passed
-  )
-  if in_row.min_by(route => @columns_before(end_of(route))) is some(route) {
-    return first_side(route) else @heading
+// else off the far end. They keep out of a dead end unless there's no way across, and people don't
+// make one, since they move on. `is_free` says whether there's room to step off an outer edge.
+pub fn Course.way_on(
+  self,
+  from: Cell,
+  blocked: [Cell],
+  people: [Cell],
+  is_free: fn(Cell, Side) -> Bool,
+) -> Side? {
+  (routes, can_cross) = (@routes(from, blocked + people), @leads_across(from, blocked))
+  in_row = routes
+    .filter(route => row_of(end_of(route)) == @row and @columns_before(end_of(route)) >= @passed)
+    .sorted_by(route => @columns_before(end_of(route)))
+  for route in in_row {
+    if not can_cross or @leads_across(end_of(route), blocked + route) {
+      return first_side(route) else @heading
+    }
   }
 
   way_off(routes, [@heading], is_free)

@@ -19,7 +19,7 @@ fn walk(row: Int, heading: Side, blocked: [Cell]) -> (List<Cell>, Bool) {
   loop {
     expect cells.size < 28
     course.reach(end_of(cells))
-    side = course.way_on(end_of(cells), blocked, (_, _) => true) else return (cells, false)
+    side = course.way_on(end_of(cells), blocked, [], (_, _) => true) else return (cells, false)
     cells.push(grid.neighbor(end_of(cells), side) else return (cells, side == heading))
   }
 }
@@ -28,6 +28,8 @@ test walk {
   2, :west, [25]            => ([20, 19, 18, 17, 16, 15, 14], true)
   3, :west, [25]            => ([27, 26, 19, 18, 17, 24, 23, 22, 21], true)
   3, :west, [25, 22]        => ([27, 26, 19, 18, 17, 24, 23, 16, 15, 14, 21], true)
+  3, :west, [25, 23]        => ([27, 26, 19, 18, 17, 16, 15, 22, 21], true)
+  3, :west, [18, 19, 25]    => ([27, 20, 13, 12, 11, 10, 17, 24, 23, 22, 21], true)
   0, :east, [0]             => ([7, 8, 1, 2, 3, 4, 5, 6], true)
   0, :east, [6]             => ([0, 1, 2, 3, 4, 5, 12, 13], true)
   0, :east, [1, 7]          => ([14, 15, 16, 9, 2, 3, 4, 5, 6], true)

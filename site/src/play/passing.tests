@@ -1,0 +1,138 @@
+// People on the whole street, among the cart, the pushes and the water.
+import random
+import ../rules/grid { Cell, Point }
+import ../rules/laying
+import ./street { Happening, Street, Tool }
+import ./vector { Vector }
+import ./walker { Walker }
+
+pub fn use(edit street: Street, tool: Tool, x: Int, y: Int) {
+  street.pick_up(tool)
+  street.point_at(Vector.at(Point { x, y }))
+  street.press()
+  street.release()
+}
+
+fn foot(street: Street) -> (Int, Int) {
+  (street.crowd.walkers[0].last.at.x, street.crowd.walkers[0].last.at.y)
+}
+
+fn load(street: Street, cell: Cell) -> Point {
+  grid.center_of(cell).plus(street.rockers[cell].load)
+}
+
+test "a shopper's steps tip only the slab that they fall outside the supports of" {
+  var street = Street(laying.lay(0))
+  use(edit street, :call, 3900, 1500)
+  _ = street.advance(0.5)
+  for place in [(4050, 1600), (3750, 1400)] {
+    _ = street.advance(0.5)
+    expect foot(street) == place and street.rockers[20].hinge is none
+  }
+
+  _ = street.advance(0.5)
+  expect foot(street) == (3450, 1600) and street.rockers[19].hinge is not none
+  expect street.rockers[20].load == Point {} and street.pavement.surface.is_empty()
+  _ = street.advance(1.5)
+  expect not street.pavement.surface.is_empty()
+}
+
+test "a foot and the boot add up to one load" {
+  var street = Street(laying.lay(0))
+  use(edit street, :call, 3900, 1500)
+  _ = street.advance(1.2)
+  expect load(street, 20) == Point { x: 4000, y: 1566 }
+  use(edit street, :boot, 3700, 1400)
+  _ = street.advance(0.1)
+  expect load(street, 20) == Point { x: 3869, y: 1494 } and street.rockers[20].hinge is none
+}
+
+test "a slab can't be pushed from when someone steps toward it until they've left it" {
+  var street = Street(laying.lay(0))
+  use(edit street, :call, 3900, 2100)
+  (seconds, is_held) = each((1.4, false), (1.6, true), (2.9, true), (3.1, false))
+  _ = street.advance(seconds)
+  expect street.pushed_from(26).is_empty() == is_held
+  use(edit street, :slide, 3300, 2100)
+  expect street.advance(0.0).has(:blocked_by_person) == is_held
+  expect (street.pavement.gap == 25) == is_held
+}
+
+test "a push that both the cart and someone block is blamed on the cart" {
+  var street = Street(laying.lay(0))
+  use(edit street, :cart, 1800, 2100)
+  _ = street.advance(4.0)
+  use(edit street, :call, 300, 2100)
+  _ = street.advance(1.2)
+  expect street.crowd.holds(21)
+  use(edit street, :slide, 300, 2100)
+  expect street.advance(0.0) == [:blocked_by_cart]
+}
+
+test "the cart waits for someone in its way, and then rolls on" {
+  var street = Street(laying.lay(0)), waited = 0
+  use(edit street, :call, 3900, 900)
+  use(edit street, :cart, 4000, 900)
+  for _ in 0..300 {
+    before = copy street.cart
+    pass(edit street, 0.05)
+    if street.cart == before and before.goal is not none { waited += 1 }
+    expect not street.crowd.walkers.any(walker => walker.has_given_up)
+  }
+
+  expect 0 < waited < 60 and street.crowd.walkers.is_empty()
+  expect street.cart.front.point() == Point { x: 4000, y: 900 }
+}
+
+test "someone who's coming past the parked cart doesn't keep it from setting off" {
+  var alone = Street(laying.lay(0))
+  use(edit alone, :cart, 3000, 1250)
+  var street = copy alone
+  use(edit street, :call, 300, 300)
+  _ = (alone.advance(1.0), street.advance(1.0))
+  expect street.cart == alone.cart
+}
+
+fn slabs_under(walker: Walker) -> List<Cell> {
+  [walker.last, walker.latest()].filter_map(step => grid.cell_at(step.at))
+}
+
+// Lets a moment pass, and checks that everyone has a still slab to themselves.
+fn pass(edit street: Street, seconds: F64) {
+  _ = street.advance(seconds)
+  under_wheels = street.cart.wheels().filter_map(wheel => grid.cell_at(wheel.point()))
+  for i, walker in street.crowd.walkers {
+    expect street.cart.distance_to(walker.position()) > 60.0
+    for cell in slabs_under(walker) {
+      expect street.pavement.slabs[cell] is not none and street.rockers[cell].shift == Vector {}
+      expect not under_wheels.has(cell)
+      expect not street.crowd.walkers[..i].any(other => slabs_under(other).has(cell))
+    }
+
+    if grid.cell_at(walker.lifted) is some(from) and grid.cell_at(walker.last.at) is some(to) {
+      expect grid.steps_between(from, to) <= 1
+    }
+  }
+}
+
+test "after any meddling, everyone is gone and the cart has arrived within 30 seconds" (seed: u32) {
+  set_time_limit(120s)
+  var rng = random.new(seed), street = Street(laying.lay(rng.below(3)))
+  for _ in 0..rng.between(3, 14) {
+    (x, y, gap) = (rng.below(4200), rng.below(2400), grid.center_of(street.pavement.gap))
+    match rng.below(8) {
+      0 | 1 => use(edit street, :cart, x * 5 / 4 - 800, y)
+      2 => use(edit street, :slide, x, gap.y)
+      3 => use(edit street, :slide, gap.x, y)
+      else => use(edit street, :call, x, y)
+    }
+
+    for _ in 0..rng.below(12) { pass(edit street, 0.1) }
+  }
+
+  left_at = street.time
+  while not street.crowd.walkers.is_empty() or street.cart.goal is not none {
+    pass(edit street, 0.1)
+    expect street.time < left_at + 30.0
+  }
+}
