@@ -3,7 +3,8 @@
 import browser
 import random
 import ../play/vector { Vector }
-import ./camera { Pixel }
+import ../rules/grid
+import ./camera { Camera, Pixel }
 import ./painter { Painter, Plane }
 import ./shops
 
@@ -12,9 +13,25 @@ const cobbles = ["#59616f", "#525a69", "#626875", "#5e5f6b", "#4f5967"]
 const curb_width = 130.0
 const curb_height = 100.0
 
+fn wall_distance(seen_by: Camera) -> F64 {
+  if seen_by.is_turned { 640.0 } else { 160.0 }
+}
+
+// Someone whose way would take them into the shops turns, and walks along them to the nearer side.
+pub fn short_of_wall(seen_by: Camera, at: Vector) -> Vector {
+  (inward, along, length) = if seen_by.is_turned {
+    (Vector { x: 1.0 }, Vector { y: 1.0 }, grid.depth)
+  } else {
+    (Vector { y: 1.0 }, Vector { x: 1.0 }, grid.width)
+  }
+
+  too_far = max(70.0 - wall_distance(seen_by) - at.dot(inward), 0.0)
+  at + (inward + along * if at.dot(along) < F64(length / 2) { -1.0 } else { 1.0 }) * too_far
+}
+
 pub fn draw(turned: Painter) {
   size = camera.footprint(turned.camera.is_turned)
-  wall_y = if turned.camera.is_turned { -640.0 } else { -160.0 }
+  wall_y = -wall_distance(turned.camera)
   paint = Painter { ..turned, camera: turned.camera.unturned() }
   paint.block(road, 0.0, 0.0, paint.camera.width, paint.camera.height)
 

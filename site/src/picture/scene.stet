@@ -7,12 +7,15 @@ import ./birds
 import ./camera { Camera }
 import ./cart
 import ./painter { Painter }
+import ./people
 import ./sand
 import ./slabs
 import ./stone { Stones }
 import ./tools
 import ./underside
 import ./water
+
+const beside_cart = 600.0
 
 // The pictures that are painted once, and used in every frame.
 pub data Sprites { stones: Stones, heaps: List<HTMLCanvasElement> }
@@ -34,23 +37,32 @@ pub fn draw(paint: Painter, street: Street, sprites: Sprites, peek: F64) {
   sand.draw_flying(paint, street.pavement.surface, street.time)
 }
 
-type Figure = tool | cart | duck | pigeon
+// A person is known by their place in the crowd.
+type Figure = tool | cart | duck | pigeon | person(Int)
 
-fn Figure.place(self, street: Street) -> Vector {
+fn Figure.place(self, seen_by: Camera, street: Street) -> Vector {
   match self {
     :tool => street.hand
     :cart => (street.cart.front + street.cart.rear) / 2.0
     :duck => street.duck.trip.position()
     :pigeon => street.pigeon.trip.position()
+    :person(i) => people.place(seen_by, street, street.crowd.walkers[i])
   }
 }
 
 // The figures are painted in order of this. A bird that's under the cart goes before it, even if
-// it's nearer than the cart's middle.
+// it's nearer than the cart's middle, and someone who's beside it goes by the part that's closest.
 fn Figure.nearness(self, seen_by: Camera, street: Street) -> F64 {
-  own = seen_by.nearness(@place(street))
-  is_covered = self is :duck | :pigeon and cart.stands_over(street, @place(street))
-  if is_covered { min(own, Figure.cart.nearness(seen_by, street) - 1.0) } else { own }
+  at = @place(seen_by, street)
+  (own, carts) = (seen_by.nearness(at), seen_by.nearness(Figure.cart.place(seen_by, street)))
+  match self {
+    :duck | :pigeon if cart.stands_over(street, at) => min(own, carts - 1.0)
+    :person(_) if street.cart.distance_to(at) < beside_cart => {
+      is_behind = seen_by.nearness(street.cart.nearest_to(at)) >= own
+      if is_behind { min(own, carts - 1.0) } else { max(own, carts + 1.0) }
+    }
+    else => own
+  }
 }
 
 fn Figure.draw(self, paint: Painter, street: Street) {
@@ -59,13 +71,21 @@ fn Figure.draw(self, paint: Painter, street: Street) {
     :cart => cart.draw(paint, street)
     :duck => birds.draw_duck(paint, street)
     :pigeon => birds.draw_pigeon(paint, street)
+    :person(i) => people.draw(paint, street, street.crowd.walkers[i])
   }
+}
+
+fn back_to_front(seen_by: Camera, street: Street) -> List<Figure> {
+  crowd = List.filled_by(street.crowd.walkers.size, i => Figure.person(i))
+  figures = [Figure.tool, :cart, :duck, :pigeon]
+    + crowd.sorted_by(person => seen_by.nearness(person.place(seen_by, street)))
+  figures.sorted_by(figure => figure.nearness(seen_by, street))
 }
 
 // The figures go on from back to front, each after the spray that's behind it.
 fn draw_above_ground(paint: Painter, street: Street, opacity: F64) {
   var drawn_to = F64.min_value()
-  for figure in Figure.all.sorted_by(figure => figure.nearness(paint.camera, street)) {
+  for figure in back_to_front(paint.camera, street) {
     nearness = figure.nearness(paint.camera, street)
     water.draw_spray(paint, street.spray, drawn_to, nearness)
     paint.faded(opacity, () => figure.draw(paint, street))

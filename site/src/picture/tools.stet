@@ -2,10 +2,12 @@
 import browser
 import ../play/street { Street }
 import ../play/vector { Vector }
+import ../play/wayfinding
 import ../rules/grid
 import ./painter { Painter, Plane }
 
 const arrow = "M-50-110 L65 0 L-50 110"
+const footprint = "M-8-26 Q74-44 78 0 Q74 44-8 26 Z M-30-24 Q-74-30-74 0 Q-74 30-30 24 Z"
 const sole = "M-98-26 H168 Q172 6 150 6 H-8 L-20-8 H-34 V6 H-92 Q-100 0-98-26"
 const upper = "M-96-22 Q-104-90-88-140 L-104-350 H52 L40-160 Q50-116 112-104 Q172-92 166-22 Z"
 const shading = "M-96-22 Q-104-90-88-140 L-104-350 H-62 L-52-130 Q-60-50 20-46 H166 V-22 Z"
@@ -18,6 +20,7 @@ pub fn draw(paint: Painter, street: Street) {
 // The other tools show as marks on the ground.
 pub fn draw_marks(paint: Painter, street: Street) {
   if street.tool == :slide { draw_arrows(paint, street) }
+  if street.tool == :call { draw_footprints(paint, street) }
   if street.tool is :cart | :slide | :call { draw_target(paint, street) }
 }
 
@@ -60,6 +63,16 @@ fn draw_arrows(paint: Painter, street: Street) {
       if not is_pushed { paint.pen.scale(0.6, 0.6) }
       paint.line("#1b202990", 66.0, arrow)
       paint.line(if is_pushed { "#ffcc2e" } else { "#ffffff" }, 42.0, arrow)
+    })
+  }
+}
+
+fn draw_footprints(paint: Painter, street: Street) {
+  for step in wayfinding.footprints(street.course_in_hand(), street.pavement.gap, street.cart) {
+    paint.on(Plane { origin: street.ground(Vector.at(step.at)) }, () => {
+      paint.pen.rotate(Vector.facing(step.facing).angle())
+      paint.line("#1b202990", 20.0, footprint)
+      paint.shape("#ffffff", footprint)
     })
   }
 }
