@@ -4,7 +4,7 @@ import widgets/toasts
 import ./play/captions
 import ./play/dares { Dare, Progress }
 import ./play/noises
-import ./play/street { Street, Tool }
+import ./play/street { Happening, Street, Tool }
 import ./play/vector { Vector }
 import ./rules/laying
 import ./speaker
@@ -14,7 +14,8 @@ const dares_key = "dares"
 pub var street = Street(laying.lay(0))
 pub var is_peeking = false
 var sidewalks_laid = 1
-var news: Text? = none
+var news: Happening? = none
+var is_news_fresh = false
 
 // What Undo would bring back, for as long as it's on offer.
 var replaced: Street? = none
@@ -24,15 +25,25 @@ live saved = storage.slot(dares_key, Progress {}, shows_notice: false)
 
 pub live done = @saved.value.done
 pub live tool = @street.tool
-pub live caption: Text = @news else captions.hint(@tool, @is_peeking)
+
+pub live caption: Text =
+  captions.line(@street.crowd.walkers, @news) else captions.hint(@tool, @is_peeking)
+
 pub live buried = @street.pavement.buried()
 pub live washed_out = @street.pavement.surface.size
 pub live wobbly = @street.pavement.wobbly_count()
+pub live soaked = @street.crowd.soaked
+pub live dry = @street.crowd.dry
 
 pub fn advance(seconds: F64) {
   happenings = @street.advance(seconds)
   speaker.play(happenings.flat_map(noises.of))
-  if happenings.filter_map(captions.caption).last() is some(text) { announce(text) }
+  for happening in happenings.filter(happening => captions.caption(happening) is not none) {
+    is_held_back =
+      @is_news_fresh and @news is some(news) and not captions.may_interrupt(happening, news)
+    if not is_held_back { announce(happening) }
+  }
+
   for dare in Dare.all {
     if not @done.has(dare) and dare.is_met(@street, happenings) {
       _ = @saved.change(progress => progress.done.add(dare))
@@ -49,11 +60,14 @@ pub fn start_dares_again() {
   if @saved.has_failed { _ = Storage.set(:local, dares_key, none) }
 }
 
-action announce(text: Text) {
+action announce(happening: Happening) {
   restart if running
 
-  @news = text
-  await sleep(4s)
+  @news = happening
+  @is_news_fresh = true
+  await sleep(2s)
+  @is_news_fresh = false
+  await sleep(2s)
   @news = none
 }
 

@@ -1,6 +1,9 @@
 // The line of words below the sidewalk.
 import ../rules/slab { Slab }
 import ./street { Happening, Tool }
+import ./walker { Passerby, Walker }
+
+const naming_seconds = 2.0
 
 pub table hint(tool: Tool, is_peeking: Bool) -> Str {
   :boot  | false => "Step on a slab. The damp corners are the loose ones."
@@ -23,9 +26,43 @@ pub fn caption(happening: Happening) -> Text? {
     :blocked_by_person => "Someone is in the way."
     :called(who) => "Here comes the {who.name}."
     :too_busy => "The sidewalk is busy enough."
+    :soaked(who) => about_soaking([who])
+    :crossed(crossing) if crossing.is_dry => "The {crossing.who.name} got across dry."
+    :crossed(_) => none
     :soaked_pigeon => "You got the pigeon!"
     :squeaked_duck => "Squeak."
   }
+}
+
+// Anyone who has just been soaked is named, whatever the latest news is. A press that's refused
+// meanwhile still says why.
+pub fn line(walkers: [Walker], news: Happening?) -> Text? {
+  soaked = Passerby.all.filter(
+    who => walkers.any(
+      walker => walker.who == who
+        and walker.seconds_since_soaked is some(since)
+        and since < naming_seconds
+    )
+  )
+  if soaked.is_empty() { return caption(try news) }
+  if news is some(refusal)
+      and refusal is :out_of_line | :blocked_by_cart | :blocked_by_person | :too_busy {
+    return "{about_soaking(soaked)} {try caption(refusal)}"
+  }
+
+  about_soaking(soaked)
+}
+
+// People pump water as they walk, which would leave no time to read a refusal that they've caused.
+pub fn may_interrupt(next: Happening, news: Happening) -> Bool {
+  not (news is :blocked_by_person | :too_busy
+    and next is :squirted(_) | :soaked_pigeon | :crossed(_))
+}
+
+fn about_soaking(people: [Passerby]) -> Text {
+  names = people.map(who => who.name)
+  if names.size == 1 { return "The {names[0]} is soaked!" }
+  "The {names[..names.size - 1].join(", the ")} and the {names[names.size - 1]} are soaked!"
 }
 
 fn about_jet(distance: Int) -> Text {

@@ -1,6 +1,8 @@
 import ../rules/fixtures { slab_on }
+import ../rules/grid { Point }
 import ../rules/jets { Jet }
 import ../rules/puddle { Outlet }
+import ../rules/walking { Course }
 
 test "a jet's distance doesn't count the slab that was stepped on" {
   jet = Jet { outlet: Outlet { route: [7, 8, 9], side: :east, spot: :east }, drops: 9 }
@@ -13,4 +15,20 @@ test "a slide says how much sand went under, and how much is still needed" {
     == "You packed 10 grains under it. It needs 8 more to sit firm."
   expect about_slide(before, slab_on("### ### ###"))
     == "You packed 20 grains under it, and it sits firm."
+}
+
+fn soaked(who: Passerby, seconds_ago: F64) -> Walker {
+  var walker = Walker(who, Course { row: 0, heading: :east }, Point { x: -510 }, Point { x: -60 })
+  walker.soak()
+  walker.advance(seconds_ago)
+  walker
+}
+
+test "everyone who was soaked in the last two seconds is named, ahead of any other news" {
+  people = [soaked(:shopper, 1.9), soaked(:courier, 2.0), soaked(:child, 0.0)]
+  expect line(people, :soaked_pigeon) == "The shopper and the child are soaked!"
+  expect line(people[..1], none) == "The shopper is soaked!"
+  expect line(people[1..], :too_busy) == "The child is soaked! The sidewalk is busy enough."
+  expect line(people[1..2], :soaked_pigeon) == "You got the pigeon!"
+  expect line(people[1..2], none) is none
 }

@@ -1,9 +1,9 @@
 // Everyone who's walking by. Wayfinding proposes each step, and this decides if it may be taken.
 import ../rules/balance { Weight }
-import ../rules/grid { Cell, cell_count }
+import ../rules/grid { Cell, Point, cell_count }
 import ../rules/walking { Course }
 import ./cart { Cart }
-import ./walker { Passerby, Walker }
+import ./walker { Passerby, Step, Walker }
 import ./wayfinding { Surroundings }
 
 const most_at_once = 3
@@ -15,9 +15,14 @@ const last_call_seconds = 22.0
 // What the people need to know about the street.
 pub data Ground { gap: Cell, cart: Cart, gliding: List<Cell> = [], seconds_left_alone: F64 = 0.0 }
 
+// Someone has stepped off the far end.
+pub data Crossing { who: Passerby, is_dry: Bool }
+
 pub type Crowd {
   // They're in the order that they were called, and stay until they're out of sight.
   pub readonly walkers: List<Walker> = [],
+  pub readonly soaked: Size = 0,
+  pub readonly dry: Size = 0,
   called: Size = 0,
 }
 
@@ -48,14 +53,40 @@ pub fn Crowd.is_in_way(self, before: Cart, after: Cart) -> Bool {
     .any(at => after.distance_to(at) < min(before.distance_to(at), wayfinding.elbow_room))
 }
 
-pub fn Crowd.advance(edit self, seconds: F64, ground: Ground) {
+// Returns those whom a jet at this place soaks.
+pub fn Crowd.soak(edit self, jet: Point) -> List<Passerby> {
+  var caught = List<Passerby>()
   for i in 0..@walkers.size {
-    @walkers[i].advance(seconds)
+    if not @walkers[i].is_in_reach_of(jet) { continue }
+    @walkers[i].soak()
+    if @walkers[i].count_once() { @soaked += 1 }
+    caught.push(@walkers[i].who)
+  }
+
+  caught
+}
+
+pub fn Crowd.advance(edit self, seconds: F64, ground: Ground) -> List<Crossing> {
+  var crossings = List<Crossing>()
+  for i in 0..@walkers.size {
+    if @walk_on(i, seconds) is some(crossing) { crossings.push(crossing) }
     if ground.seconds_left_alone >= last_call_seconds { @walkers[i].give_up() }
     if @walkers[i].next is none { @choose_step(i, seconds, ground) }
   }
 
   @walkers.retain(walker => not walker.is_gone())
+  crossings
+}
+
+// Only someone who has given up leaves by any edge but the far end.
+fn Crowd.walk_on(edit self, i: Int, seconds: F64) -> Crossing? {
+  edit walker = @walkers[i]
+  had_stepped_off = walker.has_stepped_off()
+  walker.advance(seconds)
+  if had_stepped_off or not walker.has_stepped_off() or walker.has_given_up { return none }
+  crossing = Crossing { who: walker.who, is_dry: walker.count_once() }
+  if crossing.is_dry { @dry += 1 }
+  crossing
 }
 
 fn Crowd.choose_step(edit self, i: Int, seconds: F64, ground: Ground) {
@@ -69,7 +100,7 @@ fn Crowd.choose_step(edit self, i: Int, seconds: F64, ground: Ground) {
   }
 }
 
-fn Crowd.may_step(self, i: Int, step: walker.Step, ground: Ground) -> Bool {
+fn Crowd.may_step(self, i: Int, step: Step, ground: Ground) -> Bool {
   cell = grid.cell_at(step.at) else return true
   @walkers[i].holds(cell)
     or not (cell == ground.gap

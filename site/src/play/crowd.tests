@@ -8,7 +8,7 @@ fn call(edit crowd: Crowd, row: Int, heading: Side) -> Passerby? {
 }
 
 fn pass(edit crowd: Crowd, hundredths: Int, on: Ground) {
-  for _ in 0..hundredths { crowd.advance(0.01, on) }
+  for _ in 0..hundredths { _ = crowd.advance(0.01, on) }
 }
 
 fn feet(crowd: Crowd) -> List<(Int, Int)> {
@@ -20,9 +20,9 @@ test "the first step lands after a second, and another every half second, at any
   _ = call(edit crowd, 2, :west)
   frames = each(2, 37, 55)
   for half_seconds in 1..=16 {
-    for _ in 1..frames { crowd.advance(0.5 / F64(frames), ground()) }
+    for _ in 1..frames { _ = crowd.advance(0.5 / F64(frames), ground()) }
     if half_seconds > 2 { expect feet(crowd)[0].0 == 4950 - 300 * half_seconds }
-    crowd.advance(0.5 / F64(frames), ground())
+    _ = crowd.advance(0.5 / F64(frames), ground())
     expect crowd.walkers[0].has_stepped_off() == (half_seconds == 16)
     if 2 <= half_seconds < 16 {
       expect feet(crowd) == [(4650 - 300 * half_seconds, 1600 - half_seconds % 2 * 200)]
@@ -45,7 +45,7 @@ test "they come in turn, three at a time, and a call that's refused uses no turn
 fn trails(edit crowd: Crowd) -> List<List<Cell>> {
   var found = List.filled(crowd.walkers.size, List<Cell>())
   for _ in 0..2000 {
-    crowd.advance(0.01, ground())
+    _ = crowd.advance(0.01, ground())
     for i, walker in crowd.walkers {
       expect not walker.has_given_up
       for other in crowd.walkers[..i] {
@@ -135,4 +135,45 @@ test "someone whose first slab is pushed away as they come goes in by the next r
   _ = call(edit crowd, 0, :west)
   pass(edit crowd, 100, Ground { ..ground(), gap: 6 })
   expect crowd.walkers[0].last.at == Point { x: 4050, y: 1000 }
+}
+
+test "a jet soaks someone less than 450 mm from the foot that's down, and counts them once" {
+  var crowd = Crowd()
+  _ = call(edit crowd, 2, :west)
+  pass(edit crowd, 140, ground())
+  for (x, y) in [(3600, 1600), (3780, 1240), (3600, 1400)] {
+    expect crowd.soak(Point { x, y }).is_empty() and crowd.soaked == 0
+  }
+
+  for (x, y) in [(3601, 1600), (3781, 1240)] {
+    expect crowd.soak(Point { x, y }) == [:shopper] and crowd.soaked == 1
+  }
+
+  pass(edit crowd, 10, ground())
+  expect feet(crowd) == [(3750, 1400)]
+  pass(edit crowd, 1000, ground())
+  expect (crowd.soaked, crowd.dry) == (1, 0)
+}
+
+test "someone is dry as they step off the far end, and can't be soaked off the slabs" {
+  var crowd = Crowd()
+  _ = call(edit crowd, 0, :east)
+  pass(edit crowd, 99, ground())
+  expect crowd.soak(Point { x: 0, y: 200 }).is_empty()
+  pass(edit crowd, 700, ground())
+  expect crowd.dry == 0
+  pass(edit crowd, 1, ground())
+  expect crowd.dry == 1 and crowd.soak(Point { x: 4200, y: 400 }).is_empty()
+  pass(edit crowd, 400, ground())
+  expect (crowd.soaked, crowd.dry) == (0, 1)
+}
+
+test "someone who gives up is counted only if they're soaked" {
+  var crowd = Crowd()
+  _ = call(edit crowd, 3, :west)
+  pass(edit crowd, 570, walled())
+  is_soaked = each(false, true)
+  if is_soaked { _ = crowd.soak(Point { x: 3300, y: 1800 }) }
+  pass(edit crowd, 400, walled())
+  expect crowd.walkers.is_empty() and (crowd.soaked, crowd.dry) == (Int(is_soaked), 0)
 }

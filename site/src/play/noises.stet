@@ -26,6 +26,8 @@ pub fn of(happening: Happening) -> List<Noise> {
       tone(170.0, 150.0, 0.15, 0.2),
     ]
     :called(_) => [tone(900.0, 1500.0, 0.14, 0.1), tone(1500.0, 1000.0, 0.2, 0.1, delay: 0.14)]
+    :soaked(who) => yelp(36000.0 / F64(who.kilograms))
+    :crossed(_) => []
     :soaked_pigeon => List.filled_by(7, i => hiss(900.0, 500.0, 0.08, 0.6, delay: F64(i) * 0.1))
     :squeaked_duck => [
       tone(1100.0, 1900.0, 0.2, 0.2),
@@ -39,6 +41,10 @@ fn knock(cell: Int, force: F64) -> List<Noise> {
   if force < 0.08 { return [] }
   pitch = 170.0 + 9.0 * F64(cell * 5 % 13)
   [tone(pitch, pitch * 0.55, 0.13, 0.5 * force), hiss(pitch * 7.0, pitch * 5.0, 0.05, 0.6 * force)]
+}
+
+fn yelp(pitch: F64) -> List<Noise> {
+  [tone(pitch, pitch * 1.6, 0.1, 0.2), tone(pitch * 1.6, pitch * 0.8, 0.3, 0.2, delay: 0.08)]
 }
 
 // A gulp, a hiss, and then the drops coming down.

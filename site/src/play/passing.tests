@@ -4,7 +4,7 @@ import ../rules/grid { Cell, Point }
 import ../rules/laying
 import ./street { Happening, Street, Tool }
 import ./vector { Vector }
-import ./walker { Walker }
+import ./walker { Passerby, Walker }
 
 pub fn use(edit street: Street, tool: Tool, x: Int, y: Int) {
   street.pick_up(tool)
@@ -113,6 +113,32 @@ fn pass(edit street: Street, seconds: F64) {
       expect grid.steps_between(from, to) <= 1
     }
   }
+}
+
+// The steps are short enough that each foot is where it was when the jets came up.
+test "just those whom a jet comes up beside are soaked, and each ends up in one count" (seed: u32) {
+  set_time_limit(120s)
+  var rng = random.new(seed), street = Street(laying.lay(rng.below(3))), wet = Set<Passerby>()
+  for _ in 0..3 { use(edit street, :call, rng.below(4200), rng.below(2400)) }
+  var quitters = Set<Passerby>()
+  while not street.crowd.walkers.is_empty() {
+    if rng.chance(0.01) { use(edit street, :boot, rng.below(4200), rng.below(2400)) }
+    happenings = street.advance(0.009)
+    for walker in street.crowd.walkers {
+      at = walker.last.at
+      jets = happenings.count(
+        news => news is :squirted(jet) and jet.outlet.position().minus(at).length() < 450.0
+      )
+      hits = if 0 <= at.x < 4200 and 0 <= at.y < 2400 { jets } else { 0 }
+      expect happenings.count(news => news is :soaked(who) and who == walker.who) == hits
+      if hits > 0 { wet.add(walker.who) }
+      if walker.has_given_up { quitters.add(walker.who) }
+    }
+
+    expect street.crowd.soaked == wet.size
+  }
+
+  expect street.crowd.dry == Passerby.all.count(who => not wet.has(who) and not quitters.has(who))
 }
 
 test "after any meddling, everyone is gone and the cart has arrived within 30 seconds" (seed: u32) {

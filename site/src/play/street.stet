@@ -10,7 +10,7 @@ import ../rules/walking { Course }
 import ./birds { Duck, Pigeon }
 import ./boot { Boot }
 import ./cart { Cart }
-import ./crowd { Crowd, Ground }
+import ./crowd { Crossing, Crowd, Ground }
 import ./rocker { Rocker }
 import ./spray { Patch, SlabPlace, Spray }
 import ./vector { Vector }
@@ -36,6 +36,8 @@ pub type Happening =
   | blocked_by_person
   | called(Passerby)
   | too_busy
+  | soaked(Passerby)
+  | crossed(Crossing)
   | soaked_pigeon
   | squeaked_duck
 
@@ -423,12 +425,9 @@ fn Street.move_traffic(edit self, seconds: F64) {
   rolled.advance(seconds)
   if not @crowd.is_in_way(@cart, rolled) { @cart = rolled }
   gliding = grid.cells().filter(cell => @rockers[cell].shift != Vector {})
-  @crowd.advance(seconds, Ground {
-    gap: @pavement.gap,
-    cart: @cart,
-    gliding,
-    seconds_left_alone: @time - @last_played_at,
-  })
+  seconds_left_alone = @time - @last_played_at
+  ground = Ground { gap: @pavement.gap, cart: @cart, gliding, seconds_left_alone }
+  for crossing in @crowd.advance(seconds, ground) { @happenings.push(:crossed(crossing)) }
 }
 
 // The boot has just come down, and pumped nothing.
@@ -519,5 +518,6 @@ fn Street.erupt(edit self, jet: Jet) {
   @pavement.scour(jet, @time, edit @rng)
   @spray.squirt(jet, @slab_places(), edit @rng)
   @happenings.push(:squirted(jet))
+  for who in @crowd.soak(jet.outlet.position()) { @happenings.push(:soaked(who)) }
   if @pigeon.soak(Vector.at(jet.outlet.position())) { @happenings.push(:soaked_pigeon) }
 }

@@ -5,6 +5,7 @@ import ./vector { Vector }
 
 const step_seconds = 0.5
 const patience_seconds = 3.0
+const soaking_reach = 450
 
 // This far from the sidewalk, someone is out of sight.
 pub const sight = 1180.0
@@ -36,6 +37,9 @@ pub type Walker {
   pub readonly next: Step? = none,
   pub readonly steps_taken: Int = 0,
   pub readonly has_given_up: Bool = false,
+  pub readonly seconds_since_soaked: F64? = none,
+  // Whether they're in either of the counts, soaked or dry.
+  pub readonly is_counted: Bool = false,
   swung_for: F64 = 0.0,
   stuck_for: F64 = 0.0,
 }
@@ -76,6 +80,16 @@ pub fn Walker.distance_from_sidewalk(self) -> F64 {
 
 pub fn Walker.is_gone(self) -> Bool { @has_stepped_off() and @distance_from_sidewalk() >= sight }
 
+pub fn Walker.is_in_reach_of(self, jet: Point) -> Bool {
+  offset = jet.minus(@last.at)
+  grid.is_on_sidewalk(@last.at) and offset.dot(offset) < soaking_reach * soaking_reach
+}
+
+pub fn Walker.soak(edit self) { @seconds_since_soaked = 0.0 }
+
+// Returns true the first time, and never again.
+pub fn Walker.count_once(edit self) -> Bool { not replace(edit @is_counted, true) }
+
 pub fn Walker.begin(edit self, step: Step) {
   @next = step
   @stuck_for = 0.0
@@ -93,6 +107,7 @@ pub fn Walker.give_up(edit self) {
 }
 
 pub fn Walker.advance(edit self, seconds: F64) {
+  @seconds_since_soaked = @seconds_since_soaked.map(since => since + seconds)
   @swung_for += seconds
   step = @next else return
   if @swung_for < step.seconds() - rounding { return }
