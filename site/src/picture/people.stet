@@ -9,6 +9,12 @@ import ./camera { Camera, Pixel }
 import ./painter { Painter }
 
 const fading_distance = 280.0
+const flinch_seconds = 0.8
+
+const drips = [
+  (-105.0, -380.0), (110.0, -340.0), (-30.0, -230.0), (45.0, -150.0), (-115.0, 10.0), (115.0, 0.0),
+]
+
 const outline = "#1b2029"
 
 table Outfit | size: F64 | hip_height: F64 | skin: Str | coat: Str | legs: Str | shoes: Str {
@@ -23,9 +29,18 @@ table outfit_of(who: Passerby) -> Outfit {
   :child   => :child
 }
 
-// How someone is turned, and how far forward their near arm has swung, from -1 to 1.
 type View = side | front | back
-data Pose { view: View, swing: F64 }
+
+data Pose {
+  view: View,
+  // This is 1 if they face right, -1 if they face left, and 0 if they're seen end on.
+  forward: F64,
+  // How far forward their near arm has swung, from -1 to 1.
+  swing: F64,
+  // How hard they're flinching, from 0 to 1.
+  flinch: F64,
+  is_wet: Bool,
+}
 
 fn footing(seen_by: Camera, street: Street, at: Vector) -> Vector {
   street.ground(backdrop.short_of_wall(seen_by, at))
@@ -66,39 +81,55 @@ fn feet(seen_by: Camera, street: Street, walker: Walker) -> [Vector; 2] {
   [footing(seen_by, street, Vector.at(walker.last.at)), swung]
 }
 
-pub fn draw(paint: Painter, street: Street, walker: Walker) {
-  (seen_by, outfit) = (paint.camera, outfit_of(walker.who))
+fn pose_of(seen_by: Camera, walker: Walker) -> Pose {
   (at, ahead) = (walker.position(), walker.position() + Vector.facing(walker.latest().facing))
   look =
     offset(seen_by, backdrop.short_of_wall(seen_by, at), backdrop.short_of_wall(seen_by, ahead))
-  pose = Pose {
-    view: if look.x.abs() > look.y.abs() { :side } else if look.y > 0.0 { :front } else { :back },
-    swing: ((F64(walker.steps_taken) + walker.swing()) * pi).cos(),
+  flinch = match walker.seconds_since_soaked {
+    some(since) if since < flinch_seconds => ((since / flinch_seconds).sqrt() * pi).sin()
+    else => 0.0
   }
 
-  base = place(seen_by, street, walker)
+  Pose {
+    view: if look.x.abs() > look.y.abs() { :side } else if look.y > 0.0 { :front } else { :back },
+    forward: if look.x.abs() > look.y.abs() { look.x / look.x.abs() } else { 0.0 },
+    swing: ((F64(walker.steps_taken) + walker.swing()) * pi).cos(),
+    flinch,
+    is_wet: walker.seconds_since_soaked is not none,
+  }
+}
+
+pub fn draw(paint: Painter, street: Street, walker: Walker) {
+  (seen_by, outfit) = (paint.camera, outfit_of(walker.who))
+  (base, pose) = (place(seen_by, street, walker), pose_of(seen_by, walker))
   toes = feet(seen_by, street, walker).map(foot => offset(seen_by, base, foot))
-  (tilt, mirror) =
-    (lean(seen_by, street, walker), if pose.view == :side and look.x < 0.0 { -1.0 } else { 1.0 })
-  height = outfit.hip_height + 18.0 * (walker.swing() * pi).sin()
+  tilt = lean(seen_by, street, walker)
+  height = outfit.hip_height + 18.0 * (walker.swing() * pi).sin() + 35.0 * pose.flinch
   hip = Pixel { x: height * tilt.sin(), y: -height * tilt.cos() }
 
   // Where the window shows more of the street than they walk, they fade in and out of the dusk.
   opacity = min((sight - walker.distance_from_sidewalk()) / fading_distance, 1.0)
   paint.faded(opacity, () => paint.standing(base, () => {
     paint.oval("#101a2c45", 0.0, 0.0, 170.0 * outfit.size, 70.0 * outfit.size)
-    for toe in toes.sorted_by(toe => toe.y) {
-      draw_leg(paint, outfit, hip, toe, if pose.view == :side { mirror } else { 0.0 })
-    }
-
+    for toe in toes.sorted_by(toe => toe.y) { draw_leg(paint, outfit, hip, toe, pose.forward) }
     paint.pen.translate(hip.x, hip.y)
-    paint.pen.rotate(tilt)
-    paint.pen.scale(mirror * outfit.size, outfit.size)
+    paint.pen.rotate(tilt - 0.25 * pose.flinch * pose.forward)
+    paint.pen.scale(if pose.forward < 0.0 { -outfit.size } else { outfit.size }, outfit.size)
     draw_body(paint, outfit, pose)
+    if pose.is_wet { draw_drips(paint, street.time) }
   }))
 }
 
-// `forward` is 1 if the knee and the toe point right, and 0 if they're seen end on.
+// Each drop falls from somewhere on the head or the coat, over and over.
+fn draw_drips(paint: Painter, time: F64) {
+  for i, (x, y) in drips {
+    fallen = (time * 1.6 + F64(i) * 0.38).floor_mod(1.0)
+    drop = "M{x} {y + 230.0 * fallen * fallen} q34 56 0 56 q-34 0 0-56"
+    paint.line("#1f5f94", 8.0, drop)
+    paint.shape("#bfeaff", drop)
+  }
+}
+
 fn draw_leg(paint: Painter, outfit: Outfit, hip: Pixel, foot: Pixel, forward: F64) {
   top = hip.x + (foot.x - hip.x).clamp(-35.0, 35.0)
   knee = Pixel { x: (top + foot.x) / 2.0 + 40.0 * forward, y: (hip.y + foot.y) / 2.0 }
@@ -124,13 +155,9 @@ fn draw_part(paint: Painter, color: Str, path: Str) {
 
 // The pen is at the hips.
 fn draw_body(paint: Painter, outfit: Outfit, pose: Pose) {
-  (shoulder, reach) = if pose.view == :side { (0.0, 85.0 * pose.swing) } else { (82.0, 30.0) }
-  hand = Pixel {
-    x: shoulder + reach,
-    y: -45.0 + if pose.view == :side { 0.0 } else { 20.0 * pose.swing },
-  }
-
-  draw_arm(paint, outfit, -shoulder, Pixel { x: -hand.x, y: -90.0 - hand.y })
+  shoulder = if pose.view == :side { 0.0 } else { 82.0 }
+  hand = hand_of(pose, 1.0)
+  draw_arm(paint, outfit, -shoulder, hand_of(pose, -1.0))
   if outfit == :courier and pose.view != :back { draw_parcel(paint, pose) }
   if outfit == :courier {
     draw_part(paint, outfit.coat, "M-78 20 L-88-200 Q-84-262 0-262 Q84-262 88-200 L78 20 Z")
@@ -147,6 +174,12 @@ fn draw_body(paint: Painter, outfit: Outfit, pose: Pose) {
   draw_head(paint, outfit, pose)
   if outfit == :shopper { draw_shopping(paint, hand) }
   draw_arm(paint, outfit, shoulder, hand)
+}
+
+// `arm` is 1 for the near one and -1 for the other. A flinch throws both up.
+fn hand_of(pose: Pose, arm: F64) -> Pixel {
+  (x, y) = if pose.view == :side { (85.0 * pose.swing, 0.0) } else { (112.0, 20.0 * pose.swing) }
+  Pixel { x: arm * (x + (175.0 - x) * pose.flinch), y: arm * y - 45.0 - 290.0 * pose.flinch }
 }
 
 fn draw_arm(paint: Painter, outfit: Outfit, shoulder: F64, hand: Pixel) {
@@ -194,7 +227,7 @@ fn draw_head(paint: Painter, outfit: Outfit, pose: Pose) {
     }
   }
 
-  if pose.view != :back { draw_face(paint, outfit, turn) }
+  if pose.view != :back { draw_face(paint, outfit, pose, turn) }
   if outfit == :courier {
     draw_part(paint, "#ff8a1f", "M-84-24 Q-80-104 0-104 Q80-104 84-46 L{88.0 + 56.0 * turn}-24 Z")
   }
@@ -207,8 +240,16 @@ fn draw_ball(paint: Painter, color: Str, x: F64, y: F64, radius: F64) {
   paint.oval(color, x, y, radius, radius)
 }
 
-fn draw_face(paint: Painter, outfit: Outfit, turn: F64) {
+fn draw_face(paint: Painter, outfit: Outfit, pose: Pose, turn: F64) {
   paint.oval(outfit.skin, 22.0 * turn, 16.0, 66.0, 64.0)
   for x in [-24.0, 24.0] { paint.oval(outline, x + 38.0 * turn, 6.0, 9.0, 11.0) }
-  paint.line(outline, 8.0, "M{38.0 * turn - 18.0} 42 q18 16 36 0")
+  if pose.flinch > 0.0 {
+    paint.oval(outline, 38.0 * turn, 48.0, 16.0, 20.0)
+  } else {
+    paint.line(
+      outline,
+      8.0,
+      "M{38.0 * turn - 18.0} 46 q18 {if pose.is_wet { -18 } else { 16 }} 36 0",
+    )
+  }
 }

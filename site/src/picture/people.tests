@@ -36,3 +36,14 @@ test "someone sinks and leans with the slab that they tip" {
   expect feet(seen_by, street, walker)[0] == street.ground(Vector { x: 3450.0, y: 1600.0 })
   expect feet(seen_by, street, walker)[0].z < -1.0 and lean(seen_by, street, walker).abs() > 0.02
 }
+
+test "someone who's soaked flinches for a moment, and stays wet" {
+  var walker = copy called_at(3900.0, 1500.0).crowd.walkers[0]
+  seen_by = Camera(1280.0, 660.0)
+  expect pose_of(seen_by, walker).flinch == 0.0 and not pose_of(seen_by, walker).is_wet
+  walker.soak()
+  walker.advance(0.2)
+  expect pose_of(seen_by, walker).flinch > 0.9
+  walker.advance(5.0)
+  expect pose_of(seen_by, walker).flinch == 0.0 and pose_of(seen_by, walker).is_wet
+}
