@@ -41,11 +41,12 @@ h1 {
   color: #e9edf3;
 }
 
-.tally { grid-area: tally; display: flex; gap: 1.4rem; margin: 0 }
+.tally { grid-area: tally; display: flex; gap: 1.1rem; margin: 0 }
 .tally div { display: flex; flex-direction: column-reverse }
 .tally dt { color: #a3adbd; font-size: 0.78rem; font-weight: 400; white-space: nowrap }
 .tally dd { margin: 0; color: #f7d488; font-size: 1.3rem; font-weight: 700; line-height: 1.2; font-variant-numeric: tabular-nums; white-space: nowrap }
-.tally div:last-child dd { color: #9fdcfa }
+.tally .wobbly dd { color: #9fdcfa }
+.tally .people dd { color: #f5a8d4 }
 
 .options { grid-area: options; display: flex; justify-content: end; gap: 0.4rem }
 
@@ -54,7 +55,7 @@ h1 {
 .options button[aria-pressed="true"] { border-color: #9fdcfa; background: #1f4460 }
 
 .tools { grid-area: tools; display: flex; gap: 0.4rem }
-.tools button { flex: 1; height: 2.9rem; padding-inline: 1.1rem; font-size: 1rem; font-weight: 600 }
+.tools button { flex: 1; height: 2.9rem; padding-inline: 0.8rem; font-size: 1rem; font-weight: 600 }
 .tools button[aria-pressed="true"] { border-color: #ffcc2e; background: #ffcc2e; color: #2a2105 }
 
 .caption { grid-area: caption; max-width: none; margin: 0; font-size: 1.05rem; text-align: center }
@@ -103,8 +104,9 @@ h1 {
 .toast { margin: 0; padding-block: 0; box-shadow: none; white-space: nowrap }
 .toast > :not(button) { min-width: 0; overflow: hidden; text-overflow: ellipsis }
 dialog { bottom: var(--notice-height); max-height: calc(100dvh - var(--notice-height) - 1rem) }
+dialog h2:focus { outline: none }
 
-@media (max-width: 1120px) {
+@media (max-width: 1240px) {
   .dock { grid-template: "caption caption" "tools tools" "tally options" / 1fr auto }
 }
 
@@ -124,10 +126,22 @@ dialog { bottom: var(--notice-height); max-height: calc(100dvh - var(--notice-he
   .tally dd { font-size: 0.95rem }
 }
 
-@media (max-width: 350px) {
-  .tools button { padding-inline: 0.2rem }
+/* Five tools only fit here with each one's icon above its name. */
+@media (max-width: 440px), (min-width: 640px) and (max-width: 900px) and (max-height: 500px) {
+  .tools { gap: 0.2rem }
+  .tools button { flex-direction: column; justify-content: center; gap: 0; min-width: 2.7rem; padding: 0; font-size: 0.75rem; line-height: 1.2 }
   .options button { width: 2rem }
   .tally { gap: 0.4rem }
+}
+
+/* And here the five counts need a row to themselves. */
+@media (max-width: 440px) {
+  .dock { grid-template: "caption" "tools" "tally" "options" / minmax(0, 1fr); gap: 0.3rem }
+  .tally { justify-content: space-between }
+  .options button { flex: 1; height: 2rem; min-height: 0 }
+}
+
+@media (max-width: 350px) {
   .caption { font-size: 0.82rem }
   .toast { font-size: 0.78rem }
 }
@@ -139,6 +153,10 @@ dialog { bottom: var(--notice-height); max-height: calc(100dvh - var(--notice-he
 
 @media (min-width: 640px) and (max-height: 500px) {
   .dock { grid-template: "caption caption caption" "tally tools options" / 1fr auto 1fr }
+}
+
+@media (min-width: 640px) and (max-width: 900px) and (max-height: 500px) {
+  .dock { grid-template-columns: auto auto auto }
 }
 
 @media (prefers-reduced-motion: reduce) {

@@ -231,6 +231,12 @@ test "the help opens and closes" {
   expect not player.tab.is_visible("One slab short")
 }
 
+test "on a phone the help opens at its top, and explains passers-by" {
+  player = Player(width: 320, height: 640)
+  player.tab.click("How it works")
+  expect player.tab.bounding_box(css("dialog h2")).y > 0.0 and player.tab.is_visible("Passers-by")
+}
+
 test "the sound is muted by its button, and comes back by its key" {
   player = Player()
   player.tab.click("Mute")

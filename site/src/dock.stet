@@ -15,6 +15,7 @@ pub view Dock() {
       <ToolButton tool={:cart}><Icon name={icons.shopping_cart}/>"Cart"</ToolButton>
       <ToolButton tool={:slide}><Icon name={icons.move}/>"Slide"</ToolButton>
       <ToolButton tool={:broom}><Icon name={icons.brush_cleaning}/>"Broom"</ToolButton>
+      <ToolButton tool={:call}><Icon name={icons.person_standing}/>"Call"</ToolButton>
     </div>
     <Options/>
   </footer>
@@ -55,6 +56,8 @@ view Tally() {
   <dl class="tally">
     <div><dt>"grains under slabs"</dt><dd>{game.buried.with_commas()}</dd></div>
     <div><dt>"washed out"</dt><dd>{game.washed_out.with_commas()}</dd></div>
-    <div><dt>"wobbly slabs"</dt><dd>"{game.wobbly} of {grid.cell_count - 1}"</dd></div>
+    <div class="wobbly"><dt>"wobbly slabs"</dt><dd>"{game.wobbly} of {grid.cell_count - 1}"</dd></div>
+    <div class="people"><dt>"soaked"</dt><dd>{game.soaked.with_commas()}</dd></div>
+    <div class="people"><dt>"dry"</dt><dd>{game.dry.with_commas()}</dd></div>
   </dl>
 }

@@ -31,13 +31,23 @@ pub fn run_shortcut(event: KeyEvent) {
 
 pub view Help(on.close) {
   <dialog.Dialog aria-label="How it works" on.close={on.close()}>
-    <h2>"One slab short"</h2>
+    <h2 tabindex="-1" autofocus>"One slab short"</h2>
     <p>
       "Each slab teeters on a few heaps of sand. Step outside them and it tips, which pumps the "
       "puddle beneath it toward other joints. The jets carry sand out with them, so the wobbles "
       "spread."
     </p>
     <p>"To mend a slab, sweep sand into the gap and slide the slab over it."</p>
+    <h3>"Passers-by"</h3>
+    <p>
+      "With Call, press a row, and a shopper, a courier or a child walks along it, up to three at "
+      "once. Their steps tip slabs as the boot does. They go round the gap, the cart and each "
+      "other, and give up after three seconds with no way on. You can't slide a slab from under them."
+    </p>
+    <p>
+      "A jet that comes up close to someone's foot soaks them, whoever pumped it. To get them "
+      "across dry, slide firm slabs into their row first."
+    </p>
     <h3>"Keys"</h3>
     <p>"Tab to the sidewalk. Then the arrow keys move, and Space presses."</p>
     <shortcuts.Sheet commands={commands}/>

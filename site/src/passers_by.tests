@@ -66,3 +66,100 @@ test "a press on someone goes through to the slab behind them" {
   wait(200ms)
   expect player.caption().starts_with("That held")
 }
+
+fn grains(player: Player) -> Int {
+  player.tally()[..2].sum(count => count.replace(",", "").to_int() else panic("it isn't a number"))
+}
+
+test "a shopper washes sand out on the way across, and ends up in one count" {
+  set_time_limit(120s)
+  player = caller()
+  player.tab.click("Call")
+  player.tap(3900, 1500)
+  wait(1900ms)
+  expect player.washed_out() == 0 and is_at(player, shopper, 3650, 1480)
+  wait(1600ms)
+  expect player.washed_out() > 0
+  wait(6500ms)
+  (soaked, dry) = player.people()
+  expect soaked + dry == 1 and grains(player) == 3188
+}
+
+test "Peek shows the load of a foot, and of the boot with it" {
+  green = TestColor { r: 61, g: 220, b: 132, a: 255 }
+  player = caller()
+  player.tab.press("p")
+  player.tap(3900, 1500)
+  player.tab.press("1")
+  wait(1200ms)
+  expect player.color(4000, 1566) == green and player.color(3869, 1494) != green
+  player.hold(3700, 1400)
+  wait(200ms)
+  expect player.color(3869, 1494) == green and player.color(4000, 1566) != green
+}
+
+fn has_arrow(player: Player, x: Int, y: Int) -> Bool {
+  color = player.color(x, y)
+  color.r > 250 and color.g > 200
+}
+
+test "the slab that someone is on has no arrow and won't move, and they go round the gap" {
+  set_time_limit(120s)
+  player = caller()
+  player.tab.press("3")
+  wait(100ms)
+  expect has_arrow(player, 3865, 2100)
+  player.tab.press("5")
+  player.tap(3900, 2100)
+  player.tab.press("3")
+  wait(800ms)
+  expect not has_arrow(player, 3865, 2100)
+  wait(400ms)
+  expect has_arrow(player, 2700, 335)
+  player.tap(3900, 2100)
+
+  // The shopper's own jets don't cut this short.
+  wait(1800ms)
+  expect player.caption().ends_with("Someone is in the way.") and player.washed_out() > 0
+  expect player.color(2500, 2250).b > player.color(2500, 2250).r + 50
+  wait(1500ms)
+  expect is_at(player, shopper, 2700, 1500)
+  wait(2s)
+  expect is_at(player, shopper, 2100, 2100)
+}
+
+test "three may come at once, and two who meet pass each other" {
+  set_time_limit(120s)
+  player = caller()
+  var said = List<Text>()
+  for (x, y) in [(3900, 300), (3900, 1500), (300, 300), (300, 2100)] {
+    player.tap(x, y)
+    wait(200ms)
+    said.push(player.caption())
+  }
+
+  expect said[..3] == ["shopper", "courier", "child"].map(name => "Here comes the {name}.")
+  expect said[3] == "The sidewalk is busy enough."
+  wait(800ms)
+  expect is_at(player, shopper, 3840, 280) and is_at(player, courier, 3960, 1530)
+  expect is_at(player, child, 120, 260)
+  wait(14s)
+  (soaked, dry) = player.people()
+  player.tap(300, 2100)
+  wait(100ms)
+  expect soaked + dry == 3 and player.caption() == "Here comes the shopper."
+}
+
+test "the cart and a shopper who meet both get to the far end" {
+  set_time_limit(120s)
+  player = Player(width: each(1280, 390), height: 800)
+  player.tab.press("5")
+  player.tap(3900, 900)
+  player.tab.press("2")
+  player.tap(4000, 900)
+  wait(14s)
+  (soaked, dry) = player.people()
+  expect soaked + dry == 1 and player.color(3750, 900, z: 320).r > 100
+  player.tab.click(css("summary"))
+  expect player.tab.texts(css(".done .words")).has("Roll the cart to the far end")
+}

@@ -104,13 +104,32 @@ test "the page fits a phone that's 320 pixels wide" {
 // These are the narrowest widths of the layouts in style.css, on a low screen and on a tall one.
 test "every layout keeps its buttons on the screen" {
   player = Player()
-  for width in [320, 351, 640, 681, 801, 1121] {
+  for width in [320, 351, 441, 640, 681, 801, 901, 1121, 1241] {
     for height in [320, 700] {
       player.tab.resize(width, height)
-      for label in ["Boot", "Broom", "Peek under", "How it works"] {
+      for label in ["Boot", "Broom", "Call", "Peek under", "How it works"] {
         box = player.tab.bounding_box(label)
         expect 0.0 <= box.x <= F64(width) - box.width and box.y + box.height <= F64(height)
       }
+    }
+  }
+}
+
+test "every tool and count fits, with nothing cut off or on top of anything else" {
+  player = Player()
+  for (width, height) in [
+    (320, 640), (390, 800), (441, 640), (640, 360), (681, 640), (901, 400), (1241, 800),
+  ] {
+    player.tab.resize(width, height)
+    parts = player.tab.bounding_boxes(css(".dock button, .tally dt, .tally dd"))
+    expect parts.size == 19 and not player.tab.overflows_horizontally(css(".dock"))
+    for i, box in parts {
+      expect 0.0 <= box.x <= F64(width) - box.width and box.y + box.height <= F64(height)
+      expect not parts[..i].any(other => other.overlaps(box))
+    }
+
+    for label in ["Boot", "Cart", "Slide", "Broom", "Call"] {
+      expect not player.tab.overflows_horizontally(label)
     }
   }
 }
