@@ -136,7 +136,7 @@ test "dares are ticked off in any order, and the card shows the first that's lef
   player.tap(2100, 2100)
   wait(200ms)
   player.tab.click(css("summary"))
-  expect player.tab.texts(css("summary small")) == ["Dares: 1 of 8"]
+  expect player.tab.texts(css("summary small")) == ["Dares: 1 of 11"]
   expect player.tab.texts(css("summary strong")) == ["Make a joint squirt"]
   expect player.tab.texts(css(".done .words")) == ["Slide a slab into the gap"]
 }

@@ -19,13 +19,6 @@ fn do_slide(player: Player) {
   wait(200ms)
 }
 
-fn ticked(player: Player) -> List<Text> {
-  player.tab.click(css("summary"))
-  words = player.tab.texts(css(".done .words"))
-  player.tab.click(css("summary"))
-  words
-}
-
 fn start_again(player: Player) {
   player.tab.click(css("summary"))
   player.tab.click("Start the dares again")
@@ -37,11 +30,11 @@ test "a reload lays the first sidewalk, and keeps the dares until they're starte
   player = Player(width: 1280, height: 800)
   do_squirt(player)
   player.reload()
-  expect player.dares() == "Dares: 1 of 8" and player.tally() == ["3,188", "0", "15 of 27"]
+  expect player.dares() == "Dares: 1 of 11" and player.tally() == ["3,188", "0", "15 of 27"]
   start_again(player)
-  expect player.dares() == "Dares: 0 of 8"
+  expect player.dares() == "Dares: 0 of 11"
   player.reload()
-  expect player.dares() == "Dares: 0 of 8"
+  expect player.dares() == "Dares: 0 of 11"
 }
 
 test "a dare that the sidewalk still meets is ticked afresh, and saved" {
@@ -49,11 +42,11 @@ test "a dare that the sidewalk still meets is ticked afresh, and saved" {
   player.tab.click("Cart")
   player.tap(4000, 300)
   wait(6s)
-  expect ticked(player).has(squirt)
+  expect player.ticked().has(squirt)
   start_again(player)
-  expect ticked(player) == [delivery]
+  expect player.ticked() == [delivery]
   player.reload()
-  expect ticked(player) == [delivery]
+  expect player.ticked() == [delivery]
 }
 
 test "with storage that's full or holds nonsense, the page plays on and says nothing" {
@@ -64,11 +57,11 @@ test "with storage that's full or holds nonsense, the page plays on and says not
   }
 
   player = Player.in_tab(tab, 600, 500)
-  expect player.dares() == "Dares: 0 of 8"
+  expect player.dares() == "Dares: 0 of 11"
   do_squirt(player)
-  expect player.dares() == "Dares: 1 of 8"
+  expect player.dares() == "Dares: 1 of 11"
   do_slide(player)
-  expect ticked(player) == [squirt, slide]
+  expect player.ticked() == [squirt, slide]
   expect tab.screen().trim().ends_with("[How it works]")
 }
 
@@ -77,9 +70,9 @@ test "starting again is for good even if the storage has filled up" {
   do_slide(player)
   player.tab.set_storage_full(true)
   start_again(player)
-  expect player.dares() == "Dares: 0 of 8"
+  expect player.dares() == "Dares: 0 of 11"
   player.reload()
-  expect player.dares() == "Dares: 0 of 8"
+  expect player.dares() == "Dares: 0 of 11"
 }
 
 test "a dare stays done through a new sidewalk, its Undo, and a save that's spoiled" {
@@ -89,11 +82,11 @@ test "a dare stays done through a new sidewalk, its Undo, and a save that's spoi
   player.tap(2100, 1500)
   wait(200ms)
   player.tab.click("Undo")
-  expect ticked(player) == [slide]
+  expect player.ticked() == [slide]
   player.tab.click("Lay a new sidewalk")
   player.tab.store(:local, "dares", "%!")
   do_squirt(player)
-  expect ticked(player).has(slide)
+  expect player.ticked().has(slide)
 }
 
 test "two tabs add to the same dares, and starting again in one clears both" {
@@ -102,14 +95,14 @@ test "two tabs add to the same dares, and starting again in one clears both" {
   first.tap(680, 1720)
   do_slide(second)
   wait(2s)
-  expect ticked(first) == [squirt, slide] and ticked(second) == [squirt, slide]
+  expect first.ticked() == [squirt, slide] and second.ticked() == [squirt, slide]
 
   // The second tab mustn't bring back what it knew before.
   start_again(first)
   second.tap(2700, 2100)
   wait(200ms)
   first.reload()
-  expect ticked(first) == [slide]
+  expect first.ticked() == [slide]
 }
 
 test "a tab that missed another's save doesn't write over it" {
@@ -117,5 +110,5 @@ test "a tab that missed another's save doesn't write over it" {
   player.tab.store(:local, "dares", `{"done":["delivery"]}`, is_heard: false)
   do_slide(player)
   player.reload()
-  expect ticked(player) == [delivery, slide]
+  expect player.ticked() == [delivery, slide]
 }

@@ -56,7 +56,9 @@ view Tally() {
   <dl class="tally">
     <div><dt>"grains under slabs"</dt><dd>{game.buried.with_commas()}</dd></div>
     <div><dt>"washed out"</dt><dd>{game.washed_out.with_commas()}</dd></div>
-    <div class="wobbly"><dt>"wobbly slabs"</dt><dd>"{game.wobbly} of {grid.cell_count - 1}"</dd></div>
+    <div class="wobbly">
+      <dt>"wobbly slabs"</dt><dd>"{game.wobbly} of {grid.cell_count - 1}"</dd>
+    </div>
     <div class="people"><dt>"soaked"</dt><dd>{game.soaked.with_commas()}</dd></div>
     <div class="people"><dt>"dry"</dt><dd>{game.dry.with_commas()}</dd></div>
   </dl>

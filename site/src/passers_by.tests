@@ -1,4 +1,4 @@
-import test_tabs { TestColor, css, wait }
+import test_tabs { TestColor, becomes_true, css, open_blank_tab, wait }
 import ./player { Player }
 
 with test_tabs
@@ -160,6 +160,84 @@ test "the cart and a shopper who meet both get to the far end" {
   wait(14s)
   (soaked, dry) = player.people()
   expect soaked + dry == 1 and player.color(3750, 900, z: 320).r > 100
-  player.tab.click(css("summary"))
-  expect player.tab.texts(css(".done .words")).has("Roll the cart to the far end")
+  expect player.ticked().has("Roll the cart to the far end")
+}
+
+fn call_along_firm_row() -> Player {
+  player = caller()
+  player.tab.press("3")
+  for (x, y) in [
+    (1500, 2100), (1500, 300), (2700, 300), (2700, 2100), (3300, 2100), (3300, 300), (900, 300),
+    (900, 2100),
+  ] {
+    player.tap(x, y)
+    wait(500ms)
+  }
+
+  wait(1s)
+  player.tab.press("5")
+  player.tap(3900, 1500)
+  player
+}
+
+test "a row of firm slabs gets the shopper across dry, which is two dares" {
+  set_time_limit(120s)
+  player = call_along_firm_row()
+  wait(12s)
+  expect player.washed_out() == 0 and player.people() == (0, 1)
+  expect player.dares() == "Dares: 3 of 11"
+  expect player.ticked()
+    == ["Slide a slab into the gap", "Get someone across dry", "Lay a path where nothing tips"]
+}
+
+test "the boot soaks the shopper, who is named for two seconds despite other jets" {
+  set_time_limit(120s)
+  player = call_along_firm_row()
+  player.tab.press("1")
+  wait(5s)
+  player.tap(1280, 2320)
+  expect becomes_true(1s, () => player.people() == (1, 0))
+  expect player.ticked().has("Soak someone with your boot")
+  washed_out = player.washed_out()
+  player.tap(4150, 1150)
+  for _ in 0..18 {
+    wait(100ms)
+    expect player.caption() == "The shopper is soaked!"
+  }
+
+  expect player.washed_out() > washed_out
+  wait(5s)
+  expect player.people() == (1, 0) and player.caption().starts_with("Step on a slab")
+}
+
+test "dares from before are kept, and Undo brings back the people, their counts and their turn" {
+  set_time_limit(120s)
+  tab = open_blank_tab()
+  tab.store(:local, "dares", `{"done":["squirt"]}`)
+  player = Player.in_tab(tab, 1280, 800)
+  expect player.dares() == "Dares: 1 of 11"
+  player.tab.press("5")
+  (y, counts) = each((1500, (0, 0)), (900, (1, 0)))
+  player.tap(3900, y)
+  wait(3s)
+  expect is_at(player, shopper, 3000, y) and player.people() == counts
+  player.tab.click("Lay a new sidewalk")
+  wait(100ms)
+  expect not is_at(player, shopper, 3000, y) and player.people() == (0, 0)
+  wait(1900ms)
+  player.tab.click("Undo")
+  wait(100ms)
+  expect is_at(player, shopper, 2940, y) and player.people() == counts
+  player.tap(300, 300)
+  wait(1200ms)
+  expect is_at(player, courier, 120, 260)
+}
+
+test "a new sidewalk begins again with the shopper" {
+  player = caller()
+  player.tap(3900, 1500)
+  player.tab.click("Lay a new sidewalk")
+  player.tap(3900, 1500)
+  wait(100ms)
+  expect player.caption() == "Here comes the shopper."
 }

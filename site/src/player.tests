@@ -55,10 +55,18 @@ pub fn Player.tally(self) -> List<Text> { @tab.texts(css(".tally div:not(.people
 
 // How many people were soaked, and how many got across dry.
 pub fn Player.people(self) -> (Int, Int) {
-  counts = @tab.texts(css(".people dd")).map(count => count.to_int() else panic("it isn't a number"))
+  counts =
+    @tab.texts(css(".people dd")).map(count => count.to_int() else panic("it isn't a number"))
   (counts[0], counts[1])
 }
 
 pub fn Player.washed_out(self) -> Int { @tally()[1].to_int() else panic("it isn't a number") }
 pub fn Player.caption(self) -> Text { @tab.texts(css(".caption"))[0] }
 pub fn Player.dares(self) -> Text { @tab.texts(css("summary small"))[0] }
+
+pub fn Player.ticked(self) -> List<Text> {
+  @tab.click(css("summary"))
+  words = @tab.texts(css(".done .words"))
+  @tab.click(css("summary"))
+  words
+}

@@ -163,7 +163,7 @@ test "the street waits while its tab is hidden" {
   wait(1m)
   player.tab.show()
   wait(200ms)
-  expect player.washed_out() == 0 and player.dares() == "Dares: 0 of 8"
+  expect player.washed_out() == 0 and player.dares() == "Dares: 0 of 11"
 
   // The cart then goes on its way.
   wait(2s)

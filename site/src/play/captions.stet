@@ -26,7 +26,7 @@ pub fn caption(happening: Happening) -> Text? {
     :blocked_by_person => "Someone is in the way."
     :called(who) => "Here comes the {who.name}."
     :too_busy => "The sidewalk is busy enough."
-    :soaked(who) => about_soaking([who])
+    :soaked(who, _) => about_soaking([who])
     :crossed(crossing) if crossing.is_dry => "The {crossing.who.name} got across dry."
     :crossed(_) => none
     :soaked_pigeon => "You got the pigeon!"

@@ -13,10 +13,16 @@ const most_at_once = 3
 const last_call_seconds = 22.0
 
 // What the people need to know about the street.
-pub data Ground { gap: Cell, cart: Cart, gliding: List<Cell> = [], seconds_left_alone: F64 = 0.0 }
+pub data Ground {
+  gap: Cell,
+  cart: Cart,
+  gliding: List<Cell> = [],
+  tipped: List<Cell> = [],
+  seconds_left_alone: F64 = 0.0,
+}
 
 // Someone has stepped off the far end.
-pub data Crossing { who: Passerby, is_dry: Bool }
+pub data Crossing { who: Passerby, is_dry: Bool, was_tipped: Bool }
 
 pub type Crowd {
   // They're in the order that they were called, and stay until they're out of sight.
@@ -69,6 +75,7 @@ pub fn Crowd.soak(edit self, jet: Point) -> List<Passerby> {
 pub fn Crowd.advance(edit self, seconds: F64, ground: Ground) -> List<Crossing> {
   var crossings = List<Crossing>()
   for i in 0..@walkers.size {
+    @walkers[i].feel(ground.tipped)
     if @walk_on(i, seconds) is some(crossing) { crossings.push(crossing) }
     if ground.seconds_left_alone >= last_call_seconds { @walkers[i].give_up() }
     if @walkers[i].next is none { @choose_step(i, seconds, ground) }
@@ -84,7 +91,12 @@ fn Crowd.walk_on(edit self, i: Int, seconds: F64) -> Crossing? {
   had_stepped_off = walker.has_stepped_off()
   walker.advance(seconds)
   if had_stepped_off or not walker.has_stepped_off() or walker.has_given_up { return none }
-  crossing = Crossing { who: walker.who, is_dry: walker.count_once() }
+  crossing = Crossing {
+    who: walker.who,
+    is_dry: walker.count_once(),
+    was_tipped: walker.has_been_tipped,
+  }
+
   if crossing.is_dry { @dry += 1 }
   crossing
 }

@@ -12,6 +12,9 @@ pub table Dare | text: Str {
   beach        | "Have 300 grains on the surface"
   repair       | "Firm up a slab with sand in the gap"
   ruin         | "Make every slab wobbly"
+  dry_crossing | "Get someone across dry"
+  firm_path    | "Lay a path where nothing tips"
+  soaking      | "Soak someone with your boot"
 }
 
 Dare is Json
@@ -32,5 +35,8 @@ pub fn Dare.is_met(self, street: Street, happenings: [Happening]) -> Bool {
       news => news is :slid(before, after) and before.is_wobbly() and not after.is_wobbly()
     )
     :ruin => street.pavement.wobbly_count() == grid.cell_count - 1
+    :dry_crossing => happenings.any(news => news is :crossed(crossing) and crossing.is_dry)
+    :firm_path => happenings.any(news => news is :crossed(crossing) and not crossing.was_tipped)
+    :soaking => happenings.any(news => news is :soaked(_, true))
   }
 }

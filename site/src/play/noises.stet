@@ -26,7 +26,7 @@ pub fn of(happening: Happening) -> List<Noise> {
       tone(170.0, 150.0, 0.15, 0.2),
     ]
     :called(_) => [tone(900.0, 1500.0, 0.14, 0.1), tone(1500.0, 1000.0, 0.2, 0.1, delay: 0.14)]
-    :soaked(who) => yelp(36000.0 / F64(who.kilograms))
+    :soaked(who, _) => yelp(36000.0 / F64(who.kilograms))
     :crossed(_) => []
     :soaked_pigeon => List.filled_by(7, i => hiss(900.0, 500.0, 0.08, 0.6, delay: F64(i) * 0.1))
     :squeaked_duck => [

@@ -130,7 +130,7 @@ test "just those whom a jet comes up beside are soaked, and each ends up in one 
         news => news is :squirted(jet) and jet.outlet.position().minus(at).length() < 450.0
       )
       hits = if 0 <= at.x < 4200 and 0 <= at.y < 2400 { jets } else { 0 }
-      expect happenings.count(news => news is :soaked(who) and who == walker.who) == hits
+      expect happenings.count(news => news is :soaked(who, _) and who == walker.who) == hits
       if hits > 0 { wet.add(walker.who) }
       if walker.has_given_up { quitters.add(walker.who) }
     }

@@ -36,13 +36,14 @@ pub type Happening =
   | blocked_by_person
   | called(Passerby)
   | too_busy
-  | soaked(Passerby)
+  | soaked(who: Passerby, is_by_boot: Bool)
   | crossed(Crossing)
   | soaked_pigeon
   | squeaked_duck
 
-// Water on its way to a joint. `progress` counts the slabs that it has passed under.
-pub data Surge { jet: Jet, progress: F64 = 0.0 }
+// Water on its way to a joint. `progress` counts the slabs that it has passed under, and
+// `is_by_boot` says that the slab which pumped it bore the boot and nothing else.
+pub data Surge { jet: Jet, is_by_boot: Bool, progress: F64 = 0.0 }
 
 pub type Street {
   pub readonly pavement: Pavement,
@@ -425,8 +426,9 @@ fn Street.move_traffic(edit self, seconds: F64) {
   rolled.advance(seconds)
   if not @crowd.is_in_way(@cart, rolled) { @cart = rolled }
   gliding = grid.cells().filter(cell => @rockers[cell].shift != Vector {})
+  tipped = grid.cells().filter(cell => @rockers[cell].hinge is not none)
   seconds_left_alone = @time - @last_played_at
-  ground = Ground { gap: @pavement.gap, cart: @cart, gliding, seconds_left_alone }
+  ground = Ground { gap: @pavement.gap, cart: @cart, gliding, tipped, seconds_left_alone }
   for crossing in @crowd.advance(seconds, ground) { @happenings.push(:crossed(crossing)) }
 }
 
@@ -475,7 +477,10 @@ fn Street.load_slab(edit self, cell: Cell, all_weights: [Weight]) {
 
   supports = @pavement.slabs[cell]?.supports() else return
   if @rockers[cell].bear(supports, weights) {
-    for jet in @pavement.squeeze(cell, weights, edit @rng) { @surges.push(Surge { jet }) }
+    is_by_boot = weights.size == 1 and @boot.is_down() and @cell_in_hand() == cell
+    for jet in @pavement.squeeze(cell, weights, edit @rng) {
+      @surges.push(Surge { jet, is_by_boot })
+    }
   }
 }
 
@@ -493,7 +498,7 @@ fn Street.advance_surges(edit self, seconds: F64) {
     route = surge.jet.outlet.route
     progress = surge.progress + surge_slabs_a_second * seconds
     reached = route.get(progress.to_int_clamped()) else {
-      @erupt(surge.jet)
+      @erupt(surge.jet, surge.is_by_boot)
       continue
     }
 
@@ -502,7 +507,7 @@ fn Street.advance_surges(edit self, seconds: F64) {
   }
 }
 
-fn Street.erupt(edit self, jet: Jet) {
+fn Street.erupt(edit self, jet: Jet, is_by_boot: Bool) {
   proved require is_fed(@pavement.slabs, jet.outlet)
   claim stands_as(self, old self) and puddle.is_worn_from(@pavement.slabs, old @pavement.slabs)
   claim identical(@rockers, old @rockers)
@@ -518,6 +523,6 @@ fn Street.erupt(edit self, jet: Jet) {
   @pavement.scour(jet, @time, edit @rng)
   @spray.squirt(jet, @slab_places(), edit @rng)
   @happenings.push(:squirted(jet))
-  for who in @crowd.soak(jet.outlet.position()) { @happenings.push(:soaked(who)) }
+  for who in @crowd.soak(jet.outlet.position()) { @happenings.push(:soaked(who, is_by_boot)) }
   if @pigeon.soak(Vector.at(jet.outlet.position())) { @happenings.push(:soaked_pigeon) }
 }

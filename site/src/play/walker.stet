@@ -37,6 +37,7 @@ pub type Walker {
   pub readonly next: Step? = none,
   pub readonly steps_taken: Int = 0,
   pub readonly has_given_up: Bool = false,
+  pub readonly has_been_tipped: Bool = false,
   pub readonly seconds_since_soaked: F64? = none,
   // Whether they're in either of the counts, soaked or dry.
   pub readonly is_counted: Bool = false,
@@ -83,6 +84,10 @@ pub fn Walker.is_gone(self) -> Bool { @has_stepped_off() and @distance_from_side
 pub fn Walker.is_in_reach_of(self, jet: Point) -> Bool {
   offset = jet.minus(@last.at)
   grid.is_on_sidewalk(@last.at) and offset.dot(offset) < soaking_reach * soaking_reach
+}
+
+pub fn Walker.feel(edit self, tipped: [Cell]) {
+  if grid.cell_at(@last.at) is some(cell) and tipped.has(cell) { @has_been_tipped = true }
 }
 
 pub fn Walker.soak(edit self) { @seconds_since_soaked = 0.0 }
