@@ -1,7 +1,11 @@
 // A note on the wall, which shows the next dare and opens to show them all.
+import browser
 import icons { Icon }
 import ./game
 import ./play/dares { Dare }
+
+// The open card hides some of the slabs.
+pub fn fold() { document.element("details.dares").open = false }
 
 pub view DareCard() {
   live next = Dare.all.first_where(dare => not game.done.has(dare))

@@ -1,5 +1,5 @@
 import test_tabs { css, open_blank_tab, wait }
-import ./player { Player }
+import ./player { Player, sidewalk }
 
 with test_tabs
 
@@ -111,4 +111,18 @@ test "a tab that missed another's save doesn't write over it" {
   do_slide(player)
   player.reload()
   expect player.ticked() == [delivery, slide]
+}
+
+test "the open card folds when the sidewalk is pressed, and the press still counts" {
+  player = Player(width: 1280, height: 800)
+  for is_by_key in [false, true] {
+    player.tab.click(css("summary"))
+    player.point(680, 1720)
+    wait(100ms)
+    expect player.tab.is_visible("Start the dares again")
+    before = player.washed_out()
+    if is_by_key { player.tab.press_in(sidewalk(), "space") } else { player.tap(680, 1720) }
+    wait(1s)
+    expect not player.tab.is_visible("Start the dares again") and player.washed_out() > before
+  }
 }

@@ -1,5 +1,6 @@
 // The canvas, with its frame loop and the pointer and keys that work on it.
 import browser
+import ./dare_card
 import ./game
 import ./picture/backdrop
 import ./picture/camera { Camera, Pixel }
@@ -66,6 +67,7 @@ fn nudge(right: F64, down: F64) {
 fn take_hold(by: Holder) {
   if @holder is not none { return }
   @holder = by
+  dare_card.fold()
   game.press()
 }
 
