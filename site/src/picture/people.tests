@@ -41,7 +41,7 @@ test "someone who's soaked flinches for a moment, and stays wet" {
   var walker = copy called_at(3900.0, 1500.0).crowd.walkers[0]
   seen_by = Camera(1280.0, 660.0)
   expect pose_of(seen_by, walker).flinch == 0.0 and not pose_of(seen_by, walker).is_wet
-  walker.soak()
+  _ = walker.soak()
   walker.advance(0.2)
   expect pose_of(seen_by, walker).flinch > 0.9
   walker.advance(5.0)

@@ -19,7 +19,7 @@ test "a slide says how much sand went under, and how much is still needed" {
 
 fn soaked(who: Passerby, seconds_ago: F64) -> Walker {
   var walker = Walker(who, Course { row: 0, heading: :east }, Point { x: -510 }, Point { x: -60 })
-  walker.soak()
+  _ = walker.soak()
   walker.advance(seconds_ago)
   walker
 }

@@ -62,8 +62,14 @@ pub fn Cart.nearest_to(self, at: Vector) -> Vector {
 
 pub fn Cart.distance_to(self, at: Vector) -> F64 { (@nearest_to(at) - at).length() }
 
+pub spec fn has_wheel_in(cart: Cart, cell: Cell) -> Bool {
+  any wheel in cart.wheels() { grid.cell_at(wheel.point()) == cell }
+}
+
 // Whether it has a wheel in this cell, or hangs too far over it for anyone to walk there.
 pub fn Cart.covers(self, cell: Cell) -> Bool {
+  claim if has_wheel_in(self, cell) { result }
+
   @wheels().any(wheel => grid.cell_at(wheel.point()) == cell)
     or @distance_to(Vector.at(grid.center_of(cell))) < slab_clearance
 }

@@ -2,7 +2,7 @@
 import ../rules/balance { Weight }
 import ../rules/grid { Cell, Point, cell_count }
 import ../rules/walking { Course }
-import ./cart { Cart }
+import ./cart { Cart, has_wheel_in }
 import ./walker { Passerby, Step, Walker }
 import ./wayfinding { Surroundings }
 
@@ -31,17 +31,82 @@ pub type Crowd {
   pub readonly dry: Size = 0,
   called: Size = 0,
 }
+  // No two share a slab, or even step toward the same one.
+  claim every cell in 0..cell_count { @walkers.count(walker => walker.holds(cell)) <= 1 }
+  // Nobody is counted twice: each call adds one to the counts at most.
+  claim @soaked + @dry + @walkers.count(walker => not walker.is_counted) <= @called
+
+// A shopper weighs 60 kg, a courier 90 and a child 30, all of it on the foot last put down.
+pub spec fn treading(crowd: Crowd) -> [Weight] {
+  crowd.walkers.map(walker => Weight {
+    at: walker.last.at,
+    kilograms: match walker.who {
+      :shopper => 60
+      :courier => 90
+      :child => 30
+    },
+  })
+}
+
+// Everyone has their feet just where they had them.
+pub spec fn stands_as(now: Crowd, before: Crowd) -> Bool {
+  treading(now) == treading(before)
+    and every cell in 0..cell_count { now.holds(cell) == before.holds(cell) }
+}
+
+// The foot that's down is on a slab, and less than 450 mm from the jet.
+spec fn is_caught(walker: Walker, jet: Point) -> Bool {
+  (east, south) = (walker.last.at.x - jet.x, walker.last.at.y - jet.y)
+  grid.cell_at(walker.last.at) is not none and east * east + south * south < 450 * 450
+}
+
+// The jet has just soaked those whom it caught, who've joined that count unless they were in it.
+pub spec fn is_soaked_by(jet: Point, now: Crowd, before: Crowd) -> Bool {
+  now.walkers.size == before.walkers.size
+    and now.dry == before.dry
+    and now.soaked
+      == before.soaked
+        + before.walkers.count(walker => is_caught(walker, jet) and not walker.is_counted)
+    and every i, walker in before.walkers {
+      if is_caught(walker, jet) {
+        identical(now.walkers[i].seconds_since_soaked, some(0.0))
+      } else {
+        identical(now.walkers[i], walker)
+      }
+    }
+}
+
+spec fn is_safe(cell: Cell, ground: Ground) -> Bool {
+  cell != ground.gap and not ground.gliding.has(cell) and not has_wheel_in(ground.cart, cell)
+}
 
 pub fn Crowd.new() -> Crowd { Crowd {} }
 
-pub fn Crowd.holds(self, cell: Cell) -> Bool { @walkers.any(walker => walker.holds(cell)) }
+pub fn Crowd.holds(self, cell: Cell) -> Bool {
+  claim result == any walker in @walkers {
+    grid.cell_at(walker.last.at) == cell or grid.cell_at(walker.latest().at) == cell
+  }
+
+  @walkers.any(walker => walker.holds(cell))
+}
 
 pub fn Crowd.weights(self) -> List<Weight> {
+  claim result == treading(self)
+
   @walkers.map(walker => Weight { at: walker.last.at, kilograms: walker.who.kilograms })
 }
 
 // Returns who's coming, or none if the sidewalk is busy enough.
 pub fn Crowd.call(edit self, course: Course, gap: Cell, cart: Cart) -> Passerby? {
+  claim (result is none) == (old @walkers.count(walker => not walker.has_stepped_off()) >= 3)
+  claim if result is some(who) {
+    who == [Passerby.shopper, :courier, :child][old @called % 3] and @called == old @called + 1
+  } else {
+    identical(self, old self)
+  }
+
+  claim every cell in 0..cell_count { @holds(cell) == (old self).holds(cell) }
+
   if @walkers.count(walker => not walker.has_stepped_off()) >= most_at_once { return none }
   who = Passerby.all[@called % 3]
   @walkers.push(Surroundings { gap, cart, ahead: @walkers }.arrival(who, course))
@@ -51,6 +116,10 @@ pub fn Crowd.call(edit self, course: Course, gap: Cell, cart: Cart) -> Passerby?
 
 // Whether the cart would run into someone by moving like this. It may always draw away.
 pub fn Crowd.is_in_way(self, before: Cart, after: Cart) -> Bool {
+  claim every cell in 0..cell_count {
+    if @holds(cell) and has_wheel_in(after, cell) { result }
+  }
+
   for cell in 0..cell_count {
     if @holds(cell) and after.covers(cell) { return true }
   }
@@ -61,11 +130,12 @@ pub fn Crowd.is_in_way(self, before: Cart, after: Cart) -> Bool {
 
 // Returns those whom a jet at this place soaks.
 pub fn Crowd.soak(edit self, jet: Point) -> List<Passerby> {
+  claim is_soaked_by(jet, self, old self) and stands_as(self, old self)
+
   var caught = List<Passerby>()
   for i in 0..@walkers.size {
     if not @walkers[i].is_in_reach_of(jet) { continue }
-    @walkers[i].soak()
-    if @walkers[i].count_once() { @soaked += 1 }
+    if @walkers[i].soak() { @soaked += 1 }
     caught.push(@walkers[i].who)
   }
 
@@ -73,6 +143,12 @@ pub fn Crowd.soak(edit self, jet: Point) -> List<Passerby> {
 }
 
 pub fn Crowd.advance(edit self, seconds: F64, ground: Ground) -> List<Crossing> {
+  claim every cell in 0..cell_count {
+    if @holds(cell) and not (old self).holds(cell) { is_safe(cell, ground) }
+  }
+
+  claim @soaked == old @soaked
+
   var crossings = List<Crossing>()
   for i in 0..@walkers.size {
     @walkers[i].feel(ground.tipped)

@@ -9,7 +9,7 @@ import ../rules/slab { Slab }
 import ../rules/walking { Course }
 import ./birds { Duck, Pigeon }
 import ./boot { Boot }
-import ./cart { Cart }
+import ./cart { Cart, has_wheel_in }
 import ./crowd { Crossing, Crowd, Ground }
 import ./rocker { Rocker }
 import ./spray { Patch, SlabPlace, Spray }
@@ -68,6 +68,9 @@ pub type Street {
   // Water that's on its way, or in the air, has an open route back to the slab that pumped it.
   claim every surge in @surges { is_fed(@pavement.slabs, surge.jet.outlet) }
   claim every fountain in @spray.fountains { is_fed(@pavement.slabs, fountain.outlet) }
+  // Nobody stands in the gap or is stepping into it, and nobody shares a slab with a wheel.
+  claim not @crowd.holds(@pavement.gap)
+  claim every cell in 0..cell_count { not (@crowd.holds(cell) and has_wheel_in(@cart, cell)) }
   claim @rockers.size == cell_count
   // A slab has a hinge only while its load is outside the supports that it has now.
   claim every cell in 0..cell_count {
@@ -111,11 +114,17 @@ spec fn lets_sand_fly(now: Street, before: Street) -> Bool {
     and pavement.flies_on(now.pavement.surface, before.pavement.surface, before.time)
 }
 
-// Each of the cart's four wheels bears 45 kg, and the boot 70 while it's down. Nothing else counts.
+// Each of the cart's four wheels bears 45 kg, the boot 70 while it's down, and each person what
+// they weigh. Nothing else counts.
 spec fn standing(street: Street) -> [Weight] {
   wheels = street.cart.wheels().map(wheel => Weight { at: wheel.point(), kilograms: 45 })
-  wheels
-    + if street.boot.is_down() { [Weight { at: street.hand.point(), kilograms: 70 }] } else { [] }
+  boots = if street.boot.is_down() {
+    [Weight { at: street.hand.point(), kilograms: 70 }]
+  } else {
+    []
+  }
+
+  wheels + boots + crowd.treading(street.crowd)
 }
 
 // The load is where the slab in this cell balances, with just those weights that are in the cell.
@@ -135,21 +144,26 @@ spec fn is_all_weighed(street: Street) -> Bool {
   every cell in 0..cell_count { is_weighed(street, cell, standing(street)) }
 }
 
-// The boot, the cart and the gap haven't moved, and the crew has brought no more sand.
+// The boot, the cart, the people and the gap haven't moved, and the crew has brought no more sand.
 spec fn stands_as(now: Street, before: Street) -> Bool {
   identical((now.cart, now.boot, now.hand), (before.cart, before.boot, before.hand))
+    and crowd.stands_as(now.crowd, before.crowd)
     and now.pavement.gap == before.pavement.gap
     and now.pavement.sand == before.pavement.sand
 }
 
-// The cell is in line with the gap, and no wheel is anywhere on that line, or in the gap.
+// The cell is in line with the gap, and no wheel or person is anywhere on that line, or in the gap.
 spec fn is_clear_to_push(street: Street, pushed: Cell) -> Bool {
   gap = street.pavement.gap
   is_blocked = any wheel in street.cart.wheels() {
     grid.cell_at(wheel.point()) is some(cell) and grid.is_in_line(cell, gap, pushed)
   }
 
-  grid.is_in_line(pushed, gap, pushed) and not is_blocked
+  is_held = any cell in 0..cell_count {
+    street.crowd.holds(cell) and grid.is_in_line(cell, gap, pushed)
+  }
+
+  grid.is_in_line(pushed, gap, pushed) and not is_blocked and not is_held
 }
 
 pub fn Street.new(take pavement: Pavement) -> Street {
@@ -222,6 +236,11 @@ pub fn Street.press(edit self) {
     if grid.cell_at(wheel.point()) is some(cell) {
       @pavement.slabs[cell] == (old @pavement.slabs)[cell]
     }
+  }
+
+  // Nor is one pulled from under a foot, or from where a foot is about to come down.
+  claim every cell in 0..cell_count {
+    if old @crowd.holds(cell) { @pavement.slabs[cell] == (old @pavement.slabs)[cell] }
   }
 
   claim @pavement.sand == old @pavement.sand and has_no_new_water(self, old self)
@@ -323,7 +342,7 @@ fn Street.push_slabs(edit self) {
 }
 
 fn Street.slide(edit self, cell: Cell) {
-  proved require grid.steps_between(cell, @pavement.gap) == 1
+  proved require grid.steps_between(cell, @pavement.gap) == 1 and not @crowd.holds(cell)
   claim @pavement.gap == cell and @pavement.sand == old @pavement.sand
   claim @surges.is_empty() and @spray.fountains.is_empty()
   claim lets_sand_fly(self, old self)
@@ -511,6 +530,7 @@ fn Street.erupt(edit self, jet: Jet, is_by_boot: Bool) {
   proved require is_fed(@pavement.slabs, jet.outlet)
   claim stands_as(self, old self) and puddle.is_worn_from(@pavement.slabs, old @pavement.slabs)
   claim identical(@rockers, old @rockers)
+  claim crowd.is_soaked_by(jet.outlet.position(), @crowd, old @crowd)
   claim every cell in 0..cell_count {
     jets_from(self, cell)
       == jets_from(old self, cell) + if cell == jet.outlet.route[0] { 1 } else { 0 }

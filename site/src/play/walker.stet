@@ -44,6 +44,8 @@ pub type Walker {
   swung_for: F64 = 0.0,
   stuck_for: F64 = 0.0,
 }
+  // Someone who has been soaked has been counted, so they can't go on to be counted dry.
+  claim if @seconds_since_soaked is not none { @is_counted }
 
 pub fn Walker.new(who: Passerby, course: Course, lifted: Point, at: Point) -> Walker {
   Walker { who, course, lifted, last: Step { at, facing: course.heading, stage: :arriving } }
@@ -90,7 +92,12 @@ pub fn Walker.feel(edit self, tipped: [Cell]) {
   if grid.cell_at(@last.at) is some(cell) and tipped.has(cell) { @has_been_tipped = true }
 }
 
-pub fn Walker.soak(edit self) { @seconds_since_soaked = 0.0 }
+// Returns true if they hadn't been counted before.
+pub fn Walker.soak(edit self) -> Bool {
+  is_first = @count_once()
+  @seconds_since_soaked = 0.0
+  is_first
+}
 
 // Returns true the first time, and never again.
 pub fn Walker.count_once(edit self) -> Bool { not replace(edit @is_counted, true) }

@@ -9,6 +9,14 @@ const half_stance = 100
 pub type Foot = left | right
 
 pub fn footprint(cell: Cell, facing: Side, foot: Foot) -> Point {
+  spec offset = result.minus(grid.center_of(cell))
+  claim grid.cell_at(result) == cell and offset.x.abs() <= 150 and offset.y.abs() <= 150
+
+  // With y running south, their left is (dy, -dx).
+  spec ahead = offset.x * facing.dx + offset.y * facing.dy
+  spec to_left = offset.x * facing.dy - offset.y * facing.dx
+  claim (ahead, to_left) == if foot == :left { (-150, 100) } else { (150, -100) }
+
   sign = if foot == :left { -1 } else { 1 }
   grid.center_of(cell).plus(Point {
     x: sign * (half_stride * facing.dx - half_stance * facing.dy),
