@@ -10,7 +10,7 @@ const most_at_once = 3
 
 // People who keep dodging each other are never stuck, and might go on for ever. So this long after
 // the player last did anything, they give up, which leaves them time to be gone within 30 seconds.
-const last_call_seconds = 22.0
+const last_call_seconds = 20.0
 
 // What the people need to know about the street.
 pub data Ground {

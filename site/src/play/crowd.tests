@@ -115,18 +115,18 @@ test "someone goes on if the way opens within three seconds" {
   expect trails(edit crowd) == [[26, 19, 18, 17, 24, 23, 22, 21]]
 }
 
-test "anyone who's still about 22 seconds after the last press is gone in eight more" {
+test "anyone who's still about 20 seconds after the last press is gone in ten more" {
   var crowd = Crowd()
   for (row, heading) in [(1, Side.east), (1, Side.east), (2, Side.west)] {
     _ = call(edit crowd, row, heading)
   }
 
   pass(edit crowd, 50 * each(0..12), ground())
-  pass(edit crowd, 1, Ground { ..ground(), seconds_left_alone: 21.9 })
+  pass(edit crowd, 1, Ground { ..ground(), seconds_left_alone: 19.9 })
   expect not crowd.walkers.any(walker => walker.has_given_up)
-  pass(edit crowd, 1, Ground { ..ground(), seconds_left_alone: 22.0 })
+  pass(edit crowd, 1, Ground { ..ground(), seconds_left_alone: 20.0 })
   expect crowd.walkers.all(walker => walker.has_given_up)
-  pass(edit crowd, 799, ground())
+  pass(edit crowd, 999, ground())
   expect crowd.walkers.is_empty()
 }
 

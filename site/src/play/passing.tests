@@ -93,6 +93,13 @@ test "someone who's coming past the parked cart doesn't keep it from setting off
   expect street.cart == alone.cart
 }
 
+test "someone who's called after a long quiet still crosses" {
+  var street = Street(laying.lay(0))
+  _ = street.advance(25.0)
+  use(edit street, :call, 3900, 1500)
+  expect street.advance(9.0).any(news => news is :crossed(_))
+}
+
 fn slabs_under(walker: Walker) -> List<Cell> {
   [walker.last, walker.latest()].filter_map(step => grid.cell_at(step.at))
 }

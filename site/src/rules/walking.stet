@@ -84,9 +84,12 @@ pub fn Course.way_on(
   way_off(routes, [@heading], is_free)
 }
 
-// The side to leave a slab by, for the nearest free edge.
+// The side to leave a slab by, for the nearest free edge. The shops are on the north one, and leave
+// only a ledge to walk off by, so that's the last resort.
 pub fn Course.way_out(self, from: Cell, blocked: [Cell], is_free: fn(Cell, Side) -> Bool) -> Side? {
-  way_off(@routes(from, blocked), [:east, :west, :south, :north], is_free)
+  routes = @routes(from, blocked)
+  if way_off(routes, [:east, :west, :south], is_free) is some(side) { return side }
+  way_off(routes, [:north], is_free)
 }
 
 fn way_off(routes: [Route], edges: [Side], is_free: fn(Cell, Side) -> Bool) -> Side? {

@@ -60,10 +60,11 @@ test "a walk keeps to open slabs, and gets across whenever there's a way" (
   expect is_across == is_passable(blocked) and not cells.any(cell => blocked.has(cell))
 }
 
-test "the way out is by the nearest edge that's free" {
+test "the way out is by the nearest edge that's free, and by the shops only if there's no other" {
   course = Course { row: 1, heading: :east }
-  expect course.way_out(2, [], (_, _) => true) == :north
-  expect course.way_out(9, [2], (_, _) => true) is some(:east | :south | :west)
+  expect course.way_out(2, [], (_, _) => true) == :west
+  expect course.way_out(2, [1, 3, 9], (_, _) => true) == :north
+  expect course.way_out(17, [], (_, _) => true) == :south
   expect course.way_out(8, [], (_, edge) => edge == :west) == :west
   expect course.way_out(9, [2, 8, 10, 16], (_, _) => true) is none
 }
