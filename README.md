@@ -15,7 +15,7 @@ It's a web page that draws on a 2D canvas, written in Stet. Stet's pages are exp
 |-|-|-|
 | 1 | Boot | Press anywhere. Drag to rock a slab from side to side. |
 | 2 | Cart | Press where it should go, or drag to lead it. Each wheel is a load. Press the cobbles at the west end, and it rolls back to where it started and swings its rear wheels off the slabs. |
-| 3 | Slide | Press a slab that has an arrow: one that's in line with the gap, where the cart isn't in the way. It takes its sand along, which reroutes the puddles. |
+| 3 | Slide | Press a slab that has an arrow: one that's in line with the gap, where neither the cart nor a person is in the way. It takes its sand along, which reroutes the puddles. |
 | 4 | Broom | Sweep sand into the gap. The next slab to slide there is packed with it, and may sit firm again. |
 | 5 | Call | Press a row, and someone walks along it. Pointing shows the footprints of that walk, round the gap and the cart as they are now. |
 | P | Peek under | Shows the heaps, the puddles, and where a load falls among its supports. |
@@ -25,7 +25,7 @@ With the focus on the sidewalk, the arrow keys move and Space presses, and with 
 
 ## The rules
 
-A slab lies on nine heaps of sand. One of 12 grains or more is a *support*, and a lower one is a *hollow*. A slab's hollows are one pool, and pools join into a *puddle* wherever two hollows face each other across a joint. A slab's *load* is where its own 30 kg and all that stands on it come down together, to the millimeter. The boot weighs 70 kg while it's down, each of the cart's four wheels 45 kg, and the birds and the broom nothing. Water lifts the slabs that it's forced under, and doesn't tip them.
+A slab lies on nine heaps of sand. One of 12 grains or more is a *support*, and a lower one is a *hollow*. A slab's hollows are one pool, and pools join into a *puddle* wherever two hollows face each other across a joint. A slab's *load* is where its own 30 kg and all that stands on it come down together, to the millimeter. The boot weighs 70 kg while it's down, each of the cart's four wheels 45 kg, a passer-by 30 to 90 kg, and the birds and the broom nothing. Water lifts the slabs that it's forced under, and doesn't tip them.
 
 - The sidewalk's outer edges are joints, and jets come up there too.
 - Nothing drains into the gap. The side of a slab that faces it lets no water out.
@@ -39,11 +39,19 @@ A slab lies on nine heaps of sand. One of 12 grains or more is a *support*, and 
 
 - **Calling.** They come from the nearer end, or the east on a tie, and in turn: a shopper of 60 kg, a courier of 90, a child of 30. While three are walking or waiting, a call is refused and uses no turn. Someone who has stepped off isn't one of the three.
 - **Walking.** If the way is clear, the first step lands a second after the press, and another every half second. A slab gets two: 150 mm before its middle and 100 to their left, then 150 past it and 100 to their right. On a turn, the second goes by the way that they mean to leave. All their weight is on the foot last put down, and it's a load like the boot's.
-- **Giving way.** They go round the gap, the cart and each other, from slab to adjoining slab, and return to their row as soon as they can. They never share a slab with a wheel or a person, or step on one that's gliding. After three seconds with no way on, they give up and leave by the nearest free edge. The cart waits for anyone in its way. No push moves a slab that someone stands on or is stepping onto.
-- **Soaking.** A jet that comes up less than 450 mm from the foot that someone has on a slab soaks them, whoever pumped it, and the caption names them for at least two seconds. "Soaked" counts them at once, and "dry" when they step off the far end unsoaked. Nobody is counted twice, and someone who gives up dry is in neither.
+- **Giving way.** They go round the gap, the cart and each other, from slab to adjoining slab, and return to their row as soon as they can. They never share a slab with a wheel or a person, or step on one that's gliding. After three seconds with no way on, they give up and leave by the nearest free edge, taking the north one only if there's no other. The cart waits for anyone in its way. No push moves a slab that someone stands on or is stepping onto.
+- **Soaking.** A jet that comes up less than 450 mm from the foot that someone has on a slab soaks them, whoever pumped it, and the caption names them for at least two seconds. A second jet soaks them again. "Soaked" counts them at once, and "dry" when they step off the far end unsoaked. Nobody is counted twice, and someone who gives up dry is in neither.
 - **Their dares.** A path is laid when someone crosses and no slab is tipped while they stand on it. The boot soaks someone if the slab that pumped the jet bore only the boot.
 - A new sidewalk clears the people and their counts, and begins again with the shopper. Undo brings all that back.
 - If things are left alone, everyone is gone within 30 seconds, and the cart gets where it was sent.
+
+The ticket left these open, and they're settled like this for now:
+- Someone going the same way is followed, so calls along one row form a queue, and queuing isn't being stuck.
+- They don't return to their row where it's a dead end that they'd have to back out of. If nothing leads across at all, they walk along their row as far as they can, and wait there.
+- They also keep off a slab that the cart's tray or handle hangs well over. They pass the parked cart on the cobbles, so it blocks no row.
+- Anyone who hasn't stepped off 20 seconds after the last press gives up, even with a way on. That's what keeps people who dodge each other within the 30 seconds. It happened in about one of 2,500 random jams.
+- "Someone is in the way." and "The sidewalk is busy enough." stay up for two seconds despite jets. While someone is being named, a refusal is shown after their name.
+- They walk in from 1.2 m away, and out as far. Where the window shows more than that, they fade.
 
 ### What's proved and what's tested
 
@@ -57,7 +65,7 @@ A slab lies on nine heaps of sand. One of 12 grains or more is a *support*, and 
 - Only tested: that a jet does scour when it comes up, and which of the six heaps goes first; that the wobbles spread; that packed sand goes under the corners; that a thrown grain does come down; where the broom takes a grain; and that the page shows the right counts and grains.
 
 **A slab tips only when its load falls outside its supports.**
-- Proved: each time that the street moves on, every slab's load is within a millimeter, east and south, of where it balances with the wheels and the boot that are on it.
+- Proved: each time that the street moves on, every slab's load is within a millimeter, east and south, of where it balances with the wheels, the boot and the feet that are on it.
 - Proved: at all times, a slab is only told to tip over a line that has that load on one side and none of its present supports. So it never tips under a load that three supports could share.
 - Proved: every slab keeps the support in its middle, so a bare one is never told to tip. One that lies level and still doesn't tilt until it's told to, whatever water lifts it.
 - Only tested: where the wheels and the boot are, and when the boot is down; that the cart reaches its goal without a jump, with no wheel past the last slab on any side but the west; and that a press on the cobbles has every wheel off the slabs within eight seconds. So is that a slab does tip otherwise: for each of the 511 sets of supports at 81 loads, a millimeter to either side of the edges of any real slab's supports, and under generated play. So is the motion that's drawn, in which the load's side sinks, and a slab takes a moment to fall back level.
@@ -72,24 +80,40 @@ A slab lies on nine heaps of sand. One of 12 grains or more is a *support*, and 
 
 **There's always exactly one gap.**
 - Proved: that, and that a single slide succeeds exactly when the slab is next to the gap, and changes no other slab.
-- Proved: a push brings the gap to the pressed slab exactly when the two are in line, and no wheel is on that line or in the gap. It changes no slab off that line, and no press ever pulls a slab from under a wheel or pushes one onto it.
+- Proved: a push brings the gap to the pressed slab exactly when the two are in line, no wheel is on that line or in the gap, and nobody is on that line or stepping onto it. It changes no slab off that line, and no press ever pulls a slab from under a wheel or pushes one onto it.
 - Only tested: that the slabs of a line keep their order, and glide into place from wherever they are.
 
 **A slab has an arrow exactly when a press would push it.**
-- Proved: wherever the cart is, the slabs that the street lists for a press are those from the pressed one up to the gap if that push would go ahead, and otherwise none.
+- Proved: wherever the cart and the people are, the slabs that the street lists for a press are those from the pressed one up to the gap if that push would go ahead, and otherwise none.
 - Only tested: that the arrows are drawn from that list, and are bold on the slabs that a press under the pointer would move.
 
 **The wet rides with its own slab.** A patch that lies across a joint parts there, and what fell in the gap wets no slab.
 - Proved: a slab that slides arrives with just the patches that it had, and no other slab's patches change.
 - Only tested: which slabs a splash wets, even while they glide, and that the patches are drawn there and dry.
 
+**Nobody ever stands in the gap.**
+- Proved: at all times, nobody has their weight in the gap or is stepping into it, and the slabs that they stand on or are stepping onto have no wheel and nobody else on them.
+- Proved: no press moves such a slab.
+- Proved: a footprint is on its slab, 150 mm before the middle and 100 to the left of the way that it points, or 150 past and 100 to the right.
+- Proved: a call is refused exactly when three haven't yet stepped off, and then changes nothing in the crowd. Otherwise it brings the next in turn.
+- Proved: nobody starts toward a slab that the street lists as gliding. Making that list is only tested.
+- Only tested: that they walk at all, at that pace and by those footprints; which way they go round; that they give up; and that the cart rolls on.
+
+**Someone is soaked exactly when a jet comes up within reach, and is counted once at most.**
+- Proved: as a jet comes up, it soaks just those whose weight is on a slab less than 450 mm from it, and "soaked" goes up by those of them who weren't counted yet. Walking soaks nobody.
+- Proved: soaked and dry, with the people about who aren't counted yet, never add up to more than were called.
+- Only tested: that "dry" goes up as someone steps off the far end and not when they give up; the caption; and the three dares.
+
 **These rules are only tested.**
+- Left alone, everyone is gone within 30 seconds and the cart arrives, which is tried after generated play.
+- People keep clear of the cart's sides, and are painted behind it or in front as they stand. They ride their slab, flinch and drip.
+- Every tool and count fits at 320 by 640.
 - A dare that's done stays done until the dares are started again.
 - The street waits while its tab is hidden, and leaving the window ends a press and lifts the boot.
 - A bird that's under the cart is drawn beneath it, so the cart may hide some or all of it.
-- The notice with Undo covers no slab and no button, which is tried at 45 sizes of window.
+- The notice with Undo covers no slab and no button, which is tried at 60 sizes of window.
 
-**Where the proofs stop.** They cover rules/, and the street, rockers and spray in play/. The page can only change those through their methods, but nothing is proved about which ones its handlers call, or about what's drawn. A proof is about calls that return, and doesn't show that one never panics or hangs. These are checked at run time, where the prover doesn't settle them: that no number overflows, that a heap has 0 to 24 grains, that the grains stay on the sidewalk, that the cart has room to turn, and that the crew lays one gap and a support under each slab's middle.
+**Where the proofs stop.** They cover rules/, and the street, crowd, rockers and spray in play/. The page can only change those through their methods, but nothing is proved about which ones its handlers call, or about what's drawn. A proof is about calls that return, and doesn't show that one never panics or hangs. These are checked at run time, where the prover doesn't settle them: that no number overflows, that a heap has 0 to 24 grains, that the grains stay on the sidewalk, that the cart has room to turn, and that the crew lays one gap and a support under each slab's middle.
 
 Water isn't counted as sand is: it soaks back in from the wet ground, which is only tested. The sounds are played during the page tests, but nothing checks what they sound like.
 
@@ -97,8 +121,8 @@ Water isn't counted as sand is: it soaks back in from the wet ground, which is o
 
 It's all in site/src. proofs/found holds the results of the prover's longer searches, and saved/ the layout of the dares that the browser keeps.
 
-- rules/ has the sand, the balance and the puddles, in whole grains and millimeters, with their claims.
-- play/ sets them in motion. It's plain values too, and knows nothing of the page. The claims below `Street` hold at all times.
+- rules/ has the sand, the balance, the puddles and the routes that people walk, in whole grains and millimeters, with their claims.
+- play/ sets them in motion. It's plain values too, and knows nothing of the page. The claims below `Street` and `Crowd` hold at all times. wayfinding.stet proposes each person's next step, and crowd.stet decides whether it's safe.
 - picture/ paints it. There are no image or sound files.
 - game.stet has the page's state, stage.stet the canvas and its input, and app.stet puts the views together.
 

@@ -245,7 +245,7 @@ test "at any size, the notice covers no slab and no button, and moves no slab" {
   set_time_limit(120s)
   player = Player()
   player.tab.click(css("summary"))
-  width = each(280, 320, 351, 390, 640, 681, 801, 1121, 1280)
+  width = each(280, 320, 351, 390, 441, 640, 681, 801, 901, 1121, 1241, 1280)
   for height in [260, 320, 501, 640, 800] {
     player.tab.resize(width, height)
     before = player.tab.bounding_box(sidewalk())
