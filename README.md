@@ -100,7 +100,7 @@ The ticket left these open, and they're settled like this for now:
 - Only tested: that they walk at all, at that pace and by those footprints; which way they go round; that they give up; and that the cart rolls on.
 
 **Someone is soaked exactly when a jet comes up within reach, and is counted once at most.**
-- Proved: as a jet comes up, it soaks just those whose weight is on a slab less than 450 mm from it, and "soaked" goes up by those of them who weren't counted yet. Walking soaks nobody.
+- Proved: as a jet comes up, it soaks just those whose weight is on a slab less than 450 mm from it, and "soaked" goes up by those of them who weren't counted yet. Walking adds nobody to that count.
 - Proved: soaked and dry, with the people about who aren't counted yet, never add up to more than were called.
 - Only tested: that "dry" goes up as someone steps off the far end and not when they give up; the caption; and the three dares.
 
