@@ -16,7 +16,7 @@ It's a web page that draws on a 2D canvas, written in Stet. Stet's pages are exp
 | 1 | Boot | Press anywhere. Drag to rock a slab from side to side. |
 | 2 | Cart | Press where it should go, or drag to lead it. Each wheel is a load. Press the cobbles at the west end, and it rolls back to where it started and swings its rear wheels off the slabs. |
 | 3 | Slide | Press a slab that has an arrow: one that's in line with the gap, where neither the cart nor a person is in the way. It takes its sand along, which reroutes the puddles. |
-| 4 | Broom | Sweep sand into the gap. The next slab to slide there is packed with it, and may sit firm again. |
+| 4 | Broom | Sweep sand onto a wobbly slab and hold still, and the sand goes under it. Or sweep it into the gap, and the next slab to slide there is packed with it. Either way, the slab may sit firm again. |
 | 5 | Call | Press a row, and someone walks along it. Pointing shows the footprints of that walk, round the gap and the cart as they are now. |
 | P | Peek under | Shows the heaps, the puddles, and where a load falls among its supports. |
 | M | Mute | Turns the sound off or on. |
@@ -34,6 +34,15 @@ A slab lies on nine heaps of sand. One of 12 grains or more is a *support*, and 
 - A firm slab tips, and can squirt, under a boot within about 4 cm of its edge, which is outside its heaps.
 - A parked cart may go on pumping for a moment, while its jets wash out its own supports.
 - A reload lays the first sidewalk again, but the dares that are done stay done in that browser, in all its tabs, with no chime as the page opens. "Start the dares again", on the open card, clears them for good, and any that the sidewalk still meets is ticked afresh. If nothing can be saved, they last until the page is closed, and a save that can't be read counts as none done.
+
+### Brushing sand under a slab
+
+- **Holding still.** The broom is still while it's pressed, on one slab, and within 50 mm of where it stopped. That's where it first rests for a twentieth of a second, so a sweep can end in a hold. A smaller slip sweeps as any stroke does. Going further, or onto another slab, starts a new hold.
+- **The grains.** After one second a grain goes under the slab, and another every tenth of a second. Each is the nearest to the broom of those that lie on that slab within its reach of 260 mm. It goes under the hollow corner that's nearest to being a support. That works on any wobbly slab, whatever stands on it. It changes no other slab's sand, and lowers no heap.
+- **Stopping.** A hold ends when the slab is firm, when no such grain is left, or when the broom moves on or is let go. One that has ended doesn't start again by itself, even if more sand lands. Holding over the gap does nothing.
+- **The caption** counts this hold's grains in a slide's words. If none can go after that second, it says "This slab is firm already.", or else "Sweep some sand onto it first." Those two are refusals, and all three stay up for two seconds despite jets.
+- **Water and loads.** A corner that becomes a support stops any water whose route it blocks, and no other. A tipped slab settles on its new support without pumping.
+- "Firm up a slab with sand in the gap" needs the gap, so brushing doesn't tick it.
 
 ### Passers-by
 
