@@ -338,3 +338,93 @@ fn settle(point: Point, gap: Cell) -> Point {
   middle = grid.center_of(gap)
   Point { x: (point.x + middle.x) / 2, y: (point.y + middle.y) / 2 }
 }
+
+// Puts one grain from on top of a wobbly slab under it, where a grain from the gap would go. It's
+// the nearest that the broom can reach on that slab. Returns false if none can go.
+pub fn Pavement.brush_under(edit self, cell: Cell, broom: Point, time: F64) -> Bool {
+  claim result
+    == (old @slabs[cell] is some(before)
+      and before.is_wobbly()
+      and any grain in old @surface { is_at_hand(grain, cell, broom, time) })
+
+  claim if not result { identical(self, old self) }
+  claim if result {
+    is_nearest_taken(@surface, old @surface, cell, broom, time)
+      and old @slabs[cell] is some(before)
+      and @slabs[cell] is some(after)
+      and is_corner_raised(after, before)
+  }
+
+  claim is_only_built_up(self, old self, cell)
+
+  var mended = @slabs[cell] else return false
+  if not mended.is_wobbly() { return false }
+  index = nearest_grain(@surface, cell, broom, time) else return false
+  spot = mended.neediest_spot() else panic("a wobbly slab has a hollow corner")
+  _ = @surface.remove(index)
+  mended.heaps[Int(spot)] += 1
+  @slabs[cell] = mended
+  true
+}
+
+fn nearest_grain(surface: [Grain], cell: Cell, broom: Point, time: F64) -> Int? {
+  var nearest: Int? = none, least = 0
+  for index, grain in surface {
+    offset = grain.at.minus(broom)
+    if not grain.lies_in(cell, time) or offset.length() > broom_reach { continue }
+    if nearest is none or offset.dot(offset) < least {
+      nearest = index
+      least = offset.dot(offset)
+    }
+  }
+
+  nearest
+}
+
+// The grain has come down on top of this cell, and isn't out of the broom's reach.
+spec fn is_at_hand(grain: Grain, cell: Cell, broom: Point, time: F64) -> Bool {
+  grain.lands_at <= time
+    and grid.cell_at(grain.at) == cell
+    and not (grain.at.minus(broom).length() > 260.0)
+}
+
+spec fn squared_distance(a: Point, b: Point) -> Int {
+  (a.x - b.x) * (a.x - b.x) + (a.y - b.y) * (a.y - b.y)
+}
+
+// One grain has gone, which was the nearest of those at hand, and the rest are just as they were.
+pub spec fn is_nearest_taken(
+  now: [Grain],
+  before: [Grain],
+  cell: Cell,
+  broom: Point,
+  time: F64,
+) -> Bool {
+  any i, taken in before {
+    is_at_hand(taken, cell, broom, time)
+      and identical(now, before[..i] + before[i + 1..])
+      and every other in before {
+        not is_at_hand(other, cell, broom, time)
+          or squared_distance(taken.at, broom) <= squared_distance(other.at, broom)
+      }
+  }
+}
+
+// The tallest of the hollow corners has one more grain, and every other heap is as it was.
+spec fn is_corner_raised(after: Slab, before: Slab) -> Bool {
+  any raised: Spot {
+    raised.is_corner() and before.heap(raised) < 12 and every spot: Spot {
+      after.heap(spot) == before.heap(spot) + (if spot == raised { 1 } else { 0 })
+        and not (spot.is_corner() and before.heap(raised) < before.heap(spot) < 12)
+    }
+  }
+}
+
+// No heap anywhere is lower, and no other slab has changed.
+pub spec fn is_only_built_up(now: Pavement, before: Pavement, cell: Cell) -> Bool {
+  now.gap == before.gap and now.sand == before.sand and every other in 0..cell_count {
+    (other == cell or now.slabs[other] == before.slabs[other]) and every spot: Spot {
+      heap_at(now.slabs, other, spot) >= heap_at(before.slabs, other, spot)
+    }
+  }
+}

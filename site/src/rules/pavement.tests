@@ -117,3 +117,40 @@ test "the broom takes sand as far as the gap, and misses what's out of its reach
   expect grid.cell_at(paved.surface[0].at) == 27
   expect paved.surface[1].at == Point { x: 2500, y: 1800 }
 }
+
+// Slab 8 runs from 600 to 1200 each way.
+test "the broom brushes in the nearest grain first, and only those on its slab and in its reach" {
+  var paved = pavement_with([(8, ".## ### ###")])
+  broom = Point { x: 700, y: 900 }
+  for x in [961, 960, 599, 600, 750] { spill(edit paved, 1, Point { x, y: 900 }) }
+  for left in [[961, 960, 599, 600][..], [961, 960, 599][..], [961, 599][..]] {
+    expect paved.brush_under(8, broom, 0.0)
+    expect paved.surface.map(grain => grain.at.x) == left
+  }
+
+  expect not paved.brush_under(8, broom, 0.0)
+  expect paved.slabs[8]?.heap(:northwest) == 7
+}
+
+test "brushed sand raises the corner that's nearly up, then the next, and stops once it's firm" {
+  var slabs = sidewalk_with([])
+  slabs[8] = Slab { id: 8, heaps: [9, 11, 12, 0, 14, 14, 14, 14, 10] }
+  var paved = Pavement.of(slabs) else panic("it has one gap")
+  middle = grid.center_of(8)
+  spill(edit paved, 6, middle)
+  for corners in [(9, 11), (9, 12), (10, 12), (11, 12), (12, 12)] {
+    expect paved.brush_under(8, middle, 0.0)
+    expect paved.slabs[8]?.heaps == [corners.0, 11, 12, 0, 14, 14, 14, 14, corners.1]
+  }
+
+  expect not paved.brush_under(8, middle, 0.0) and paved.surface.size == 1
+}
+
+test "neither a grain in the air nor one in the gap is brushed in" {
+  var paved = pavement_with([(26, ".## ### ###")])
+  (at, in_gap) = (Point { x: 3590, y: 2100 }, Point { x: 3610, y: 2100 })
+  spill(edit paved, 1, in_gap)
+  paved.wash_out(0, :north, Grain { at, origin: at, thrown_at: 0.0, lands_at: 0.6 })
+  expect not paved.brush_under(26, at, 0.5) and not paved.brush_under(27, in_gap, 0.6)
+  expect paved.brush_under(26, at, 0.6) and paved.surface.map(grain => grain.at) == [in_gap]
+}
