@@ -21,6 +21,9 @@ pub fn caption(happening: Happening) -> Text? {
     :ran_dry => "It tipped, but no water came up."
     :squirted(jet) => about_jet(jet.outlet.distance())
     :slid(before, after) => about_slide(before, after)
+    :brushed(grains, after) => about_packing(grains, after)
+    :firm_already => "This slab is firm already."
+    :no_sand_in_reach => "Sweep some sand onto it first."
     :out_of_line => "Only a slab that's in line with the gap can slide."
     :blocked_by_cart => "The cart is in the way."
     :blocked_by_person => "Someone is in the way."
@@ -76,6 +79,10 @@ fn about_slide(before: Slab, after: Slab) -> Text {
     return "The gap has moved, and the crew is still one slab short."
   }
 
+  about_packing(grains, after)
+}
+
+fn about_packing(grains: Int, after: Slab) -> Text {
   packed = "You packed {grains.with_noun("grain", "grains")} under it"
   if after.is_wobbly() {
     "{packed}. It needs {after.shortfall()} more to sit firm."

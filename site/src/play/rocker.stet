@@ -78,6 +78,19 @@ pub fn Rocker.bear(edit self, supports: [Point], weights: [Weight]) -> Bool {
   true
 }
 
+// A tipped slab has gained a support. It settles on that under the same load, which is no stroke of
+// the pump.
+pub fn Rocker.settle_on(edit self, supports: [Point]) {
+  claim @load == old @load
+  claim if @hinge is some(hinge) { balance.separates(hinge, supports, @load) }
+
+  if @hinge is none { return }
+  @hinge = balance.tip(supports, @load)
+  aim = if @hinge is some(hinge) { tilt_about(hinge, @load) } else { Tilt {} }
+  @last_stroke = if @hinge is none { none } else { @last_stroke.map(last => last + aim - @aim) }
+  @aim = aim
+}
+
 // Water that's forced under the slab tosses it up.
 pub fn Rocker.heave(edit self, drops: Int) {
   claim identical(self, Rocker { ..old self, lift_speed: @lift_speed })

@@ -64,3 +64,12 @@ test "water lifts a slab level, and only so far, however often it comes" {
   settle(edit rocker)
   expect rocker.lift == 0.0
 }
+
+test "a tipped slab settles on a new support without pumping, and pumps again when its load moves" {
+  var rocker = Rocker()
+  expect rocker.bear([Point {}], boot_at(290, 290))
+  propped = [Point {}, Point { x: 180, y: 180 }]
+  rocker.settle_on(propped)
+  expect rocker.hinge?.pivot == propped[1] and not rocker.bear(propped, boot_at(290, 290))
+  expect rocker.bear(propped, boot_at(-290, 290))
+}

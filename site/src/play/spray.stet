@@ -3,7 +3,7 @@ import math { pi, tau }
 import random { Rng }
 import ../rules/grid { cell_count }
 import ../rules/jets { Jet }
-import ../rules/puddle { Outlet }
+import ../rules/puddle { Layout, Outlet }
 import ./vector { Vector }
 
 // Gravity is weaker than life, so that a jet hangs in the air long enough to enjoy.
@@ -70,6 +70,10 @@ pub fn Spray.squirt(edit self, jet: Jet, slabs: [SlabPlace], edit rng: Rng) {
 }
 
 pub fn Spray.cut_off(edit self) { @fountains.clear() }
+
+pub fn Spray.cut_off_blocked(edit self, layout: Layout) {
+  @fountains.retain(fountain => fountain.outlet.is_still_open(layout))
+}
 
 pub fn Spray.advance(edit self, seconds: F64, slabs: [SlabPlace], edit rng: Rng) {
   claim every fountain in @fountains {

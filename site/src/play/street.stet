@@ -11,6 +11,7 @@ import ./birds { Duck, Pigeon }
 import ./boot { Boot }
 import ./cart { Cart, has_wheel_in }
 import ./crowd { Crossing, Crowd, Ground }
+import ./hold { Hold }
 import ./rocker { Rocker }
 import ./spray { Patch, SlabPlace, Spray }
 import ./vector { Vector }
@@ -31,6 +32,9 @@ pub type Happening =
   | ran_dry
   | squirted(Jet)
   | slid(before: Slab, after: Slab)
+  | brushed(grains_so_far: Int, after: Slab)
+  | firm_already
+  | no_sand_in_reach
   | out_of_line
   | blocked_by_cart
   | blocked_by_person
@@ -61,6 +65,8 @@ pub type Street {
   pub readonly crowd: Crowd = Crowd(),
   pub readonly pigeon: Pigeon = Pigeon(),
   pub readonly duck: Duck,
+  // This only counts while the broom is pressed, and each press begins a new one.
+  hold: Hold = Hold(Point {}),
   last_played_at: F64 = 0.0,
   happenings: List<Happening> = [],
   rng: Rng = random.new(7),
@@ -253,7 +259,7 @@ pub fn Street.press(edit self) {
     :boot => @stamp()
     :cart => @lead_cart()
     :slide => @push_slabs()
-    :broom => {}
+    :broom => @hold = Hold(@hand.point())
     :call => @call_someone()
   }
 }
@@ -284,11 +290,39 @@ fn Street.call_someone(edit self) {
 
 // However fast the pointer moves, the broom covers all the ground between.
 fn Street.sweep_to(edit self, goal: Vector) {
+  if @hand != goal { @hold.move_to(goal.point()) }
   while @hand != goal {
     next = @hand.toward(goal, broom_stroke)
     @pavement.sweep(@hand.point(), next.point(), @time)
     @hand = next
   }
+}
+
+fn Street.hold_broom(edit self, seconds: F64) {
+  @hold.advance(seconds, @hand.point())
+  cell = @cell_in_hand()
+  if cell == @pavement.gap or not @hold.is_grain_due() { return }
+
+  has_brushed = @brush_under(cell)
+  found = @pavement.slabs[cell] else panic("only the gap is empty")
+  if has_brushed {
+    @hold.count_grain()
+    @happenings.push(:brushed(@hold.grains, found))
+  } else if @hold.grains == 0 {
+    @happenings.push(if found.is_wobbly() { :no_sand_in_reach } else { :firm_already })
+  }
+
+  if not has_brushed or not found.is_wobbly() { @hold.end() }
+}
+
+// A corner that comes up may prop the slab, and may dam water that's on its way or in the air.
+fn Street.brush_under(edit self, cell: Cell) -> Bool {
+  if not @pavement.brush_under(cell, @hand.point(), @time) { return false }
+  supports = @pavement.slabs[cell]?.supports() else panic("a grain went under it")
+  @rockers[cell].settle_on(supports)
+  @surges.retain(surge => surge.jet.outlet.is_still_open(@pavement.slabs))
+  @spray.cut_off_blocked(@pavement.slabs)
+  true
 }
 
 // The slabs that a press on this cell would push. The arrows are drawn from it.
@@ -406,6 +440,7 @@ fn Street.step(edit self, seconds: F64) {
   seeps_before = (@time * seeps_a_second).floor()
   @time += seconds
   if (@time * seeps_a_second).floor() > seeps_before { @pavement.seep() }
+  if @is_pressing and @tool == :broom { @hold_broom(seconds) }
 
   (was_down, surges_before) = (@boot.is_down(), @surges.size)
   @boot.advance(seconds, @is_pressing and @tool == :boot)

@@ -144,6 +144,18 @@ pub spec fn is_connected(layout: Layout, source: Cell, outlet: Outlet) -> Bool {
     and is_outlet(layout, outlet.cell(), outlet.side, outlet.spot)
 }
 
+// Whether water can still get to this outlet, after some heaps have been built up.
+pub fn Outlet.is_still_open(self, layout: Layout) -> Bool {
+  claim result == is_connected(layout, @route[0], self)
+
+  for i in 1..@route.size {
+    if not Side.all.any(side => flows_to(layout, @route[i - 1], side) == @route[i]) { return false }
+  }
+
+  faces_gap = grid.neighbor(@cell(), @side) is some(next) and layout[next] is none
+  @spot.is_along(@side) and is_hollow(layout, @cell(), @spot) and not faces_gap
+}
+
 // The gap is where it was, and no heap is higher.
 pub spec fn is_worn_from(now: Layout, before: Layout) -> Bool {
   every cell in 0..cell_count {
