@@ -231,6 +231,14 @@ test "the help opens and closes" {
   expect not player.tab.is_visible("One slab short")
 }
 
+test "the broom's hint and the help tell of holding it still" {
+  player = Player()
+  player.tab.click("Broom")
+  expect player.caption().contains("hold still")
+  player.tab.click("How it works")
+  expect player.tab.has_text(css("dialog"), "hold the broom still")
+}
+
 test "on a phone the help opens at its top, and explains passers-by" {
   player = Player(width: 320, height: 640)
   player.tab.click("How it works")

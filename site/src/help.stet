@@ -37,7 +37,10 @@ pub view Help(on.close) {
       "puddle beneath it toward other joints. The jets carry sand out with them, so the wobbles "
       "spread."
     </p>
-    <p>"To mend a slab, sweep sand into the gap and slide the slab over it."</p>
+    <p>
+      "To mend a slab where it lies, sweep sand onto it and hold the broom still. After a second, "
+      "the sand goes under it, grain by grain. Or sweep sand into the gap and slide the slab over it."
+    </p>
     <h3>"Passers-by"</h3>
     <p>
       "With Call, press a row, and a shopper, a courier or a child walks along it, up to three at "

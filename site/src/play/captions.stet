@@ -10,7 +10,7 @@ pub table hint(tool: Tool, is_peeking: Bool) -> Str {
   :boot  | true  => "Press and drag. A slab tips when the dot, its load, leaves the outline of its supports."
   :cart  | _     => "Press or drag to lead the cart. To park it, press the cobbles where it started."
   :slide | _     => "Press a slab that has an arrow, to push it toward the gap."
-  :broom | _     => "Drag to sweep sand into the gap, and then slide a wobbly slab over it."
+  :broom | _     => "Sweep sand onto a wobbly slab and hold still, or into the gap and slide the slab there."
   :call  | _     => "Press a row, and someone will walk along it from the nearer end."
 }
 
@@ -48,17 +48,22 @@ pub fn line(walkers: [Walker], news: Happening?) -> Text? {
     )
   )
   if soaked.is_empty() { return caption(try news) }
-  if news is some(refusal)
-      and refusal is :out_of_line | :blocked_by_cart | :blocked_by_person | :too_busy {
+  if news is some(refusal) and is_refusal(refusal) {
     return "{about_soaking(soaked)} {try caption(refusal)}"
   }
 
   about_soaking(soaked)
 }
 
-// People pump water as they walk, which would leave no time to read a refusal that they've caused.
+fn is_refusal(happening: Happening) -> Bool {
+  happening is :out_of_line | :blocked_by_cart | :blocked_by_person | :too_busy
+    or happening is :firm_already | :no_sand_in_reach
+}
+
+// People pump water as they walk, which would leave no time to read a refusal that they've caused,
+// or what a held broom is doing meanwhile.
 pub fn may_interrupt(next: Happening, news: Happening) -> Bool {
-  not (news is :blocked_by_person | :too_busy
+  not (news is :blocked_by_person | :too_busy | :brushed(_, _) | :firm_already | :no_sand_in_reach
     and next is :squirted(_) | :soaked_pigeon | :crossed(_))
 }
 

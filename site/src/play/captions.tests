@@ -32,3 +32,16 @@ test "everyone who was soaked in the last two seconds is named, ahead of any oth
   expect line(people[1..2], :soaked_pigeon) == "You got the pigeon!"
   expect line(people[1..2], none) is none
 }
+
+test "what a held broom says outlasts a jet, and its refusals follow the name of someone soaked" {
+  jet = Jet { outlet: Outlet { route: [7], side: :east, spot: :east }, drops: 9 }
+  brushed = Happening.brushed(1, slab_on(".## ### ###"))
+  expect caption(brushed) == "You packed 1 grain under it. It needs 8 more to sit firm."
+  for news in [brushed, :firm_already, :no_sand_in_reach] {
+    expect not may_interrupt(:squirted(jet), news) and may_interrupt(brushed, news)
+  }
+
+  child = [soaked(:child, 0.0)]
+  expect line(child, :firm_already) == "The child is soaked! This slab is firm already."
+  expect line(child, :no_sand_in_reach) == "The child is soaked! Sweep some sand onto it first."
+}
