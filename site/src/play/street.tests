@@ -1,6 +1,7 @@
 import ../rules/fixtures { channel, is_surrounded }
 import ../rules/laying
 import ../rules/puddle
+import ../rules/slab { Spot }
 import ./rocker { Tilt }
 
 // The west edge of slab 7, which tips that way.
@@ -678,4 +679,25 @@ test "the rules are kept while sand is brushed under slabs that are being pumped
   }
 
   expect brushed > 0
+}
+
+// Where later grains land depends on the length of a frame, so these are as long as a page test's.
+test "on the first sidewalk, a hold takes the nearest grains and raises one corner" {
+  (stamps, at, cell, spot, heaps, taken) = each(
+    (1, Point { x: 1240, y: 170 }, 2, Spot.northeast, (7, 11), [1223, 1232, 1292, 1367][..]),
+    (3, Point { x: 2215, y: 150 }, 3, Spot.southwest, (7, 12), [2139, 2162, 2167, 2248, 2340][..]),
+  )
+  var street = Street(laying.lay(0))
+  for _ in 0..stamps {
+    tap(edit street, Vector { x: 680.0, y: 1720.0 })
+    for _ in 0..30 { _ = street.advance(0.1) }
+  }
+
+  before = copy street.pavement
+  hold_broom_at(edit street, Vector.at(at))
+  _ = street.advance(3.0)
+  expect before.slabs[cell]?.heap(spot) == heaps.0
+  expect street.pavement.slabs[cell]?.heap(spot) == heaps.1
+  gone = before.surface.filter(grain => not street.pavement.surface.has(grain))
+  expect gone.map(grain => grain.at.x).sorted() == taken
 }
