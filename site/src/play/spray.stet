@@ -72,6 +72,15 @@ pub fn Spray.squirt(edit self, jet: Jet, slabs: [SlabPlace], edit rng: Rng) {
 pub fn Spray.cut_off(edit self) { @fountains.clear() }
 
 pub fn Spray.cut_off_blocked(edit self, layout: Layout) {
+  claim identical(
+    @fountains,
+    old @fountains.filter(fountain => fountain.outlet.is_still_open(layout)),
+  )
+  claim every cell in 0..cell_count {
+    @fountains.count(fountain => fountain.outlet.route[0] == cell)
+      <= old @fountains.count(fountain => fountain.outlet.route[0] == cell)
+  }
+
   @fountains.retain(fountain => fountain.outlet.is_still_open(layout))
 }
 

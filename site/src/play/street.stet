@@ -299,6 +299,20 @@ fn Street.sweep_to(edit self, goal: Vector) {
 }
 
 fn Street.hold_broom(edit self, seconds: F64) {
+  spec held = old @cell_in_hand()
+  claim pavement.is_only_built_up(@pavement, old @pavement, held)
+  claim identical(@pavement, old @pavement)
+    or pavement.is_nearest_taken(
+      @pavement.surface,
+      old @pavement.surface,
+      held,
+      @hand.point(),
+      @time,
+    )
+
+  claim has_no_new_water(self, old self)
+  claim every cell in 0..cell_count { jets_from(self, cell) <= jets_from(old self, cell) }
+
   @hold.advance(seconds, @hand.point())
   cell = @cell_in_hand()
   if cell == @pavement.gap or not @hold.is_grain_due() { return }
@@ -317,12 +331,36 @@ fn Street.hold_broom(edit self, seconds: F64) {
 
 // A corner that comes up may prop the slab, and may dam water that's on its way or in the air.
 fn Street.brush_under(edit self, cell: Cell) -> Bool {
+  claim pavement.is_only_built_up(@pavement, old @pavement, cell)
+  claim if result {
+    pavement.is_nearest_taken(@pavement.surface, old @pavement.surface, cell, @hand.point(), @time)
+  } else {
+    identical(@pavement, old @pavement)
+  }
+
+  // Just the water that still has a route flows on.
+  claim every outlet: Outlet {
+    is_flowing(self, outlet) == (is_flowing(old self, outlet) and is_fed(@pavement.slabs, outlet))
+  }
+
+  claim every other in 0..cell_count { jets_from(self, other) <= jets_from(old self, other) }
+
   if not @pavement.brush_under(cell, @hand.point(), @time) { return false }
   supports = @pavement.slabs[cell]?.supports() else panic("a grain went under it")
   @rockers[cell].settle_on(supports)
-  @surges.retain(surge => surge.jet.outlet.is_still_open(@pavement.slabs))
+  drop_blocked(edit @surges, @pavement.slabs)
   @spray.cut_off_blocked(@pavement.slabs)
   true
+}
+
+fn drop_blocked(edit surges: List<Surge>, layout: Layout) {
+  claim identical(surges, old surges.filter(surge => surge.jet.outlet.is_still_open(layout)))
+  claim every cell in 0..cell_count {
+    surges.count(surge => surge.jet.outlet.route[0] == cell)
+      <= old surges.count(surge => surge.jet.outlet.route[0] == cell)
+  }
+
+  surges.retain(surge => surge.jet.outlet.is_still_open(layout))
 }
 
 // The slabs that a press on this cell would push. The arrows are drawn from it.
@@ -456,7 +494,7 @@ fn Street.step(edit self, seconds: F64) {
 
     invariant every other in 0..cell_count {
       (other < cell and @rockers[other].hinge is not none)
-        or jets_from(self, other) == jets_from(old self, other)
+        or jets_from(self, other) <= jets_from(old self, other)
     }
 
     @load_slab(cell, weights)

@@ -368,8 +368,13 @@ pub fn Pavement.brush_under(edit self, cell: Cell, broom: Point, time: F64) -> B
 }
 
 fn nearest_grain(surface: [Grain], cell: Cell, broom: Point, time: F64) -> Int? {
+  claim is_nearest(result, surface, cell, broom, time)
+
   var nearest: Int? = none, least = 0
   for index, grain in surface {
+    invariant is_nearest(nearest, surface[..index], cell, broom, time)
+    invariant if nearest is some(i) { least == squared_distance(surface[i].at, broom) }
+
     offset = grain.at.minus(broom)
     if not grain.lies_in(cell, time) or offset.length() > broom_reach { continue }
     if nearest is none or offset.dot(offset) < least {
@@ -392,6 +397,15 @@ spec fn squared_distance(a: Point, b: Point) -> Int {
   (a.x - b.x) * (a.x - b.x) + (a.y - b.y) * (a.y - b.y)
 }
 
+// It's the position of a grain at hand that no other is nearer than, or none if none is at hand.
+spec fn is_nearest(found: Int?, surface: [Grain], cell: Cell, broom: Point, time: F64) -> Bool {
+  i = found else return not surface.any(grain => is_at_hand(grain, cell, broom, time))
+  0 <= i < surface.size and is_at_hand(surface[i], cell, broom, time) and every other in surface {
+    not is_at_hand(other, cell, broom, time)
+      or squared_distance(surface[i].at, broom) <= squared_distance(other.at, broom)
+  }
+}
+
 // One grain has gone, which was the nearest of those at hand, and the rest are just as they were.
 pub spec fn is_nearest_taken(
   now: [Grain],
@@ -400,13 +414,8 @@ pub spec fn is_nearest_taken(
   broom: Point,
   time: F64,
 ) -> Bool {
-  any i, taken in before {
-    is_at_hand(taken, cell, broom, time)
-      and identical(now, before[..i] + before[i + 1..])
-      and every other in before {
-        not is_at_hand(other, cell, broom, time)
-          or squared_distance(taken.at, broom) <= squared_distance(other.at, broom)
-      }
+  any i in 0..before.size {
+    is_nearest(i, before, cell, broom, time) and identical(now, before[..i] + before[i + 1..])
   }
 }
 

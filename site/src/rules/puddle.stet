@@ -50,7 +50,9 @@ fn flows_to(layout: Layout, from: Cell, side: Side) -> Cell? {
 pub type Route = List<Cell> where it.size > 0
 
 spec fn is_passable(layout: Layout, source: Cell, route: Route) -> Bool {
-  route[0] == source and every i in 1..route.size { are_linked(layout, route[i - 1], route[i]) }
+  route[0] == source and every i in 1..route.size {
+    route[i - 1] != route[i] and are_linked(layout, route[i - 1], route[i])
+  }
 }
 
 // A shortest route to each cell of the puddle that `source` is part of.

@@ -67,6 +67,11 @@ pub fn Slab.is_wobbly(self) -> Bool { @shortfall() > 0 }
 pub fn Slab.neediest_spot(self) -> Spot? {
   claim if result is some(spot) { @heap(spot) < full_heap }
   claim if result is none { @grains() == 9 * full_heap }
+  claim every corner: Spot {
+    if corner.is_corner() and @is_hollow(corner) {
+      result is some(spot) and spot.is_corner() and @heap(corner) <= @heap(spot) < high_mark
+    }
+  }
 
   corners = Spot.all.filter(spot => spot.is_corner() and @is_hollow(spot))
   if corners.max_by(spot => @heap(spot)) is some(corner) { return corner }
