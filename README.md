@@ -69,6 +69,12 @@ A slab lies on nine heaps of sand. One of 12 grains or more is a *support*, and 
 - Proved: neither the broom nor a slide takes a grain that's still in the air, or changes where it will land.
 - Only tested: that a jet does scour when it comes up, and which of the six heaps goes first; that the wobbles spread; that packed sand goes under the corners; that a thrown grain does come down; where the broom takes a grain; and that the page shows the right counts and grains.
 
+**Each grain that's brushed under a slab lay on top of it, and no other slab's sand changes.**
+- Proved: when a held broom takes a grain, it's the nearest of those that have landed on the slab under it, within 260 mm. Every other grain stays where it is.
+- Proved: it goes under that slab's tallest hollow corner. No other heap changes, under that slab or another, so none is lowered.
+- Proved: the sidewalk accepts a brushed grain exactly when the slab is wobbly and has such a grain on it.
+- Only tested: when the broom counts as still, that it then brushes at that pace whatever stands on the slab, and when a hold ends; that a tipped slab settles without pumping; and the caption.
+
 **A slab tips only when its load falls outside its supports.**
 - Proved: each time that the street moves on, every slab's load is within a millimeter, east and south, of where it balances with the wheels, the boot and the feet that are on it.
 - Proved: at all times, a slab is only told to tip over a line that has that load on one side and none of its present supports. So it never tips under a load that three supports could share.
@@ -78,7 +84,7 @@ A slab lies on nine heaps of sand. One of 12 grains or more is a *support*, and 
 **Water squirts only from joints connected to the squeezed puddle.**
 - Proved: in each step of time, only a slab that's tipped gains a jet, and no tool starts water at a new place by itself. A squeeze's jets hold exactly the water that the slab lost.
 - Proved: a squeeze that tips a slab with four drops or more under it makes a jet, unless its puddle has no way out.
-- Proved: from then until its fountain stops, a jet has an unbroken route of hollows back to that slab. Sliding a slab cancels the water that's on its way, and stops every fountain.
+- Proved: from then until its fountain stops, a jet has an unbroken route of hollows back to that slab. Sliding a slab cancels the water that's on its way, and stops every fountain. Brushing in a grain stops just the water whose route it breaks, and starts none.
 - Proved: a fountain stands on the joint right beside the last hollow of its route, and never on a side that faces the gap.
 - Proved: the search for a puddle finds every slab that it runs under, and every joint beside their hollows.
 - Only tested: when a step squeezes its slab, which of the puddle's joints squirt, and that the water then comes up; and that a fountain's droplets and wet patch are drawn where it stands.
@@ -127,7 +133,7 @@ Water isn't counted as sand is: it soaks back in from the wet ground, which is o
 It's all in site/src. proofs/found holds the results of the prover's longer searches, and saved/ the layout of the dares that the browser keeps.
 
 - rules/ has the sand, the balance, the puddles and the routes that people walk, in whole grains and millimeters, with their claims.
-- play/ sets them in motion. It's plain values too, and knows nothing of the page. The claims below `Street` and `Crowd` hold at all times. wayfinding.stet proposes each person's next step, and crowd.stet decides whether it's safe.
+- play/ sets them in motion. It's plain values too, and knows nothing of the page. The claims below `Street` and `Crowd` hold at all times. hold.stet times a broom that's held still. wayfinding.stet proposes each person's next step, and crowd.stet decides whether it's safe.
 - picture/ paints it. There are no image or sound files.
 - game.stet has the page's state, stage.stet the canvas and its input, and app.stet puts the views together.
 

@@ -66,6 +66,7 @@ pub fn routes_from(layout: Layout, source: Cell) -> List<Route> {
   var routes: List<Route> = [[source]]
   var done = 0
   while done < routes.size {
+    // The routes that are done lead nowhere that hasn't been reached.
     invariant every i in 0..done { is_explored(layout, routes, end_of(routes[i])) }
 
     route = copy routes[done]
