@@ -60,71 +60,81 @@ A slab lies on nine heaps of sand. One of 12 grains or more is a *support*, and 
 
 ### What's proved and what's tested
 
-**Sand is counted in whole grains, each under a slab or on the surface.**
-- Proved: those two counts always add up to what the crew put down. The floor of the gap counts as surface, and so does a grain that a jet has thrown, while it's still in the air.
-- Proved: squeezing a slab, or water seeping back, moves no grain at all.
-- Proved: scouring takes a grain for every six drops of a jet, or all that's left, and only from the six heaps that line its joint. The grains land within a slab's width of the jet in each direction.
+The proofs are about what happens to the sand, water, slabs and people. In all the rules below, these parts are only tested:
+- That a press reaches its tool, and acts on the slab that you point at.
+- That the page draws what happened, and shows the right counts and captions.
+- That a slab counts as *wobbly* when one of its corners is hollow, and as *firm* otherwise.
+
+**Sand is counted in whole grains, each under a slab or on the surface.** A grain in the gap or in the air counts as on the surface.
+- Proved: those two counts always add up to what the crew put down.
+- Proved: squeezing a slab moves no grain, and nor does water seeping back.
+- Proved: when a jet washes out sand, it takes a grain for every six drops, or all that's left, and only from the six heaps along its joint. The grains land within a slab's width of the jet in each direction.
 - Proved: a slid slab keeps its heaps, and gains just the sand that lay in the gap, as far as it has room. The grains on top ride along, and those on other slabs stay put.
-- Proved: a stroke of the broom moves no heap, and no grain that's in the gap or out of its reach.
+- Proved: sweeping moves no heap, and no grain that's in the gap.
 - Proved: neither the broom nor a slide takes a grain that's still in the air, or changes where it will land.
-- Only tested: that a jet does scour when it comes up, and which of the six heaps goes first; that the wobbles spread; that packed sand goes under the corners; that a thrown grain does come down; where the broom takes a grain; and that the page shows the right counts and grains.
+- Only tested: that a jet does wash out sand, and which heap goes first; that the wobbles spread; that sand from the gap goes under the corners; that a thrown grain comes down; and how far the broom reaches, and where it takes a grain.
 
 **Each grain that's brushed under a slab lay on top of it, and no other slab's sand changes.**
-- Proved: when a held broom takes a grain, it's the nearest of those that have landed on the slab under it, within 260 mm. Every other grain stays where it is.
+- Proved: the grain that a held broom takes is the nearest of those that have landed on that slab and are in reach. Every other grain stays where it is.
 - Proved: it goes under that slab's tallest hollow corner. No other heap changes, under that slab or another, so none is lowered.
-- Proved: the sidewalk accepts a brushed grain exactly when the slab is wobbly and has such a grain on it.
-- Only tested: when the broom counts as still, that it then brushes at that pace whatever stands on the slab, and when a hold ends; that a tipped slab settles without pumping; and the caption.
+- Proved: a grain can be brushed under a slab exactly when the slab is wobbly and has one in reach.
+- Only tested: that holding the broom does brush grains in, at the stated pace and whatever stands on the slab; that its reach is 260 mm; when it counts as still, and when a hold ends; and that a tipped slab settles without pumping.
 
 **A slab tips only when its load falls outside its supports.**
-- Proved: each time that the street moves on, every slab's load is within a millimeter, east and south, of where it balances with the wheels, the boot and the feet that are on it.
-- Proved: at all times, a slab is only told to tip over a line that has that load on one side and none of its present supports. So it never tips under a load that three supports could share.
-- Proved: every slab keeps the support in its middle, so a bare one is never told to tip. One that lies level and still doesn't tilt until it's told to, whatever water lifts it.
-- Only tested: where the wheels and the boot are, and when the boot is down; that the cart reaches its goal without a jump, with no wheel past the last slab on any side but the west; and that a press on the cobbles has every wheel off the slabs within eight seconds. So is that a slab does tip otherwise: for each of the 511 sets of supports at 81 loads, a millimeter to either side of the edges of any real slab's supports, and under generated play. So is the motion that's drawn, in which the load's side sinks, and a slab takes a moment to fall back level.
+- Proved: after every frame, each slab's load is where it balances with the wheels, boot and feet that are on it, to a millimeter each way.
+- Proved: a slab only tips over a line that has its load on one side, and none of its supports on that side. So it never tips under a load that three supports could share.
+- Proved: every slab keeps its middle support, so a bare one never tips. Water that lifts a slab at rest doesn't tilt it.
+- Only tested: that a slab does tip when its load is outside its supports. That's tried for all 511 sets of supports at 81 loads each, a millimeter to either side of the supports' outline, and in generated play.
+- Only tested: that the load's side is the one that sinks, and that a slab takes a moment to fall back level.
+- Only tested: where the wheels and the boot are, and when the boot is down; that the cart reaches its goal without a jump, and no wheel leaves the sidewalk except at the west end; and that a press on the cobbles has every wheel off the slabs within eight seconds.
 
 **Water squirts only from joints connected to the squeezed puddle.**
-- Proved: in each step of time, only a slab that's tipped gains a jet, and no tool starts water at a new place by itself. A squeeze's jets hold exactly the water that the slab lost.
-- Proved: a squeeze that tips a slab with four drops or more under it makes a jet, unless its puddle has no way out.
-- Proved: from then until its fountain stops, a jet has an unbroken route of hollows back to that slab. Sliding a slab cancels the water that's on its way, and stops every fountain. Brushing in a grain stops just the water whose route it breaks, and starts none.
-- Proved: a fountain stands on the joint right beside the last hollow of its route, and never on a side that faces the gap.
-- Proved: the search for a puddle finds every slab that it runs under, and every joint beside their hollows.
-- Only tested: when a step squeezes its slab, which of the puddle's joints squirt, and that the water then comes up; and that a fountain's droplets and wet patch are drawn where it stands.
+- Proved: only a tipped slab starts a jet, and no tool starts water at a new place by itself. A squeeze's jets hold exactly the water that the slab lost.
+- Proved: squeezing a tipped slab that has four drops or more under it makes a jet, unless its puddle has no way out.
+- Proved: until a jet stops, it has an unbroken route of hollows back to that slab. A slide stops every jet, even one that hasn't come up yet. A brushed grain stops just the water whose route it blocks, and starts none.
+- Proved: a jet comes up on the joint right beside the last hollow of its route, and never on a side that faces the gap.
+- Proved: when the page traces a puddle, it misses no slab that the puddle runs under, and no joint beside its hollows.
+- Only tested: when a step squeezes its slab, which of the puddle's joints squirt, and that the water then comes up.
 
 **There's always exactly one gap.**
-- Proved: that, and that a single slide succeeds exactly when the slab is next to the gap, and changes no other slab.
-- Proved: a push brings the gap to the pressed slab exactly when the two are in line, no wheel is on that line or in the gap, and nobody is on that line or stepping onto it. It changes no slab off that line, and no press ever pulls a slab from under a wheel or pushes one onto it.
+- Proved: that rule itself. A single slab slides exactly when it's next to the gap, and changes no other slab.
+- Proved: a push moves the gap to the pushed slab exactly when the two are in line, no wheel is on that line or in the gap, and nobody is on that line or stepping onto it. It changes no slab off that line.
+- Proved: no press pulls a slab from under a wheel, or pushes one onto a wheel.
 - Only tested: that the slabs of a line keep their order, and glide into place from wherever they are.
 
 **A slab has an arrow exactly when a press would push it.**
-- Proved: wherever the cart and the people are, the slabs that the street lists for a press are those from the pressed one up to the gap if that push would go ahead, and otherwise none.
-- Only tested: that the arrows are drawn from that list, and are bold on the slabs that a press under the pointer would move.
+- Proved: wherever the cart and the people are, the page works out correctly which slabs a push would move. That's those from the pushed one up to the gap, or none if the push would be refused.
+- Only tested: that the arrows are drawn on those slabs, and are bold on the ones that a press under the pointer would move.
 
 **The wet rides with its own slab.** A patch that lies across a joint parts there, and what fell in the gap wets no slab.
 - Proved: a slab that slides arrives with just the patches that it had, and no other slab's patches change.
-- Only tested: which slabs a splash wets, even while they glide, and that the patches are drawn there and dry.
+- Only tested: which slabs a splash wets, even while they glide, and that the patches dry.
 
 **Nobody ever stands in the gap.**
-- Proved: at all times, nobody has their weight in the gap or is stepping into it, and the slabs that they stand on or are stepping onto have no wheel and nobody else on them.
-- Proved: no press moves such a slab.
-- Proved: a footprint is on its slab, 150 mm before the middle and 100 to the left of the way that it points, or 150 past and 100 to the right.
-- Proved: a call is refused exactly when three haven't yet stepped off, and then changes nothing in the crowd. Otherwise it brings the next in turn.
-- Proved: nobody starts toward a slab that the street lists as gliding. Making that list is only tested.
-- Only tested: that they walk at all, at that pace and by those footprints; which way they go round; that they give up; and that the cart rolls on.
+- Proved: nobody ever has their weight in the gap, or is stepping into it.
+- Proved: a slab that someone stands on or is stepping onto has no wheel and nobody else on it, and no press moves it.
+- Only tested: that they walk at all, and at the stated pace; which way they go round; that they give up; and that a cart that has waited for them rolls on.
+
+**Passers-by come in turn, and step where the rules say.**
+- Proved: a call is refused exactly when three people haven't yet stepped off, and then uses no turn. Otherwise it brings the next in turn.
+- Proved: a slab's two footprints are on that slab, at the distances given under Walking. That people step on them is only tested.
+- Proved: nobody starts toward a slab that's known to be gliding. Finding those slabs is only tested.
 
 **Someone is soaked exactly when a jet comes up within reach, and is counted once at most.**
-- Proved: as a jet comes up, it soaks just those whose weight is on a slab less than 450 mm from it, and "soaked" goes up by those of them who weren't counted yet. Walking adds nobody to that count.
-- Proved: soaked and dry, with the people about who aren't counted yet, never add up to more than were called.
-- Only tested: that "dry" goes up as someone steps off the far end and not when they give up; the caption; and the three dares.
+- Proved: as a jet comes up, it soaks just those whose foot is down on a slab and less than 450 mm away. "Soaked" goes up by those of them who weren't counted yet. Walking adds nobody to that count.
+- Proved: the soaked, the dry and those still to be counted never add up to more people than were called.
+- Only tested: that nothing but a jet soaks anyone; that "dry" goes up as someone steps off the far end, and not when they give up; and the three dares about passers-by.
 
 **These rules are only tested.**
 - Left alone, everyone is gone within 30 seconds and the cart arrives, which is tried after generated play.
 - People keep clear of the cart's sides, and are painted behind it or in front as they stand. They ride their slab, flinch and drip.
 - Every tool and count fits at 320 by 640.
 - A dare that's done stays done until the dares are started again.
-- The street waits while its tab is hidden, and leaving the window ends a press and lifts the boot.
+- Everything waits while the tab is hidden, and leaving the window ends a press and lifts the boot.
 - A bird that's under the cart is drawn beneath it, so the cart may hide some or all of it.
 - The notice with Undo covers no slab and no button, which is tried at 60 sizes of window.
 
-**Where the proofs stop.** They cover rules/, and the street, crowd, rockers and spray in play/. The page can only change those through their methods, but nothing is proved about which ones its handlers call, or about what's drawn. A proof is about calls that return, and doesn't show that one never panics or hangs. These are checked at run time, where the prover doesn't settle them: that no number overflows, that a heap has 0 to 24 grains, that the grains stay on the sidewalk, that the cart has room to turn, and that the crew lays one gap and a support under each slab's middle.
+**Where the proofs stop.** They don't show that the page never panics or hangs. These are checked as it runs, where the prover doesn't settle them: that no number overflows, that a heap has 0 to 24 grains, that the grains stay on the sidewalk, that the cart has room to turn, and that the crew lays one gap and a support under each slab's middle.
 
 Water isn't counted as sand is: it soaks back in from the wet ground, which is only tested. The sounds are played during the page tests, but nothing checks what they sound like.
 
@@ -132,7 +142,7 @@ Water isn't counted as sand is: it soaks back in from the wet ground, which is o
 
 It's all in site/src. proofs/found holds the results of the prover's longer searches, and saved/ the layout of the dares that the browser keeps.
 
-- rules/ has the sand, the balance, the puddles and the routes that people walk, in whole grains and millimeters, with their claims.
+- rules/ has the sand, the balance and the puddles, in whole grains and millimeters, with their claims. It also has the routes that people walk, which are only tested.
 - play/ sets them in motion. It's plain values too, and knows nothing of the page. The claims below `Street` and `Crowd` hold at all times. hold.stet times a broom that's held still. wayfinding.stet proposes each person's next step, and crowd.stet decides whether it's safe.
 - picture/ paints it. There are no image or sound files.
 - game.stet has the page's state, stage.stet the canvas and its input, and app.stet puts the views together.
