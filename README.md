@@ -35,6 +35,13 @@ A slab lies on nine heaps of sand. One of 12 grains or more is a *support*, and 
 - A parked cart may go on pumping for a moment, while its jets wash out its own supports.
 - A reload lays the first sidewalk again, but the dares that are done stay done in that browser, in all its tabs, with no chime as the page opens. "Start the dares again", on the open card, clears them for good, and any that the sidewalk still meets is ticked afresh. If nothing can be saved, they last until the page is closed, and a save that can't be read counts as none done.
 
+These limits are meant:
+
+- Undo's ten seconds run on in a hidden tab.
+- Where grains land depends on the frame rate, so the same play needn't give the same sand.
+- A save that names an unknown dare counts as unreadable.
+- In a very low window, or with enlarged text, the folded card may cover some slabs.
+
 ### Brushing sand under a slab
 
 - **Holding still.** The broom is still while it's pressed, on one slab, and within 50 mm of where it stopped. That's where it first rests for a twentieth of a second, so a sweep can end in a hold. A smaller slip sweeps as any stroke does. Going further, or onto another slab, starts a new hold.
@@ -130,7 +137,7 @@ The proofs are about what happens to the sand, water, slabs and people. In all t
 - People keep clear of the cart's sides, and are painted behind it or in front as they stand. They ride their slab, flinch and drip.
 - Every tool and count fits at 320 by 640.
 - A dare that's done stays done until the dares are started again.
-- Everything waits while the tab is hidden, and leaving the window ends a press and lifts the boot.
+- The sidewalk and everything on it wait while the tab is hidden, and leaving the window ends a press and lifts the boot.
 - A bird that's under the cart is drawn beneath it, so the cart may hide some or all of it.
 - The notice with Undo covers no slab and no button, which is tried at 60 sizes of window.
 
