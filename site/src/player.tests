@@ -50,6 +50,12 @@ pub fn Player.color(self, x: Int, y: Int, z: Int = 0) -> TestColor {
   @tab.color_at(sidewalk(), @pixel(x, y, z: z).x, @pixel(x, y, z: z).y)
 }
 
+pub fn Player.has_boot_at(self, x: Int, y: Int) -> Bool {
+  ankle = @pixel(x, y, z: 220)
+  color = @tab.color_at(sidewalk(), ankle.x - 70.0 * @camera.scale, ankle.y)
+  color.r > 220 and color.g > 150 and color.b < 80
+}
+
 // The grains under the slabs, those washed out, and the slabs that are wobbly.
 pub fn Player.tally(self) -> List<Text> { @tab.texts(css(".tally div:not(.people) dd")) }
 

@@ -9,12 +9,6 @@ with test_tabs
 // A boot at (1100, 560) lifts slab 1's far edge above the back of the sidewalk.
 fn is_raised(player: Player) -> Bool { player.color(750, 20, z: 55).a == 255 }
 
-fn has_boot_at(player: Player, x: Int, y: Int) -> Bool {
-  ankle = player.pixel(x, y, z: 220)
-  color = player.tab.color_at(sidewalk(), ankle.x - 70.0 * player.camera.scale, ankle.y)
-  color.r > 220 and color.g > 150 and color.b < 80
-}
-
 fn touch(player: Player, x: Int, y: Int, finger: Int) {
   player.tab.finger_down(sidewalk(), player.pixel(x, y).x, player.pixel(x, y).y, finger: finger)
 }
@@ -74,7 +68,7 @@ test "a second finger neither moves nor lifts the boot, and a canceled touch lif
   touch(player, 3000, 2000, 2)
   player.tab.finger_up(finger: 2)
   wait(2s)
-  expect is_raised(player) and has_boot_at(player, 1100, 560)
+  expect is_raised(player) and player.has_boot_at(1100, 560)
   player.tab.cancel_touch()
   wait(2s)
   expect not is_raised(player)
@@ -144,7 +138,7 @@ test "the arrow keys follow the screen when the sidewalk is turned" {
   }
 
   wait(200ms)
-  expect has_boot_at(player, 2000, 1000)
+  expect player.has_boot_at(2000, 1000)
 }
 
 test "random clicks and keys break nothing" {
@@ -214,7 +208,7 @@ test "on a phone, a step on the last row doesn't land on Undo" {
   laid = player.tally()
   player.tap(4100, 500)
   wait(100ms)
-  expect has_boot_at(player, 4100, 500)
+  expect player.has_boot_at(4100, 500)
   expect player.tally() == laid and player.tab.is_visible("Undo")
 }
 

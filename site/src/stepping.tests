@@ -1,0 +1,63 @@
+// Where the boot comes down when the pointer doesn't stay, on the page.
+import test_tabs { wait }
+import ./player { Player, sidewalk }
+
+with test_tabs
+
+fn fresh() -> Player { Player(width: 1280, height: 800) }
+
+fn expect_only_held(player: Player) {
+  wait(2s)
+  expect player.caption().starts_with("That held")
+  expect player.washed_out() == 0 and player.dares() == "Dares: 0 of 11"
+}
+
+test "a tap on a firm slab doesn't tread on the loose one that's pointed at next" {
+  player = fresh()
+  player.tap(300, 300)
+  player.point(680, 1720)
+  expect_only_held(player)
+}
+
+test "a second finger that slips doesn't take the first one's step" {
+  player = fresh()
+  (first, second) = (player.pixel(300, 300), player.pixel(680, 1720))
+  player.tab.finger_down(sidewalk(), first.x, first.y, finger: 1)
+  wait(100ms)
+  player.tab.finger_down(sidewalk(), second.x, second.y, finger: 2)
+  player.tab.finger_up(finger: 1)
+  player.tab.finger_move(sidewalk(), second.x + 1.0, second.y, finger: 2)
+  expect_only_held(player)
+}
+
+test "a tap on a loose corner isn't lost when the pointer or the arrow keys move on" {
+  player = fresh()
+  player.tap(680, 1720)
+  if each("pointer", "keys") == "pointer" {
+    player.point(900, 1500)
+  } else {
+    for key in ["right", "right", "up", "up"] { player.tab.press_in(sidewalk(), key) }
+  }
+
+  wait(2s)
+  expect player.washed_out() == 15 and player.ticked().has("Make a joint squirt")
+}
+
+test "a boot that's dragged while it's pressed treads where it's taken" {
+  player = fresh()
+  player.hold(300, 300)
+  wait(500ms)
+  player.point(680, 1720)
+  wait(2s)
+  expect player.washed_out() == 15
+}
+
+test "the boot is drawn where it was let go until its step is over, and then follows" {
+  player = fresh()
+  player.tap(3900, 1500)
+  player.point(1500, 900)
+  wait(200ms)
+  expect player.has_boot_at(3900, 1500) and not player.has_boot_at(1500, 900)
+  wait(300ms)
+  expect player.has_boot_at(1500, 900) and not player.has_boot_at(3900, 1500)
+}
