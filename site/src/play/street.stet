@@ -85,6 +85,10 @@ pub type Street {
         and balance.separates(hinge, found.supports(), @rockers[cell].load)
     }
   }
+  // The boot treads only where the player is pressing with it, or else where they last were.
+  claim every method {
+    identical(@footing(), if @is_pressing and @tool == :boot { @hand } else { old @footing() })
+  }
 
 spec fn is_fed(layout: Layout, outlet: Outlet) -> Bool {
   puddle.is_connected(layout, outlet.route[0], outlet)
@@ -125,7 +129,7 @@ spec fn lets_sand_fly(now: Street, before: Street) -> Bool {
 spec fn standing(street: Street) -> [Weight] {
   wheels = street.cart.wheels().map(wheel => Weight { at: wheel.point(), kilograms: 45 })
   boots = if street.boot.is_down() {
-    [Weight { at: street.hand.point(), kilograms: 70 }]
+    [Weight { at: street.footing().point(), kilograms: 70 }]
   } else {
     []
   }
@@ -197,6 +201,9 @@ fn Street.slab_places(self) -> List<SlabPlace> {
 
   places
 }
+
+// Where the boot's weight goes while it's down.
+fn Street.footing(self) -> Vector { @hand }
 
 // The cell that's nearest to the hand.
 pub fn Street.cell_in_hand(self) -> Cell {
@@ -537,7 +544,7 @@ fn Street.weights(self) -> List<Weight> {
 
   var weights = @cart.wheels().map(at => Weight { at: at.point(), kilograms: cart.wheel_kilograms })
   if @boot.is_down() {
-    weights.push(Weight { at: @hand.point(), kilograms: boot.kilograms })
+    weights.push(Weight { at: @footing().point(), kilograms: boot.kilograms })
   }
 
   weights + @crowd.weights()

@@ -322,6 +322,32 @@ test "the rules are kept however the tools are mixed" (seed: u8, moves: [Move; 2
   expect street.pavement.buried() + street.pavement.surface.size == laying.lay(seed).sand
 }
 
+// The twin's pointer moves only while it's pressed, and jumps to where each press begins. Someone
+// is walking by, since it matters whether it was the boot that soaked them.
+test "where the player points between presses changes nothing on the sidewalk" (
+  seed: u8,
+  strokes: [(u8, u8, u8); 16],
+) {
+  var street = Street(laying.lay(seed))
+  street.pick_up(:call)
+  tap(edit street, Vector { x: 300.0, y: 1500.0 })
+  street.pick_up(:boot)
+  _ = street.advance(1.0)
+  var twin = copy street
+  for i, (x, y, time) in strokes {
+    at = Vector { x: F64((Int(x) + i) * 457 % 4200), y: F64((Int(y) + i) * 331 % 2400) }
+    street.point_at(at)
+
+    // Each press is dragged once and let go, and then the pointer moves twice.
+    if i % 4 <= 1 { twin.point_at(at) }
+    if i % 4 == 0 { _ = (street.press(), twin.press()) }
+    if i % 4 == 1 { _ = (street.release(), twin.release()) }
+    seconds = F64(Int(time) * 97 % 300) / 1000.0
+    expect street.advance(seconds) == twin.advance(seconds)
+    expect loads(street) == loads(twin) and street.pavement == twin.pavement
+  }
+}
+
 // Single presses and releases seldom get the cart far, or find a slab that's in line with the gap.
 type Turn = stamp(x: u8, y: u8) | drive(x: u8, y: u8) | push_in_row(u8) | push_in_column(u8) | wait
 
