@@ -32,6 +32,7 @@ A slab lies on nine heaps of sand. One of 12 grains or more is a *support*, and 
 - A slab's hollows are one pool even with a row of three supports between them.
 - A slide stops all water, however far away, but for the droplets that are already in the air.
 - A firm slab tips, and can squirt, under a boot within about 4 cm of its edge, which is outside its heaps.
+- Even the briefest tap keeps the boot down for a quarter of a second. Once a press ends, the boot finishes its step where it was let go, whatever the pointer, a finger or the arrow keys do, and only then follows. A second press starts a new step at once.
 - A parked cart may go on pumping for a moment, while its jets wash out its own supports.
 - A reload lays the first sidewalk again, but the dares that are done stay done in that browser, in all its tabs, with no chime as the page opens. "Start the dares again", on the open card, clears them for good, and any that the sidewalk still meets is ticked afresh. If nothing can be saved, they last until the page is closed, and a save that can't be read counts as none done.
 
@@ -89,11 +90,12 @@ The proofs are about what happens to the sand, water, slabs and people. In all t
 
 **A slab tips only when its load falls outside its supports.**
 - Proved: after every frame, each slab's load is where it balances with the wheels, boot and feet that are on it, to a millimeter each way.
+- Proved: the boot weighs only on the place that's being pressed, or else on the last that was. Moving between presses never shifts its weight.
 - Proved: a slab only tips over a line that has its load on one side, and none of its supports on that side. So it never tips under a load that three supports could share.
 - Proved: every slab keeps its middle support, so a bare one never tips. Water that lifts a slab at rest doesn't tilt it.
 - Only tested: that a slab does tip when its load is outside its supports. That's tried for all 511 sets of supports at 81 loads each, a millimeter to either side of the supports' outline, and in generated play.
 - Only tested: that the load's side is the one that sinks, and that a slab takes a moment to fall back level.
-- Only tested: where the wheels and the boot are, and when the boot is down; that the cart reaches its goal without a jump, and no wheel leaves the sidewalk except at the west end; and that a press on the cobbles has every wheel off the slabs within eight seconds.
+- Only tested: where the wheels are, and when the boot is down; that the cart reaches its goal without a jump, and no wheel leaves the sidewalk except at the west end; and that a press on the cobbles has every wheel off the slabs within eight seconds.
 
 **Water squirts only from joints connected to the squeezed puddle.**
 - Proved: only a tipped slab starts a jet, and no tool starts water at a new place by itself. A squeeze's jets hold exactly the water that the slab lost.

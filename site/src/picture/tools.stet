@@ -35,7 +35,7 @@ fn draw_target(paint: Painter, street: Street) {
 // A yellow rain boot, which lifts its toe while it's in the air.
 fn draw_boot(paint: Painter, street: Street) {
   height = street.boot.height
-  paint.standing(street.ground(street.hand), () => {
+  paint.standing(street.ground(street.tool_place()), () => {
     paint.oval("#101a2c55", 0.0, 4.0, 135.0 - height * 0.45, 42.0 - height * 0.1)
     paint.pen.translate(-32, -height)
     paint.pen.rotate(-height / 620.0)

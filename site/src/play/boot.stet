@@ -10,6 +10,9 @@ pub type Boot { pub readonly height: F64 = hover_height, seconds_owed: F64 = 0.0
 pub fn Boot.new() -> Boot { Boot {} }
 pub fn Boot.is_down(self) -> Bool { @height == 0.0 }
 
+// From the press until it has left the ground again.
+pub fn Boot.is_stepping(self) -> Bool { @seconds_owed > 0.0 or @is_down() }
+
 // Each stamp starts from the air, so that two quick ones count as two.
 pub fn Boot.stamp(edit self) {
   @height = hover_height

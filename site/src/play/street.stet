@@ -57,6 +57,8 @@ pub type Street {
   pub readonly time: F64 = 0.0,
   // Where on the ground the player is pointing. Only the cart's tool reaches off the sidewalk.
   pub readonly hand: Vector = Vector { x: 750.0, y: 1750.0 },
+  // Where the player is pressing, or last was. The boot's weight goes here, and nowhere else.
+  pub readonly pressed_at: Vector = Vector {},
   pub readonly is_pressing: Bool = false,
   pub readonly was_played_on: Bool = false,
   pub readonly tool: Tool = :boot,
@@ -85,10 +87,9 @@ pub type Street {
         and balance.separates(hinge, found.supports(), @rockers[cell].load)
     }
   }
-  // The boot treads only where the player is pressing with it, or else where they last were.
-  claim every method {
-    identical(@footing(), if @is_pressing and @tool == :boot { @hand } else { old @footing() })
-  }
+  // So that the boot treads only where it was pressed, that place moves just with a pressed hand.
+  claim if @is_pressing { identical(@pressed_at, @hand) }
+  claim every method { @is_pressing or identical(@pressed_at, old @pressed_at) }
 
 spec fn is_fed(layout: Layout, outlet: Outlet) -> Bool {
   puddle.is_connected(layout, outlet.route[0], outlet)
@@ -129,7 +130,7 @@ spec fn lets_sand_fly(now: Street, before: Street) -> Bool {
 spec fn standing(street: Street) -> [Weight] {
   wheels = street.cart.wheels().map(wheel => Weight { at: wheel.point(), kilograms: 45 })
   boots = if street.boot.is_down() {
-    [Weight { at: street.footing().point(), kilograms: 70 }]
+    [Weight { at: street.pressed_at.point(), kilograms: 70 }]
   } else {
     []
   }
@@ -156,7 +157,7 @@ spec fn is_all_weighed(street: Street) -> Bool {
 
 // The boot, the cart, the people and the gap haven't moved, and the crew has brought no more sand.
 spec fn stands_as(now: Street, before: Street) -> Bool {
-  identical((now.cart, now.boot, now.hand), (before.cart, before.boot, before.hand))
+  identical((now.cart, now.boot, now.pressed_at), (before.cart, before.boot, before.pressed_at))
     and crowd.stands_as(now.crowd, before.crowd)
     and now.pavement.gap == before.pavement.gap
     and now.pavement.sand == before.pavement.sand
@@ -202,8 +203,10 @@ fn Street.slab_places(self) -> List<SlabPlace> {
   places
 }
 
-// Where the boot's weight goes while it's down.
-fn Street.footing(self) -> Vector { @hand }
+// The boot finishes its step where it was let go, and only then follows the hand.
+pub fn Street.tool_place(self) -> Vector {
+  if @boot.is_stepping() { @pressed_at } else { @hand }
+}
 
 // The cell that's nearest to the hand.
 pub fn Street.cell_in_hand(self) -> Cell {
@@ -225,6 +228,7 @@ pub fn Street.point_at(edit self, at: Vector) {
   goal = @tool.nearest_in_reach(at)
   if @is_pressing and @tool == :broom { @sweep_to(goal) }
   @hand = goal
+  if @is_pressing { @pressed_at = goal }
   if @is_pressing and @tool == :cart { @lead_cart() }
 }
 
@@ -260,6 +264,7 @@ pub fn Street.press(edit self) {
   claim lets_sand_fly(self, old self)
 
   @is_pressing = true
+  @pressed_at = @hand
   @was_played_on = true
   @last_played_at = @time
   match @tool {
@@ -298,10 +303,11 @@ fn Street.call_someone(edit self) {
 // However fast the pointer moves, the broom covers all the ground between.
 fn Street.sweep_to(edit self, goal: Vector) {
   if @hand != goal { @hold.move_to(goal.point()) }
-  while @hand != goal {
-    next = @hand.toward(goal, broom_stroke)
-    @pavement.sweep(@hand.point(), next.point(), @time)
-    @hand = next
+  var at = @hand
+  while at != goal {
+    next = at.toward(goal, broom_stroke)
+    @pavement.sweep(at.point(), next.point(), @time)
+    at = next
   }
 }
 
@@ -533,7 +539,7 @@ fn Street.move_traffic(edit self, seconds: F64) {
 
 // The boot has just come down, and pumped nothing.
 fn Street.explain_dud(edit self) {
-  cell = @cell_in_hand()
+  cell = grid.cell_at(@pressed_at.point()) else panic("the boot stays on the sidewalk")
   if cell == @pavement.gap { return }
   @happenings.push(if @rockers[cell].hinge is none { :stood_firm } else { :ran_dry })
 }
@@ -544,7 +550,7 @@ fn Street.weights(self) -> List<Weight> {
 
   var weights = @cart.wheels().map(at => Weight { at: at.point(), kilograms: cart.wheel_kilograms })
   if @boot.is_down() {
-    weights.push(Weight { at: @footing().point(), kilograms: boot.kilograms })
+    weights.push(Weight { at: @pressed_at.point(), kilograms: boot.kilograms })
   }
 
   weights + @crowd.weights()
@@ -576,7 +582,7 @@ fn Street.load_slab(edit self, cell: Cell, all_weights: [Weight]) {
 
   supports = @pavement.slabs[cell]?.supports() else return
   if @rockers[cell].bear(supports, weights) {
-    is_by_boot = weights.size == 1 and @boot.is_down() and @cell_in_hand() == cell
+    is_by_boot = weights.size == 1 and @boot.is_down() and grid.cell_at(@pressed_at.point()) == cell
     for jet in @pavement.squeeze(cell, weights, edit @rng) {
       @surges.push(Surge { jet, is_by_boot })
     }
