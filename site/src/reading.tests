@@ -1,0 +1,81 @@
+// Whether a refusal or a held broom's count stays up for long enough to read, on the page.
+import test_tabs { wait }
+import ./player { Player }
+
+with test_tabs
+
+const soaked = "The shopper is soaked!"
+
+fn fresh() -> Player { Player(width: 1280, height: 800) }
+
+fn call_at(player: Player, x: Int, y: Int) {
+  player.tab.press("5")
+  player.tap(x, y)
+}
+
+// The caption after each of the next frames, of which there are ten a second.
+fn captions(player: Player, frames: Int) -> List<Text> {
+  var shown = List<Text>()
+  for _ in 0..frames {
+    wait(100ms)
+    shown.push(player.caption())
+  }
+
+  shown
+}
+
+test "a refusal follows the name of someone who's soaked just after it" {
+  player = fresh()
+  call_at(player, 300, 2100)
+  player.tab.press("3")
+  wait(1s)
+  player.tap(300, 2100)
+  shown = captions(player, 20)
+  expect shown[0] == "Someone is in the way."
+  expect shown[4..] == List.filled(16, "{soaked} Someone is in the way.")
+}
+
+test "a refusal stays for two seconds while the cart pumps" {
+  (x, y, refusal) = each(
+    (300, 2100, "The cart is in the way."),
+    (1500, 300, "Only a slab that's in line with the gap can slide."),
+  )
+  player = fresh()
+  player.tab.press("2")
+  player.tap(4000, 2100)
+  wait(1700ms)
+  player.tab.press("3")
+  player.tap(x, y)
+  washed_out = player.washed_out()
+  expect captions(player, 20).all(shown => shown == refusal)
+  expect player.washed_out() > washed_out
+}
+
+test "a call or a hold that's refused outlasts a soaking too" {
+  is_call = each(true, false)
+  player = fresh()
+  for _ in 0..if is_call { 3 } else { 1 } { call_at(player, 3900, 900) }
+  if not is_call {
+    player.tab.press("4")
+    player.hold(3300, 2100)
+  }
+
+  wait(1s)
+  if is_call { player.tap(3900, 900) }
+  refusal = if is_call { "The sidewalk is busy enough." } else { "Sweep some sand onto it first." }
+  shown = captions(player, 20)
+  expect shown.all(line => line.ends_with(refusal)) and shown.has("{soaked} {refusal}")
+}
+
+test "what the player does replaces a refusal at once, and a jet does after two seconds" {
+  player = fresh()
+  player.tab.press("2")
+  player.tap(4000, 300)
+  player.tab.press("3")
+  player.tap(1500, 1500)
+  expect captions(player, 1)[0].starts_with("Only a slab")
+  player.tap(3300, 2100)
+  expect captions(player, 1)[0].starts_with("The gap has moved")
+  player.tap(1500, 1500)
+  expect captions(player, 30).last()?.starts_with("That came") == true
+}
