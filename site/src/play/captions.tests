@@ -1,8 +1,12 @@
 import ../rules/fixtures { slab_on }
 import ../rules/grid { Point }
 import ../rules/jets { Jet }
+import ../rules/laying
 import ../rules/puddle { Outlet }
 import ../rules/walking { Course }
+import ./noises
+import ./passing { use }
+import ./street { Street }
 
 test "a jet's distance doesn't count the slab that was stepped on" {
   jet = Jet { outlet: Outlet { route: [7, 8, 9], side: :east, spot: :east }, drops: 9 }
@@ -44,4 +48,42 @@ test "what a held broom says outlasts a jet, and its refusals follow the name of
   child = [soaked(:child, 0.0)]
   expect line(child, :firm_already) == "The child is soaked! This slab is firm already."
   expect line(child, :no_sand_in_reach) == "The child is soaked! Sweep some sand onto it first."
+}
+
+// The news of a street that's left alone, once someone is coming along a firm row. If it's busy,
+// two others and the cart are on their way as well.
+fn news_unasked(is_busy: Bool) -> List<Happening> {
+  var street = Street(laying.lay(0))
+  for at in [23, 2, 4, 25, 26, 5, 1, 22].map(cell => grid.center_of(cell)) {
+    use(edit street, :slide, at.x, at.y)
+  }
+
+  use(edit street, :call, 3900, 1500)
+  if is_busy {
+    for y in [900, 2100] { use(edit street, :call, 3900, y) }
+    use(edit street, :cart, 4000, 900)
+  }
+
+  _ = street.advance(0.0)
+  street.advance(12.0).filter(news => caption(news) is not none)
+}
+
+test "a street that's left alone has news of water, people and a bird" {
+  unasked = news_unasked(false) + news_unasked(true)
+  expect unasked.any(news => news is :squirted(_)) and unasked.has(:soaked_pigeon)
+  expect unasked.any(news => news is :soaked(_, _)) and unasked.any(news => news is :crossed(_))
+}
+
+// A refusal is known here by its sound, so that one which is added later is tried too.
+test "a refusal outlasts all that happens by itself, and follows any names" (
+  news: Happening,
+  is_busy: Bool,
+  people: Set<Passerby>,
+) {
+  set_time_limit(120s)
+  if noises.of(news) != noises.of(:out_of_line) { return }
+  for next in news_unasked(is_busy) { expect not may_interrupt(next, news) }
+
+  walkers = Passerby.all.filter(who => people.has(who)).map(who => soaked(who, 0.0))
+  expect line(walkers, news) == [line(walkers, none), caption(news)].filter_map(it => it).join(" ")
 }
