@@ -36,6 +36,8 @@ A slab lies on nine heaps of sand. One of 12 grains or more is a *support*, and 
 - A parked cart may go on pumping for a moment, while its jets wash out its own supports.
 - A reload lays the first sidewalk again, but the dares that are done stay done in that browser, in all its tabs, with no chime as the page opens. "Start the dares again", on the open card, clears them for good, and any that the sidewalk still meets is ticked afresh. If nothing can be saved, they last until the page is closed, and a save that can't be read counts as none done.
 
+Every refusal stays up for two seconds, whatever the water, the birds or the people do, and only something that you do replaces it sooner. While someone is being named as soaked, it follows their name, whichever came first.
+
 These limits are meant:
 
 - Undo's ten seconds run on in a hidden tab.
@@ -54,14 +56,13 @@ These limits are meant:
 
 ### Passers-by
 
-- **Calling.** They come from the nearer end, or the east on a tie, and in turn: a shopper of 60 kg, a courier of 90, a child of 30. While three are walking or waiting, a call is refused and uses no turn. Someone who has stepped off isn't one of the three. They walk in from 1.2 m away, and out as far. Where the window shows more than that, they fade.
+- **Calling.** They come from the nearer end, or the east on a tie, and in turn: a shopper of 60 kg, a courier of 90, a child of 30. While three are walking or waiting, a call is refused with "The sidewalk is busy enough.", and uses no turn. Someone who has stepped off isn't one of the three. They walk in from 1.2 m away, and out as far. Where the window shows more than that, they fade.
 - **Walking.** If the way is clear, the first step lands a second after the press, and another every half second. A slab gets two: 150 mm before its middle and 100 to their left, then 150 past it and 100 to their right. On a turn, the second goes by the way that they mean to leave. All their weight is on the foot last put down, and it's a load like the boot's.
-- **Giving way.** They go round the gap, the cart and each other, from slab to adjoining slab, and return to their row as soon as they can. They never share a slab with a wheel or a person, or step on one that's gliding. They also keep off a slab that the cart's tray or handle hangs well over. They pass the parked cart on the cobbles, so it blocks no row. The cart waits for anyone in its way. No push moves a slab that someone stands on or is stepping onto.
+- **Giving way.** They go round the gap, the cart and each other, from slab to adjoining slab, and return to their row as soon as they can. They never share a slab with a wheel or a person, or step on one that's gliding. They also keep off a slab that the cart's tray or handle hangs well over. They pass the parked cart on the cobbles, so it blocks no row. The cart waits for anyone in its way. No push moves a slab that someone stands on or is stepping onto, and the caption then says "Someone is in the way."
 - **Queuing.** Someone going the same way is followed, so calls along one row form a queue, and queuing isn't being stuck.
 - **Dead ends.** They don't return to their row where it's a dead end that they'd have to back out of. If nothing leads across at all, they walk along their row as far as they can, and wait there.
 - **Giving up.** After three seconds with no way on, they give up and leave by the nearest free edge, taking the north one only if there's no other. Anyone who hasn't stepped off 20 seconds after the last press gives up, even with a way on. That's what keeps people who dodge each other within the 30 seconds below, and it happened in about one of 2,500 random jams.
 - **Soaking.** A jet that comes up less than 450 mm from the foot that someone has on a slab soaks them, whoever pumped it, and the caption names them for at least two seconds. A second jet soaks them again. "Soaked" counts them at once, and "dry" when they step off the far end unsoaked. Nobody is counted twice, and someone who gives up dry is in neither.
-- **Refusals.** "Someone is in the way." and "The sidewalk is busy enough." stay up for two seconds despite jets. While someone is being named, a refusal is shown after their name.
 - **Their dares.** A path is laid when someone crosses and no slab is tipped while they stand on it. The boot soaks someone if the slab that pumped the jet bore only the boot.
 - A new sidewalk clears the people and their counts, and begins again with the shopper. Undo brings all that back.
 - If things are left alone, everyone is gone within 30 seconds, and the cart gets where it was sent.

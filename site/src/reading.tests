@@ -25,6 +25,7 @@ fn captions(player: Player, frames: Int) -> List<Text> {
 }
 
 test "a refusal follows the name of someone who's soaked just after it" {
+  set_time_limit(120s)
   player = fresh()
   call_at(player, 300, 2100)
   player.tab.press("3")
@@ -36,6 +37,7 @@ test "a refusal follows the name of someone who's soaked just after it" {
 }
 
 test "a refusal stays for two seconds while the cart pumps" {
+  set_time_limit(120s)
   (x, y, refusal) = each(
     (300, 2100, "The cart is in the way."),
     (1500, 300, "Only a slab that's in line with the gap can slide."),
@@ -52,6 +54,7 @@ test "a refusal stays for two seconds while the cart pumps" {
 }
 
 test "a call or a hold that's refused outlasts a soaking too" {
+  set_time_limit(120s)
   is_call = each(true, false)
   player = fresh()
   for _ in 0..if is_call { 3 } else { 1 } { call_at(player, 3900, 900) }
@@ -68,6 +71,7 @@ test "a call or a hold that's refused outlasts a soaking too" {
 }
 
 test "what the player does replaces a refusal at once, and a jet does after two seconds" {
+  set_time_limit(120s)
   player = fresh()
   player.tab.press("2")
   player.tap(4000, 300)

@@ -60,11 +60,16 @@ fn is_refusal(happening: Happening) -> Bool {
     or happening is :firm_already | :no_sand_in_reach
 }
 
-// People pump water as they walk, which would leave no time to read a refusal that they've caused,
-// or what a held broom is doing meanwhile.
+// Whether the water, a bird or a passer-by brought it about, and not a press.
+fn is_unasked(happening: Happening) -> Bool {
+  happening is :squirted(_) | :soaked(_, _) | :crossed(_) | :soaked_pigeon
+}
+
+// The cart and the people pump water as they go, which would leave no time to read a refusal, or
+// what a held broom is doing meanwhile. Someone who's soaked is named all the same, by `line`.
 pub fn may_interrupt(next: Happening, news: Happening) -> Bool {
-  not (news is :blocked_by_person | :too_busy | :brushed(_, _) | :firm_already | :no_sand_in_reach
-    and next is :squirted(_) | :soaked_pigeon | :crossed(_))
+  if is_refusal(news) { return not is_unasked(next) }
+  not (news is :brushed(_, _) and next is :squirted(_) | :soaked_pigeon | :crossed(_))
 }
 
 fn about_soaking(people: [Passerby]) -> Text {
