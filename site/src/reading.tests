@@ -83,3 +83,25 @@ test "what the player does replaces a refusal at once, and a jet does after two 
   player.tap(1500, 1500)
   expect captions(player, 30).last()?.starts_with("That came") == true
 }
+
+test "a held broom's count follows the name of someone soaked, whichever came first" {
+  set_time_limit(120s)
+  player = fresh()
+  player.tap(680, 1720)
+  wait(3s)
+  call_at(player, 300, 2100)
+  wait(each(0ms, 400ms))
+  player.tab.press("4")
+  player.hold(1240, 170)
+
+  // The grains go under in the four frames after the first second.
+  shown = captions(player, 36)
+  counts = ["1 grain", "2 grains", "3 grains"] + List.filled(20, "4 grains")
+  first = shown.find_where(line => line.contains("You packed")) else panic("no count was shown")
+  for i, count in counts {
+    expect shown[first + i].contains("You packed {count} under it.")
+  }
+
+  expect shown[19] == "{soaked} You packed 4 grains under it. It needs 9 more to sit firm."
+  expect shown.count(line => line.starts_with(soaked)) >= 20
+}
