@@ -8,7 +8,7 @@ import ./speaker
 
 pub view Dock() {
   <footer class="dock">
-    <p class="caption" role="status">{game.caption}</p>
+    <p class="caption" role="status"><span>{game.caption}</span></p>
     <Tally/>
     <div class="tools" role="group" aria-label="Tools">
       <ToolButton tool={:boot}><Icon name={icons.footprints}/>"Boot"</ToolButton>

@@ -75,13 +75,13 @@ test "a street that's left alone has news of water, people and a bird" {
 }
 
 // A refusal is known here by its sound, so that one which is added later is tried too.
-test "a refusal outlasts all that happens by itself, and follows any names" (
+test "a refusal or a broom's count outlasts all that happens by itself, and follows any names" (
   news: Happening,
   is_busy: Bool,
   people: Set<Passerby>,
 ) {
   set_time_limit(120s)
-  if noises.of(news) != noises.of(:out_of_line) { return }
+  if noises.of(news) != noises.of(:out_of_line) and news is not :brushed(_, _) { return }
   for next in news_unasked(is_busy) { expect not may_interrupt(next, news) }
 
   walkers = Passerby.all.filter(who => people.has(who)).map(who => soaked(who, 0.0))
