@@ -50,7 +50,7 @@ These limits are meant:
 - **Holding still.** The broom is still while it's pressed, on one slab, and within 50 mm of where it stopped. That's where it first rests for a twentieth of a second, so a sweep can end in a hold. A smaller slip sweeps as any stroke does. Going further, or onto another slab, starts a new hold.
 - **The grains.** After one second a grain goes under the slab, and another every tenth of a second. Each is the nearest to the broom of those that lie on that slab within its reach of 260 mm. It goes under the hollow corner that's nearest to being a support. That works on any wobbly slab, whatever stands on it. It changes no other slab's sand, and lowers no heap.
 - **Stopping.** A hold ends when the slab is firm, when no such grain is left, or when the broom moves on or is let go. One that has ended doesn't start again by itself, even if more sand lands. Holding over the gap does nothing.
-- **The caption** counts this hold's grains in a slide's words. If none can go after that second, it says "This slab is firm already.", or else "Sweep some sand onto it first." Those two are refusals, and all three stay up for two seconds despite jets.
+- **The caption** counts this hold's grains in a slide's words. If none can go after that second, it says "This slab is firm already.", or else "Sweep some sand onto it first." Those two are refusals, and the count is treated as one: it follows the name of anyone who's soaked, keeps counting, and stays for two seconds after the last grain.
 - **Water and loads.** A corner that becomes a support stops any water whose route it blocks, and no other. A tipped slab settles on its new support without pumping.
 - "Firm up a slab with sand in the gap" needs the gap, so brushing doesn't tick it.
 
@@ -138,7 +138,8 @@ The proofs are about what happens to the sand, water, slabs and people. In all t
 **These rules are only tested.**
 - Left alone, everyone is gone within 30 seconds and the cart arrives, which is tried after generated play.
 - People keep clear of the cart's sides, and are painted behind it or in front as they stand. They ride their slab, flinch and drip.
-- Every tool and count fits at 320 by 640.
+- Every tool and count fits at 320 by 640. So does the longest caption, and no caption moves the sidewalk, which is tried at 18 sizes of window.
+- A refusal or a held broom's count can be read for two seconds, unless you do something else.
 - A dare that's done stays done until the dares are started again.
 - The sidewalk and everything on it wait while the tab is hidden, and leaving the window ends a press and lifts the boot.
 - A bird that's under the cart is drawn beneath it, so the cart may hide some or all of it.

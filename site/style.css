@@ -58,7 +58,8 @@ h1 {
 .tools button { flex: 1; height: 2.9rem; padding-inline: 0.8rem; font-size: 1rem; font-weight: 600 }
 .tools button[aria-pressed="true"] { border-color: #ffcc2e; background: #ffcc2e; color: #2a2105 }
 
-.caption { grid-area: caption; max-width: none; margin: 0; font-size: 1.05rem; text-align: center }
+/* Its height is fixed, so that a long caption never moves the sidewalk. */
+.caption { grid-area: caption; display: grid; place-content: center; height: 1lh; max-width: none; margin: 0; font-size: 1.05rem; text-align: center }
 
 /* The dares are a paper note, taped to the wall. */
 .dares {
@@ -146,9 +147,14 @@ dialog h2:focus { outline: none }
   .toast { font-size: 0.78rem }
 }
 
-/* The caption always has room for two lines here, so that a long one doesn't move the sidewalk. */
-@media (max-width: 800px) {
-  .caption { display: grid; place-items: center; height: 2lh }
+/* The longest caption, of three names and a count of grains, needs two lines here, and then three.
+   These widths are in ems, so that enlarged text gets its lines sooner. */
+@media (max-width: 50em), (max-width: 60em) and (min-height: 501px) {
+  .caption { height: 2lh }
+}
+
+@media (max-width: 25em) {
+  .caption { height: 3lh }
 }
 
 @media (min-width: 640px) and (max-height: 500px) {

@@ -138,7 +138,7 @@ test "at any size, the longest caption fits in its place, and doesn't move the s
   set_time_limit(120s)
   player = Player(width: 320, height: 640)
   sizes =
-    [320, 351, 441, 640, 681, 801, 901, 1121, 1241].flat_map(width => [(width, 360), (width, 640)])
+    [320, 351, 401, 441, 640, 681, 801, 961, 1241].flat_map(width => [(width, 360), (width, 640)])
   before = sizes.map(((width, height)) => sidewalk_at(player, width, height))
   player.tab.resize(320, 640)
   show_longest_caption(player)

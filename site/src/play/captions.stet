@@ -37,8 +37,8 @@ pub fn caption(happening: Happening) -> Text? {
   }
 }
 
-// Anyone who has just been soaked is named, whatever the latest news is. A press that's refused
-// meanwhile still says why.
+// Anyone who has just been soaked is named, whatever the latest news is. News that the player has
+// to read follows the names.
 pub fn line(walkers: [Walker], news: Happening?) -> Text? {
   soaked = Passerby.all.filter(
     who => walkers.any(
@@ -48,16 +48,17 @@ pub fn line(walkers: [Walker], news: Happening?) -> Text? {
     )
   )
   if soaked.is_empty() { return caption(try news) }
-  if news is some(refusal) and is_refusal(refusal) {
-    return "{about_soaking(soaked)} {try caption(refusal)}"
+  if news is some(answer) and must_be_read(answer) {
+    return "{about_soaking(soaked)} {try caption(answer)}"
   }
 
   about_soaking(soaked)
 }
 
-fn is_refusal(happening: Happening) -> Bool {
+// These are the refusals, and a held broom's count.
+fn must_be_read(happening: Happening) -> Bool {
   happening is :out_of_line | :blocked_by_cart | :blocked_by_person | :too_busy
-    or happening is :firm_already | :no_sand_in_reach
+    or happening is :firm_already | :no_sand_in_reach | :brushed(_, _)
 }
 
 // Whether the water, a bird or a passer-by brought it about, and not a press.
@@ -68,8 +69,7 @@ fn is_unasked(happening: Happening) -> Bool {
 // The cart and the people pump water as they go, which would leave no time to read a refusal, or
 // what a held broom is doing meanwhile. Someone who's soaked is named all the same, by `line`.
 pub fn may_interrupt(next: Happening, news: Happening) -> Bool {
-  if is_refusal(news) { return not is_unasked(next) }
-  not (news is :brushed(_, _) and next is :squirted(_) | :soaked_pigeon | :crossed(_))
+  not (must_be_read(news) and is_unasked(next))
 }
 
 fn about_soaking(people: [Passerby]) -> Text {
