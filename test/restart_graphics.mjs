@@ -81,6 +81,16 @@ function takeOverClock() {
   window.requestAnimationFrame = draw => request(() => draw(window.clock));
 }
 
+// This hears of every canvas that the page paints on, whether or not it's in the document.
+function trackCanvases() {
+  const getContext = HTMLCanvasElement.prototype.getContext;
+  window.canvases = new Set();
+  HTMLCanvasElement.prototype.getContext = function (...options) {
+    window.canvases.add(this);
+    return getContext.apply(this, options);
+  };
+}
+
 async function press(key) {
   for (const type of ["keyDown", "keyUp"]) await send("Input.dispatchKeyEvent", { type, key });
 }
@@ -124,13 +134,30 @@ async function restartGpu() {
   await until("both canvases are given back", () => window.restored === 2);
 }
 
+// A browser keeps some canvases on its GPU and others off it, so any may be lost without the rest.
+// A canvas's kind is its id, or else its width.
+const kindsOfCanvas = () => inPage(() => [...new Set([...canvases].map(it => it.id || it.width))]);
+
+// Each is blacked out, since Chromium may go on using the old picture of one that's only reset.
+const wipe = kind => inPage(kind => {
+  for (const canvas of [...canvases].filter(it => (it.id || it.width) === kind)) {
+    canvas.dispatchEvent(new Event("contextlost"));
+    canvas.getContext("2d").reset();
+    canvas.getContext("2d").fillRect(0, 0, canvas.width, canvas.height);
+    canvas.dispatchEvent(new Event("contextrestored"));
+  }
+}, kind);
+
 async function open() {
   const { targetId } = await send("Target.createTarget", { url: "about:blank" });
   ({ sessionId } = await send("Target.attachToTarget", { targetId, flatten: true }));
   const screen = { width: 1280, height: 800, deviceScaleFactor: 2, mobile: false };
   await send("Emulation.setDeviceMetricsOverride", screen);
   await send("Page.enable");
-  await send("Page.addScriptToEvaluateOnNewDocument", { source: `(${takeOverClock})()` });
+  for (const script of [takeOverClock, trackCanvases]) {
+    await send("Page.addScriptToEvaluateOnNewDocument", { source: `(${script})()` });
+  }
+
   await send("Page.navigate", { url: `http://127.0.0.1:${PORT}/` });
   await until("the page opens", () => document.querySelector("#sidewalk")?.width === 2560);
   await pass(0);
@@ -149,6 +176,13 @@ async function check() {
   await sleep(1000);  // The card of dares is still moving.
   const [counts, before] = [await text(".tally"), await picture()];
   assert.match(counts, /washed out15/);
+
+  const kinds = await kindsOfCanvas();
+  assert(kinds.length > 2, "the canvases that aren't in the document were found");
+  for (const kind of kinds) {
+    await wipe(kind);
+    await expectPicture(before, `after losing just the canvases of kind ${kind}`);
+  }
 
   for (const when of ["after a restart", "after a second restart"]) {
     await restartGpu();
