@@ -6,6 +6,7 @@ It's a web page that draws on a 2D canvas, written in Stet. Stet's pages are exp
 
     stet run --watch    # serves it, and prints the address
     stet test           # needs Node 22.15 or later, and Chromium
+    stet test --scripts # also runs test/, which restarts Chromium's graphics
     stet prove
     stet release        # writes the site to site/dist
 
@@ -34,6 +35,7 @@ A slab lies on nine heaps of sand. One of 12 grains or more is a *support*, and 
 - A firm slab tips, and can squirt, under a boot within about 4 cm of its edge, which is outside its heaps.
 - Even the briefest tap keeps the boot down for a quarter of a second. Once a press ends, the boot finishes its step where it was let go, whatever the pointer, a finger or the arrow keys do, and only then follows. A second press starts a new step at once.
 - A parked cart may go on pumping for a moment, while its jets wash out its own supports.
+- If the browser restarts its graphics, the whole picture comes back by itself, with the game as it was.
 - A reload lays the first sidewalk again, but the dares that are done stay done in that browser, in all its tabs, with no chime as the page opens. "Start the dares again", on the open card, clears them for good, and any that the sidewalk still meets is ticked afresh. If nothing can be saved, they last until the page is closed, and a save that can't be read counts as none done.
 
 Every refusal stays up for two seconds, whatever the water, the birds or the people do, and only something that you do replaces it sooner. While someone is being named as soaked, it follows their name, whichever came first.
@@ -140,6 +142,7 @@ The proofs are about what happens to the sand, water, slabs and people. In all t
 - People keep clear of the cart's sides, and are painted behind it or in front as they stand. They ride their slab, flinch and drip.
 - Every tool and count fits at 320 by 640. So does the longest caption, and no caption moves the sidewalk, which is tried at 18 sizes of window.
 - A refusal or a held broom's count can be read for two seconds, unless you do something else.
+- The picture comes back after the browser's graphics restart. A script tries two real restarts in Chromium, and the loss of each kind of canvas by itself.
 - A dare that's done stays done until the dares are started again.
 - The sidewalk and everything on it wait while the tab is hidden, and leaving the window ends a press and lifts the boot.
 - A bird that's under the cart is drawn beneath it, so the cart may hide some or all of it.

@@ -67,18 +67,19 @@ async function until(what, condition, ...values) {
   }
 }
 
-// The game's clock only moves here, by a tenth of a second a frame, so pictures can be compared.
+// The page gets frames only from here, so that its pictures can be compared. Each is a tenth of a
+// second after the last, but for one at the end in which no time passes.
 const pass = tenths => inPage(async tenths => {
-  for (let i = 0; i < tenths + 3; i++) {
+  for (let i = 0; i <= tenths; i++) {
     if (i < tenths) window.clock += 100;
-    await new Promise(requestAnimationFrame);
+    for (const draw of window.wanted.splice(0)) draw(window.clock);
+    await new Promise(resolve => window.realFrame(resolve));
   }
 }, tenths);
 
-function takeOverClock() {
-  const request = requestAnimationFrame;
-  window.clock = 0;
-  window.requestAnimationFrame = draw => request(() => draw(window.clock));
+function takeOverFrames() {
+  Object.assign(window, { clock: 0, wanted: [], realFrame: requestAnimationFrame });
+  window.requestAnimationFrame = draw => window.wanted.push(draw);
 }
 
 // This hears of every canvas that the page paints on, whether or not it's in the document.
@@ -154,7 +155,7 @@ async function open() {
   const screen = { width: 1280, height: 800, deviceScaleFactor: 2, mobile: false };
   await send("Emulation.setDeviceMetricsOverride", screen);
   await send("Page.enable");
-  for (const script of [takeOverClock, trackCanvases]) {
+  for (const script of [takeOverFrames, trackCanvases]) {
     await send("Page.addScriptToEvaluateOnNewDocument", { source: `(${script})()` });
   }
 

@@ -11,6 +11,7 @@ import ./play/vector { Vector }
 const key_step = 100.0
 
 var camera = Camera(0.0, 0.0)
+var is_wiped = false
 
 // What's pressing. Until it lets go, other fingers are ignored.
 type Holder = pointer(id: Int) | space_bar
@@ -90,11 +91,13 @@ task let_go_on_leaving {
 fn animate(canvas: HTMLCanvasElement) {
   pen = canvas.get_context("2d") else return
   backdrop_pen = document.element("canvas#backdrop").get_context("2d") else return
-  sprites = Sprites()
-  var last_frame: F64? = none, peek = 0.0
+  watch([canvas, backdrop_pen.canvas])
+  var sprites = watched_sprites(), last_frame: F64? = none, peek = 0.0
   loop {
+    was_wiped = replace(edit @is_wiped, false)
+    if was_wiped { sprites = watched_sprites() }
     (width, height) = (F64(canvas.client_width), F64(canvas.client_height))
-    if width != @camera.width or height != @camera.height {
+    if was_wiped or width != @camera.width or height != @camera.height {
       @camera = Camera(width, height)
       fit(pen)
       fit(backdrop_pen)
@@ -110,6 +113,17 @@ fn animate(canvas: HTMLCanvasElement) {
     game.advance(seconds)
     peek = (peek + seconds * (if game.is_peeking { 5.0 } else { -5.0 })).clamp(0.0, 1.0)
   }
+}
+
+// When the browser restarts its graphics, it gives each canvas back blank, with its pen reset.
+fn watch(canvases: [HTMLCanvasElement]) {
+  for canvas in canvases { canvas.on_contextrestored(_ => @is_wiped = true) }
+}
+
+fn watched_sprites() -> Sprites {
+  sprites = Sprites()
+  watch(sprites.canvases())
+  sprites
 }
 
 // Resizing a canvas wipes it and resets its pen.

@@ -1,5 +1,5 @@
-// The street around the sidewalk, on an evening after rain. It's painted only when the page's size
-// changes, on a canvas of its own.
+// The street around the sidewalk, on an evening after rain. It's painted on a canvas of its own,
+// and only when that has been resized or wiped.
 import browser
 import random
 import ../play/vector { Vector }

@@ -22,6 +22,10 @@ pub data Sprites { stones: Stones, heaps: List<HTMLCanvasElement> }
 
 pub fn Sprites.new() -> Sprites { Sprites { stones: Stones(), heaps: sand.paint_heaps() } }
 
+pub fn Sprites.canvases(self) -> List<HTMLCanvasElement> {
+  @stones.faces + [@stones.damp_corner] + @heaps
+}
+
 // `peek` goes from 0 to 1 as the slabs turn to glass.
 pub fn draw(paint: Painter, street: Street, sprites: Sprites, peek: F64) {
   paint.pen.clear_rect(0, 0, paint.camera.width, paint.camera.height)
