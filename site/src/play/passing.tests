@@ -5,6 +5,7 @@ import ../rules/laying
 import ./street { Happening, Street, Tool }
 import ./vector { Vector }
 import ./walker { Passerby, Walker }
+import ./wayfinding
 
 pub fn use(edit street: Street, tool: Tool, x: Int, y: Int) {
   street.pick_up(tool)
@@ -168,4 +169,27 @@ test "after any meddling, everyone is gone and the cart has arrived within 30 se
     pass(edit street, 0.1)
     expect street.time < left_at + 30.0
   }
+}
+
+// The slab of their own row, 15 or 18, lies between the gap and the cart.
+test "someone who has gone round the gap stays out of a dead end, and so do the footprints" {
+  (push, cart, call, trail) = each(
+    (1500, (200, 2100), 3900, [20, 19, 18, 17, 10, 9, 8, 7]),
+    (2100, (4100, 2000), 300, [14, 15, 16, 9, 10, 11, 12, 13]),
+  )
+  var street = Street(laying.lay(0)), walked = List<Cell>()
+  for x in [2700, push] { use(edit street, :slide, x, 1500) }
+  use(edit street, :cart, cart.0, cart.1)
+  _ = street.advance(6.0)
+  use(edit street, :call, call, 1500)
+  prints = wayfinding.footprints(street.course_in_hand(), street.pavement.gap, street.cart)
+  expect prints.filter_map(step => grid.cell_at(step.at)) == trail.flat_map(cell => [cell, cell])
+
+  while not street.crowd.walkers[0].has_stepped_off() {
+    cell = grid.cell_at(street.crowd.walkers[0].last.at)
+    if cell is some(under) and walked.last() != under { walked.push(under) }
+    pass(edit street, 0.1)
+  }
+
+  expect walked == trail and not street.crowd.walkers[0].has_given_up
 }
