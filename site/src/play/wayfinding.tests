@@ -50,3 +50,21 @@ test "wherever the cart and the gap are, a walk ends, and keeps off both" (
     }
   }
 }
+
+// Dead ends are rare, so each cart is tried with every gap.
+test "wherever the cart and the gap are, a walk that gets across treads no slab twice" (
+  stops: [(u8, u8); 2],
+) {
+  set_time_limit(120s)
+  cart = cart_at(stops.map(((x, y)) => (Int(x) * 457 % 5000 - 800, Int(y) * 331 % 2400)))
+  for gap in grid.cells() {
+    course = Course {
+      row: grid.row_of(gap),
+      heading: if stops[0].0 % 2 == 0 { :east } else { :west },
+    }
+
+    trail = trail_of(footprints(course, gap, cart))
+    is_across = trail.last().map(grid.column_of) == 6 - grid.column_of(course.first_cell())
+    expect not is_across or Set.of(trail).size == trail.size
+  }
+}

@@ -50,7 +50,7 @@ fn is_passable(blocked: [Cell]) -> Bool {
   reached.any(cell => cell % 7 == 6)
 }
 
-test "a walk keeps to open slabs, and gets across whenever there's a way" (
+test "a walk keeps to open slabs, and whenever there's a way, gets across with no step back" (
   numbers: [u8; 7],
   row: u8,
   is_westward: Bool,
@@ -58,6 +58,7 @@ test "a walk keeps to open slabs, and gets across whenever there's a way" (
   blocked = numbers.map(number => Cell(Int(number) * 11 % 28))
   (cells, is_across) = walk(row % 4, if is_westward { :west } else { :east }, blocked)
   expect is_across == is_passable(blocked) and not cells.any(cell => blocked.has(cell))
+  expect not is_across or Set.of(cells).size == cells.size
 }
 
 test "the way out is by the nearest edge that's free, and by the shops only if there's no other" {
