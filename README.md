@@ -62,7 +62,7 @@ These limits are meant:
 - **Walking.** If the way is clear, the first step lands a second after the press, and another every half second. A slab gets two: 150 mm before its middle and 100 to their left, then 150 past it and 100 to their right. On a turn, the second goes by the way that they mean to leave. All their weight is on the foot last put down, and it's a load like the boot's.
 - **Giving way.** They go round the gap, the cart and each other, from slab to adjoining slab, and return to their row as soon as they can. They never share a slab with a wheel or a person, or step on one that's gliding. They also keep off a slab that the cart's tray or handle hangs well over. They pass the parked cart on the cobbles, so it blocks no row. The cart waits for anyone in its way. No push moves a slab that someone stands on or is stepping onto, and the caption then says "Someone is in the way."
 - **Queuing.** Someone going the same way is followed, so calls along one row form a queue, and queuing isn't being stuck.
-- **Dead ends.** They don't return to their row where it's a dead end that they'd have to back out of. If nothing leads across at all, they walk along their row as far as they can, and wait there.
+- **Dead ends.** They stay out of any slab of their row that they'd only back out of again, whether it's straight ahead or they'd be returning to it. So while nothing else moves, someone alone who has a way across never steps back onto a slab that they've left. If nothing leads across at all, they walk along their row as far as they can, and wait there.
 - **Giving up.** After three seconds with no way on, they give up and leave by the nearest free edge, taking the north one only if there's no other. Anyone who hasn't stepped off 20 seconds after the last press gives up, even with a way on. That's what keeps people who dodge each other within the 30 seconds below, and it happened in about one of 2,500 random jams.
 - **Soaking.** A jet that comes up less than 450 mm from the foot that someone has on a slab soaks them, whoever pumped it, and the caption names them for at least two seconds. A second jet soaks them again. "Soaked" counts them at once, and "dry" when they step off the far end unsoaked. Nobody is counted twice, and someone who gives up dry is in neither.
 - **Their dares.** A path is laid when someone crosses and no slab is tipped while they stand on it. The boot soaks someone if the slab that pumped the jet bore only the boot.
@@ -125,7 +125,7 @@ The proofs are about what happens to the sand, water, slabs and people. In all t
 **Nobody ever stands in the gap.**
 - Proved: nobody ever has their weight in the gap, or is stepping into it.
 - Proved: a slab that someone stands on or is stepping onto has no wheel and nobody else on it, and no press moves it.
-- Only tested: that they walk at all, and at the stated pace; which way they go round; that they give up; and that a cart that has waited for them rolls on.
+- Only tested: that they walk at all, and at the stated pace; which way they go round, and that they keep out of dead ends; that they give up; and that a cart that has waited for them rolls on.
 
 **Passers-by come in turn, and step where the rules say.**
 - Proved: a call is refused exactly when three people haven't yet stepped off, and then uses no turn. Otherwise it brings the next in turn.

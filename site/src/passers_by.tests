@@ -39,6 +39,22 @@ test "pointing shows the footprints of the walk, from the nearer end and round t
   expect not has_footprint(player, 150, 200)
 }
 
+test "the footprints and the shopper keep out of a dead end between the gap and the cart" {
+  set_time_limit(120s)
+  player = Player(width: 1280, height: 800)
+  player.tab.press("3")
+  for x in [2700, 1500] { player.tap(x, 1500) }
+  player.tab.press("2")
+  player.tap(200, 2100)
+  wait(6s)
+  player.tab.press("5")
+  player.tap(3900, 1500)
+  wait(100ms)
+  expect has_footprint(player, 750, 800) and not has_footprint(player, 1000, 1350)
+  wait(8s)
+  expect is_at(player, shopper, 420, 900)
+}
+
 test "the keys call someone too, and they wait while the tab is hidden" {
   player = caller()
   player.tab.press_in(css("#sidewalk"), "space")

@@ -155,7 +155,14 @@ fn Surroundings.way_from(self, cell: Cell, walker: Walker) -> Side? {
   // Nobody waits behind someone later who's standing still, so two never wait for each other.
   in_way = @ahead.filter(other => not can_follow(walker, other))
     + @behind.filter(other => not can_follow(walker, other) or other.next is none)
-  course.way_on(cell, blocked, slabs_of(in_way), (end, edge) => @is_free_edge(end, edge, walker))
+  alone = Surroundings { gap: @gap, cart: @cart }
+  course.way_on(
+    cell,
+    blocked,
+    slabs_of(in_way),
+    (end, edge) => @is_free_edge(end, edge, walker),
+    end => alone.is_free_edge(end, course.heading, walker),
+  )
 }
 
 fn can_follow(walker: Walker, other: Walker) -> Bool {

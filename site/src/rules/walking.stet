@@ -63,25 +63,56 @@ fn Course.leads_across(self, from: Cell, blocked: [Cell]) -> Bool {
 
 // The side to leave a slab by: toward the first slab of their own row that they can get to, or
 // else off the far end. They keep out of a dead end unless there's no way across, and people don't
-// make one, since they move on. `is_free` says whether there's room to step off an outer edge.
+// make one, since they move on. So `is_free` says whether there's room to step off an outer edge
+// now, and `is_exit` whether there would be at the far end, with nobody else about.
 pub fn Course.way_on(
   self,
   from: Cell,
   blocked: [Cell],
   people: [Cell],
   is_free: fn(Cell, Side) -> Bool,
+  is_exit: fn(Cell) -> Bool,
 ) -> Side? {
-  (routes, can_cross) = (@routes(from, blocked + people), @leads_across(from, blocked))
-  in_row = routes
-    .filter(route => row_of(end_of(route)) == @row and @columns_before(end_of(route)) >= @passed)
-    .sorted_by(route => @columns_before(end_of(route)))
-  for route in in_row {
-    if not can_cross or @leads_across(end_of(route), blocked + route) {
+  routes = @routes(from, blocked + people)
+  can_cross = @to_exit(@routes(from, blocked), is_exit) is not none
+  for route in @to_row(routes) {
+    if not can_cross or @walk_by(route, blocked, is_exit) is not none {
       return first_side(route) else @heading
     }
   }
 
   way_off(routes, [@heading], is_free)
+}
+
+// The whole walk to the far end that begins with this route. It's none if the route leads into a
+// dead end, which is anywhere that they'd leave by going back over it.
+fn Course.walk_by(self, route: Route, blocked: [Cell], is_exit: fn(Cell) -> Bool) -> Route? {
+  var later = copy self
+  for cell in route { later.reach(cell) }
+  rest = try later.walk_from(end_of(route), blocked, is_exit)
+  if rest[1..].any(cell => route.has(cell)) { none } else { route + rest[1..] }
+}
+
+fn Course.walk_from(self, from: Cell, blocked: [Cell], is_exit: fn(Cell) -> Bool) -> Route? {
+  routes = @routes(from, blocked)
+  for route in @to_row(routes) {
+    if @walk_by(route, blocked, is_exit) is some(walk) { return walk }
+  }
+
+  @to_exit(routes, is_exit)
+}
+
+// The routes to those slabs of their own row that they haven't passed, in the row's order.
+fn Course.to_row(self, routes: [Route]) -> List<Route> {
+  routes
+    .filter(route => row_of(end_of(route)) == @row and @columns_before(end_of(route)) >= @passed)
+    .sorted_by(route => @columns_before(end_of(route)))
+}
+
+fn Course.to_exit(self, routes: [Route], is_exit: fn(Cell) -> Bool) -> Route? {
+  routes.first_where(
+    route => @columns_before(end_of(route)) == columns - 1 and is_exit(end_of(route))
+  )
 }
 
 // The side to leave a slab by, for the nearest free edge. The shops are on the north one, and leave

@@ -12,14 +12,16 @@ test "a walk starts from the nearer end, or the east on a tie" {
   expect Course.through(17, 2100) == Course { row: 2, heading: :west }
 }
 
-// The slabs that are walked on, and whether the walk goes off the far end.
-fn walk(row: Int, heading: Side, blocked: [Cell]) -> (List<Cell>, Bool) {
+// The slabs that are walked on, and whether the walk goes off the far end. There's no room to step
+// off from the slab that's `shut`.
+fn walk(row: Int, heading: Side, blocked: [Cell], shut: Cell? = none) -> (List<Cell>, Bool) {
   var course = Course { row, heading }
   var cells: List<Cell> = [course.entrances(blocked).first() else return ([], false)]
   loop {
     expect cells.size < 28
     course.reach(end_of(cells))
-    side = course.way_on(end_of(cells), blocked, [], (_, _) => true) else return (cells, false)
+    way = course.way_on(end_of(cells), blocked, [], (end, _) => end != shut, end => end != shut)
+    side = way else return (cells, false)
     cells.push(grid.neighbor(end_of(cells), side) else return (cells, side == heading))
   }
 }
@@ -35,6 +37,17 @@ test walk {
   0, :east, [1, 7]          => ([14, 15, 16, 9, 2, 3, 4, 5, 6], true)
   1, :east, [3, 10, 17, 24] => ([7, 8, 9], false)
   1, :east, [0, 7, 14, 21]  => ([], false)
+}
+
+test "they stay out of any slab that they'd back out of, and no other" {
+  // Slab 10 is open to the south too, but the way on that they'd take is by the north.
+  expect walk(1, :east, [9, 11, 12]).0 == [7, 8, 1, 2, 3, 4, 5, 6, 13]
+
+  // Slab 18 is straight ahead.
+  expect walk(2, :west, [9, 10, 11, 16, 17, 23]).0 == [20, 19, 12, 5, 4, 3, 2, 1, 8, 15, 14]
+
+  // Slabs 0 and 1 lead to the far end, but not off it.
+  expect walk(0, :west, [7, 8], shut: 0).0 == [6, 5, 4, 3, 2, 9, 16, 15, 14]
 }
 
 // Spreads from the west end, a neighbor at a time.
