@@ -9,7 +9,7 @@ import os from "node:os";
 import path from "node:path";
 import { setTimeout as sleep } from "node:timers/promises";
 
-const { SITE, PORT, SKIP_FILE, CHROME, CHROME_PATH } = process.env;
+const { SITE, SKIP_FILE, CHROME, CHROME_PATH } = process.env;
 
 function skip(reason) {
   fs.writeFileSync(SKIP_FILE, reason);
@@ -25,7 +25,7 @@ const server = http.createServer((request, response) => {
   if (!fs.existsSync(file)) return response.writeHead(404).end();
   response.writeHead(200, { "content-type": types[path.extname(file)] ?? "text/plain" });
   response.end(fs.readFileSync(file));
-}).listen(PORT, "127.0.0.1");
+}).listen(0, "127.0.0.1");
 
 // The GPU is drawn in software, but the canvases are on it, and are lost with it.
 const profile = fs.mkdtempSync(path.join(os.tmpdir(), "paving-"));
@@ -159,7 +159,7 @@ async function open() {
     await send("Page.addScriptToEvaluateOnNewDocument", { source: `(${script})()` });
   }
 
-  await send("Page.navigate", { url: `http://127.0.0.1:${PORT}/` });
+  await send("Page.navigate", { url: `http://127.0.0.1:${server.address().port}/` });
   await until("the page opens", () => document.querySelector("#sidewalk")?.width === 2560);
   await pass(0);
 }
