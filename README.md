@@ -98,7 +98,7 @@ The proofs are about what happens to the sand, water, slabs and people. In all t
 - Proved: every slab keeps its middle support, so a bare one never tips. Water that lifts a slab at rest doesn't tilt it.
 - Only tested: that a slab does tip when its load is outside its supports. That's tried for all 511 sets of supports at 81 loads each, a millimeter to either side of the supports' outline, and in generated play.
 - Only tested: that the load's side is the one that sinks, and that a slab takes a moment to fall back level.
-- Only tested: where the wheels are, and when the boot is down; that the cart reaches its goal without a jump, and no wheel leaves the sidewalk except at the west end; and that a press on the cobbles has every wheel off the slabs within eight seconds.
+- Only tested: where the wheels are, when a press ends, and when the boot is down; that the cart reaches its goal without a jump, and no wheel leaves the sidewalk except at the west end; and that a press on the cobbles has every wheel off the slabs within eight seconds.
 
 **Water squirts only from joints connected to the squeezed puddle.**
 - Proved: only a tipped slab starts a jet, and no tool starts water at a new place by itself. A squeeze's jets hold exactly the water that the slab lost.
