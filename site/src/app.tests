@@ -223,6 +223,21 @@ test "once an Undo has lapsed, the next one doesn't go back that far" {
   expect player.tally() == second
 }
 
+test "Undo's ten seconds run on in a hidden tab, and the new sidewalk then stays" {
+  player = Player(width: 1280, height: 800)
+  player.tap(680, 1720)
+  wait(1s)
+  player.tab.click("Lay a new sidewalk")
+  for (time, is_on_offer) in [(9s, true), (2s, false)] {
+    player.tab.hide()
+    wait(time)
+    player.tab.show()
+    expect player.tab.is_visible("Undo") == is_on_offer
+  }
+
+  expect player.tally() == ["3,089", "0", "16 of 27"]
+}
+
 test "the help opens and closes" {
   player = Player()
   player.tab.click("How it works")

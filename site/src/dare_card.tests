@@ -49,6 +49,19 @@ test "a dare that the sidewalk still meets is ticked afresh, and saved" {
   expect player.ticked() == [delivery]
 }
 
+test "the card shows the last dare that's left, and then that they're all done" {
+  tab = open_blank_tab()
+  others = `"long_shot","delivery","pigeon","slide","beach","repair","ruin",`
+    + `"dry_crossing","firm_path","soaking"`
+  tab.store(:local, "dares", "\{\"done\":[{others}]}")
+  player = Player.in_tab(tab, 1280, 800)
+  expect player.dares() == "Dares: 10 of 11" and tab.texts(css("summary strong")) == [squirt]
+  player.tap(680, 1720)
+  wait(1s)
+  expect player.dares() == "Dares: 11 of 11"
+  expect tab.texts(css("summary strong")) == ["All done. The crew is furious."]
+}
+
 test "with storage that's full or holds nonsense, the page plays on and says nothing" {
   tab = open_blank_tab()
   match each(none, some("%!"), some("[1]"), some(`{"done":["fly"]}`)) {

@@ -199,7 +199,9 @@ fn call_along_firm_row() -> Player {
 test "a row of firm slabs gets the shopper across dry, which is two dares" {
   set_time_limit(120s)
   player = call_along_firm_row()
-  wait(12s)
+  wait(9s)
+  expect player.caption() == "The shopper got across dry."
+  wait(3s)
   expect player.washed_out() == 0 and player.people() == (0, 1)
   expect player.dares() == "Dares: 3 of 11"
   expect player.ticked()

@@ -84,6 +84,34 @@ test "what the player does replaces a refusal at once, and a jet does after two 
   expect captions(player, 30).last()?.starts_with("That came") == true
 }
 
+test "Peek has its own hint for the boot, and turning it off replaces a refusal at once" {
+  player = fresh()
+  player.tab.click("Peek under")
+  expect player.caption()
+    == "Press and drag. A slab tips when the dot, its load, leaves the outline of its supports."
+  player.tab.click("Slide")
+  player.tap(300, 300)
+  wait(300ms)
+  expect player.caption() == "Only a slab that's in line with the gap can slide."
+  player.tab.click("Peek under")
+  expect player.caption() == "Press a slab that has an arrow, to push it toward the gap."
+}
+
+test "in a hidden tab a refusal runs out, but the name of someone soaked waits" {
+  player = fresh()
+  call_at(player, 300, 2100)
+  player.tab.press("3")
+  wait(1s)
+  player.tap(300, 2100)
+  wait(500ms)
+  expect player.caption() == "{soaked} Someone is in the way."
+  player.tab.hide()
+  wait(10s)
+  player.tab.show()
+  wait(100ms)
+  expect player.caption() == soaked
+}
+
 test "a held broom's count follows the name of someone soaked, whichever came first" {
   set_time_limit(120s)
   player = fresh()

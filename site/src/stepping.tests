@@ -61,3 +61,36 @@ test "the boot is drawn where it was let go until its step is over, and then fol
   wait(300ms)
   expect player.has_boot_at(1500, 900) and not player.has_boot_at(3900, 1500)
 }
+
+test "a tap in the gap squeaks the duck, and the hint is back after four seconds" {
+  player = fresh()
+  hint = player.caption()
+  player.tap(2700, 2100)
+  wait(300ms)
+  expect player.caption() == "Squeak."
+  wait(3500ms)
+  expect player.caption() == "Squeak."
+  wait(500ms)
+  expect player.caption() == hint and hint.starts_with("Step on a slab")
+  expect player.washed_out() == 0
+}
+
+// The two pushes put the gap beside the only hollow of the northwest slab.
+test "a slab whose puddle has no way out tips, and the page says that no water came up" {
+  player = fresh()
+  player.tab.click("Slide")
+  for x in [2700, 300] { player.tap(x, 900) }
+  wait(1s)
+  player.tab.click("Boot")
+  player.tap(5, 300)
+  wait(1s)
+  expect player.caption() == "It tipped, but no water came up." and player.washed_out() == 0
+}
+
+test "a jet beside the pigeon gets it, which is a dare" {
+  player = fresh()
+  player.tap(3010, 300)
+  wait(1s)
+  expect player.caption() == "You got the pigeon!" and player.washed_out() == 3
+  expect player.ticked() == ["Make a joint squirt", "Squirt the pigeon"]
+}
