@@ -1,5 +1,7 @@
 import test_tabs { TestColor, becomes_true, css, open_blank_tab, wait }
+import ./play/playing { firm_row_pushes }
 import ./player { Player }
+import ./rules/grid
 
 with test_tabs
 
@@ -182,11 +184,8 @@ test "the cart and a shopper who meet both get to the far end" {
 fn call_along_firm_row() -> Player {
   player = caller()
   player.tab.press("3")
-  for (x, y) in [
-    (1500, 2100), (1500, 300), (2700, 300), (2700, 2100), (3300, 2100), (3300, 300), (900, 300),
-    (900, 2100),
-  ] {
-    player.tap(x, y)
+  for middle in firm_row_pushes.map(grid.center_of) {
+    player.tap(middle.x, middle.y)
     wait(500ms)
   }
 

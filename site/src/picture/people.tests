@@ -1,17 +1,15 @@
-import ../play/street { Tool }
+import ../play/playing
 import ../rules/laying
 
-fn called_at(x: F64, y: F64) -> Street {
+fn called_at(x: Int, y: Int) -> Street {
   var street = Street(laying.lay(0))
-  street.pick_up(:call)
-  street.point_at(Vector { x, y })
-  street.press()
+  playing.tap(edit street, :call, playing.place(x, y))
   street
 }
 
 test "someone comes out of the dusk and goes back into it, with no jump and clear of the shops" {
   seen_by = each(Camera(1280.0, 660.0), Camera(390.0, 600.0))
-  var street = called_at(each(300.0, 3900.0), each(300.0, 900.0, 1500.0, 2100.0))
+  var street = called_at(each(300, 3900), each(300, 900, 1500, 2100))
   var last = copy street.crowd.walkers[0]
   expect last.distance_from_sidewalk() >= sight
   while street.crowd.walkers.first() is some(walker) {
@@ -28,7 +26,7 @@ test "someone comes out of the dusk and goes back into it, with no jump and clea
 // Slab 19 sinks to the southeast under the shopper's third step.
 test "someone sinks and leans with the slab that they tip" {
   seen_by = Camera(1280.0, 660.0)
-  var street = called_at(3900.0, 1500.0)
+  var street = called_at(3900, 1500)
   _ = street.advance(1.2)
   expect lean(seen_by, street, street.crowd.walkers[0]) == 0.0
   _ = street.advance(1.0)
@@ -38,7 +36,7 @@ test "someone sinks and leans with the slab that they tip" {
 }
 
 test "someone who's soaked flinches for a moment, and stays wet" {
-  var walker = copy called_at(3900.0, 1500.0).crowd.walkers[0]
+  var walker = copy called_at(3900, 1500).crowd.walkers[0]
   seen_by = Camera(1280.0, 660.0)
   expect pose_of(seen_by, walker).flinch == 0.0 and not pose_of(seen_by, walker).is_wet
   _ = walker.soak()

@@ -1,5 +1,5 @@
+import ../play/playing { middle_of, place, scatter, tap }
 import ../play/street { Tool }
-import ../rules/grid
 import ../rules/laying
 import ./camera { Pixel }
 
@@ -21,14 +21,11 @@ test "a bird is painted before a cart that hides it, and after one that it stand
   stops: [(u8, u8); 3],
 ) {
   var street = Street(laying.lay(seed))
-  gap = Vector.at(grid.center_of(street.pavement.gap))
+  gap = middle_of(street.pavement.gap)
   for (x, y) in stops {
-    stop = gap + Vector { x: F64(Int(x) * 457 % 1200 - 600), y: F64(Int(y) * 331 % 1200 - 600) }
+    stop = gap + scatter(x, y, width: 1200, depth: 1200) - place(600, 600)
     for (tool, at) in [(Tool.cart, stop), (Tool.boot, gap)] {
-      street.pick_up(tool)
-      street.point_at(at)
-      street.press()
-      street.release()
+      tap(edit street, tool, at)
       for _ in 0..6 {
         _ = street.advance(0.2)
         expect_birds_in_order(Camera(1280.0, 660.0), street)
@@ -44,7 +41,7 @@ fn is_before_tray(seen_by: Camera, street: Street, at: Vector) -> Bool {
     seen_by.ground_under(Pixel { x: 0.0, y: 0.0 }) - seen_by.ground_under(Pixel { x: 0.0, y: 1.0 })
   List
     .filled_by(12, i => at + away.with_length(50.0 * F64(i)))
-    .any(place => street.cart.distance_to(place) < 1.0)
+    .any(behind => street.cart.distance_to(behind) < 1.0)
 }
 
 test "someone is painted before a cart that hides them, and after one that they stand in front of" (
@@ -53,13 +50,7 @@ test "someone is painted before a cart that hides them, and after one that they 
 ) {
   var street = Street(laying.lay(seed))
   for (x, y) in stops {
-    stop = Vector { x: F64(Int(x) * 457 % 4200), y: F64(Int(y) * 331 % 2400) }
-    for tool in [Tool.cart, Tool.call] {
-      street.pick_up(tool)
-      street.point_at(stop)
-      street.press()
-    }
-
+    for tool in [Tool.cart, Tool.call] { tap(edit street, tool, scatter(x, y)) }
     for _ in 0..20 {
       _ = street.advance(0.25)
       for seen_by in [Camera(1280.0, 660.0), Camera(390.0, 600.0)] {

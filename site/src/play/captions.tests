@@ -5,7 +5,7 @@ import ../rules/laying
 import ../rules/puddle { Outlet }
 import ../rules/walking { Course }
 import ./noises
-import ./passing { use }
+import ./playing { firm_row_pushes, place, push, tap }
 import ./street { Street }
 
 test "a jet's distance doesn't count the slab that was stepped on" {
@@ -54,14 +54,11 @@ test "what a held broom says outlasts a jet, and its refusals follow the name of
 // two others and the cart are on their way as well.
 fn news_unasked(is_busy: Bool) -> List<Happening> {
   var street = Street(laying.lay(0))
-  for at in [23, 2, 4, 25, 26, 5, 1, 22].map(cell => grid.center_of(cell)) {
-    use(edit street, :slide, at.x, at.y)
-  }
-
-  use(edit street, :call, 3900, 1500)
+  for cell in firm_row_pushes { push(edit street, cell) }
+  tap(edit street, :call, place(3900, 1500))
   if is_busy {
-    for y in [900, 2100] { use(edit street, :call, 3900, y) }
-    use(edit street, :cart, 4000, 900)
+    for y in [900, 2100] { tap(edit street, :call, place(3900, y)) }
+    tap(edit street, :cart, place(4000, 900))
   }
 
   _ = street.advance(0.0)

@@ -83,9 +83,7 @@ test "whichever way round it has parked, the cart sets off again and arrives" (
   }
 }
 
-fn covered(cart: Cart) -> List<Int> {
-  List.filled_by(grid.cell_count, cell => cell).filter(cell => cart.covers(cell))
-}
+fn covered(cart: Cart) -> List<Cell> { grid.cells().filter(cell => cart.covers(cell)) }
 
 test "the cart covers the slabs under its wheels and its handle, and none while it's parked" {
   var cart = Cart()

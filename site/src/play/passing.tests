@@ -2,17 +2,11 @@
 import random
 import ../rules/grid { Cell, Point }
 import ../rules/laying
-import ./street { Happening, Street, Tool }
+import ./playing { place, tap }
+import ./street { Street }
 import ./vector { Vector }
 import ./walker { Passerby, Walker }
 import ./wayfinding
-
-pub fn use(edit street: Street, tool: Tool, x: Int, y: Int) {
-  street.pick_up(tool)
-  street.point_at(Vector.at(Point { x, y }))
-  street.press()
-  street.release()
-}
 
 fn foot(street: Street) -> (Int, Int) {
   (street.crowd.walkers[0].last.at.x, street.crowd.walkers[0].last.at.y)
@@ -24,11 +18,11 @@ fn load(street: Street, cell: Cell) -> Point {
 
 test "a shopper's steps tip only the slab that they fall outside the supports of" {
   var street = Street(laying.lay(0))
-  use(edit street, :call, 3900, 1500)
+  tap(edit street, :call, place(3900, 1500))
   _ = street.advance(0.5)
-  for place in [(4050, 1600), (3750, 1400)] {
+  for step in [(4050, 1600), (3750, 1400)] {
     _ = street.advance(0.5)
-    expect foot(street) == place and street.rockers[20].hinge is none
+    expect foot(street) == step and street.rockers[20].hinge is none
   }
 
   _ = street.advance(0.5)
@@ -40,40 +34,40 @@ test "a shopper's steps tip only the slab that they fall outside the supports of
 
 test "a foot and the boot add up to one load" {
   var street = Street(laying.lay(0))
-  use(edit street, :call, 3900, 1500)
+  tap(edit street, :call, place(3900, 1500))
   _ = street.advance(1.2)
   expect load(street, 20) == Point { x: 4000, y: 1566 }
-  use(edit street, :boot, 3700, 1400)
+  tap(edit street, :boot, place(3700, 1400))
   _ = street.advance(0.1)
   expect load(street, 20) == Point { x: 3869, y: 1494 } and street.rockers[20].hinge is none
 }
 
 test "a slab can't be pushed from when someone steps toward it until they've left it" {
   var street = Street(laying.lay(0))
-  use(edit street, :call, 3900, 2100)
+  tap(edit street, :call, place(3900, 2100))
   (seconds, is_held) = each((1.4, false), (1.6, true), (2.9, true), (3.1, false))
   _ = street.advance(seconds)
   expect street.pushed_from(26).is_empty() == is_held
-  use(edit street, :slide, 3300, 2100)
+  tap(edit street, :slide, place(3300, 2100))
   expect street.advance(0.0).has(:blocked_by_person) == is_held
   expect (street.pavement.gap == 25) == is_held
 }
 
 test "a push that both the cart and someone block is blamed on the cart" {
   var street = Street(laying.lay(0))
-  use(edit street, :cart, 1800, 2100)
+  tap(edit street, :cart, place(1800, 2100))
   _ = street.advance(4.0)
-  use(edit street, :call, 300, 2100)
+  tap(edit street, :call, place(300, 2100))
   _ = street.advance(1.2)
   expect street.crowd.holds(21)
-  use(edit street, :slide, 300, 2100)
+  tap(edit street, :slide, place(300, 2100))
   expect street.advance(0.0) == [:blocked_by_cart]
 }
 
 test "the cart waits for someone in its way, and then rolls on" {
   var street = Street(laying.lay(0)), waited = 0
-  use(edit street, :call, 3900, 900)
-  use(edit street, :cart, 4000, 900)
+  tap(edit street, :call, place(3900, 900))
+  tap(edit street, :cart, place(4000, 900))
   for _ in 0..300 {
     before = copy street.cart
     pass(edit street, 0.05)
@@ -87,9 +81,9 @@ test "the cart waits for someone in its way, and then rolls on" {
 
 test "someone who's coming past the parked cart doesn't keep it from setting off" {
   var alone = Street(laying.lay(0))
-  use(edit alone, :cart, 3000, 1250)
+  tap(edit alone, :cart, place(3000, 1250))
   var street = copy alone
-  use(edit street, :call, 300, 300)
+  tap(edit street, :call, place(300, 300))
   _ = (alone.advance(1.0), street.advance(1.0))
   expect street.cart == alone.cart
 }
@@ -97,7 +91,7 @@ test "someone who's coming past the parked cart doesn't keep it from setting off
 test "someone who's called after a long quiet still crosses" {
   var street = Street(laying.lay(0))
   _ = street.advance(25.0)
-  use(edit street, :call, 3900, 1500)
+  tap(edit street, :call, place(3900, 1500))
   expect street.advance(9.0).any(news => news is :crossed(_))
 }
 
@@ -127,10 +121,16 @@ fn pass(edit street: Street, seconds: F64) {
 test "just those whom a jet comes up beside are soaked, and each ends up in one count" (seed: u32) {
   set_time_limit(120s)
   var rng = random.new(seed), street = Street(laying.lay(rng.below(3))), wet = Set<Passerby>()
-  for _ in 0..3 { use(edit street, :call, rng.below(4200), rng.below(2400)) }
+  for _ in 0..3 {
+    tap(edit street, :call, place(rng.below(4200), rng.below(2400)))
+  }
+
   var quitters = Set<Passerby>()
   while not street.crowd.walkers.is_empty() {
-    if rng.chance(0.01) { use(edit street, :boot, rng.below(4200), rng.below(2400)) }
+    if rng.chance(0.01) {
+      tap(edit street, :boot, place(rng.below(4200), rng.below(2400)))
+    }
+
     happenings = street.advance(0.009)
     for walker in street.crowd.walkers {
       at = walker.last.at
@@ -155,10 +155,10 @@ test "after any meddling, everyone is gone and the cart has arrived within 30 se
   for _ in 0..rng.between(3, 14) {
     (x, y, gap) = (rng.below(4200), rng.below(2400), grid.center_of(street.pavement.gap))
     match rng.below(8) {
-      0 | 1 => use(edit street, :cart, x * 5 / 4 - 800, y)
-      2 => use(edit street, :slide, x, gap.y)
-      3 => use(edit street, :slide, gap.x, y)
-      else => use(edit street, :call, x, y)
+      0 | 1 => tap(edit street, :cart, place(x * 5 / 4 - 800, y))
+      2 => tap(edit street, :slide, place(x, gap.y))
+      3 => tap(edit street, :slide, place(gap.x, y))
+      else => tap(edit street, :call, place(x, y))
     }
 
     for _ in 0..rng.below(12) { pass(edit street, 0.1) }
@@ -178,10 +178,10 @@ test "someone who has gone round the gap stays out of a dead end, and so do the 
     (2100, (4100, 2000), 300, [14, 15, 16, 9, 10, 11, 12, 13]),
   )
   var street = Street(laying.lay(0)), walked = List<Cell>()
-  for x in [2700, push] { use(edit street, :slide, x, 1500) }
-  use(edit street, :cart, cart.0, cart.1)
+  for x in [2700, push] { tap(edit street, :slide, place(x, 1500)) }
+  tap(edit street, :cart, place(cart.0, cart.1))
   _ = street.advance(6.0)
-  use(edit street, :call, call, 1500)
+  tap(edit street, :call, place(call, 1500))
   prints = wayfinding.footprints(street.course_in_hand(), street.pavement.gap, street.cart)
   expect prints.filter_map(step => grid.cell_at(step.at)) == trail.flat_map(cell => [cell, cell])
 

@@ -1,8 +1,7 @@
+import ../rules/fixtures { boot_at }
 import ../rules/slab { Spot }
 
 const ridge = [Point { x: 100, y: -180 }, Point { x: 100, y: 180 }, Point { x: -180 }]
-
-fn boot_at(x: Int, y: Int) -> List<Weight> { [Weight { at: Point { x, y }, kilograms: 70 }] }
 
 fn settle(edit rocker: Rocker) {
   for _ in 0..120 { _ = rocker.advance(1.0 / 120.0) }

@@ -2,21 +2,11 @@ import ../rules/fixtures { channel, is_surrounded }
 import ../rules/laying
 import ../rules/puddle
 import ../rules/slab { Spot }
+import ./playing { middle_of, park, place, press, push, scatter, scatter_with_cobbles, tap }
 import ./rocker { Tilt }
 
 // The west edge of slab 7, which tips that way.
-const loose_edge = Vector { x: 50.0, y: 900.0 }
-
-fn tap(edit street: Street, at: Vector) {
-  street.point_at(at)
-  street.press()
-  street.release()
-}
-
-fn push(edit street: Street, cell: Cell) {
-  street.pick_up(:slide)
-  tap(edit street, Vector.at(grid.center_of(cell)))
-}
+const loose_edge = place(50, 900)
 
 fn jets_in(happenings: [Happening]) -> List<Jet> {
   happenings.filter_map(happening => if happening is :squirted(jet) { some(jet) } else { none })
@@ -24,7 +14,7 @@ fn jets_in(happenings: [Happening]) -> List<Jet> {
 
 test "a tap tips the slab, lifts its neighbors, and squirts from their joints" {
   var street = Street(channel())
-  tap(edit street, loose_edge)
+  tap(edit street, :boot, loose_edge)
   early = street.advance(0.25)
   expect street.ground(loose_edge).z < -30.0
   expect street.rockers[8].lift > 10.0 and street.rockers[8].hinge is none
@@ -38,15 +28,14 @@ test "a tap tips the slab, lifts its neighbors, and squirts from their joints" {
 
 test "a tap over the supports moves nothing" {
   var street = Street(channel())
-  tap(edit street, Vector { x: 400.0, y: 900.0 })
+  tap(edit street, :boot, place(400, 900))
   expect jets_in(street.advance(0.25)).is_empty() and street.surges.is_empty()
   expect street.ground(loose_edge).z == 0.0
 }
 
 test "a boot that's held down squirts once, and then everything comes to rest and dries" {
   var street = Street(channel())
-  street.point_at(loose_edge)
-  street.press()
+  press(edit street, :boot, loose_edge)
   expect jets_in(street.advance(3.0)).size == 3
   street.release()
   _ = street.advance(9.0)
@@ -55,42 +44,35 @@ test "a boot that's held down squirts once, and then everything comes to rest an
 
 test "two quick taps pump twice" {
   var street = Street(channel())
-  tap(edit street, loose_edge)
+  tap(edit street, :boot, loose_edge)
   first = street.advance(0.15)
-  tap(edit street, loose_edge)
+  tap(edit street, :boot, loose_edge)
   expect jets_in(first + street.advance(1.0)).size > 3
 }
 
 test "the cart's wheels pump the slabs that they cross" {
   var street = Street(laying.lay(0))
-  street.pick_up(:cart)
-  tap(edit street, Vector { x: 4000.0, y: 1250.0 })
+  tap(edit street, :cart, place(4000, 1250))
   sources = jets_in(street.advance(5.0)).map(jet => jet.outlet.route[0])
   expect Set.of(sources).size >= 4 and sources.all(cell => 7 <= cell <= 20)
 }
 
-fn park(edit street: Street, at: Vector) {
-  street.pick_up(:cart)
-  tap(edit street, at)
-  while street.cart.goal is not none { _ = street.advance(0.1) }
-}
-
 // Each slab whose load isn't at its middle, with how far east and south of that it is.
 fn loads(street: Street) -> List<(Int, Int, Int)> {
-  List
-    .filled_by(cell_count, cell => (cell, street.rockers[cell].load.x, street.rockers[cell].load.y))
+  grid.cells()
+    .map(cell => (Int(cell), street.rockers[cell].load.x, street.rockers[cell].load.y))
     .filter(((_, x, y)) => x != 0 or y != 0)
 }
 
 // The wheels stop at x = 3300 and 3800, and y = 1060 and 1440. One wheel is 45 of a slab's 75 kg.
 test "each wheel loads its own slab, and the boot adds to that only while it's down" {
   var street = Street(channel())
-  park(edit street, Vector { x: 3800.0, y: 1250.0 })
+  park(edit street, place(3800, 1250))
   parked: List<(Int, Int, Int)> = [(12, 0, 96), (13, -60, 96), (19, 0, -36), (20, -60, -36)]
   expect loads(street) == parked
 
   street.pick_up(:boot)
-  street.point_at(Vector { x: 4100.0, y: 700.0 })
+  street.point_at(place(4100, 700))
   _ = street.advance(0.1)
   expect loads(street) == parked
   street.press()
@@ -104,24 +86,21 @@ test "each wheel loads its own slab, and the boot adds to that only while it's d
 // Each axle has one wheel 81 mm north of its slab's middle, and the other 299 mm south, on the rim.
 test "a wheel that runs along the curb loads its slab" {
   var street = Street(laying.lay(0))
-  park(edit street, Vector { x: 0.0, y: 2399.0 })
-  park(edit street, Vector { x: 3900.0, y: 2399.0 })
+  park(edit street, place(0, 2399))
+  park(edit street, place(3900, 2399))
   expect loads(street) == [(26, 75, 81), (27, 0, 81)]
 }
 
 test "nothing but the boot weighs on the slab that's pressed" {
   var street = Street(channel())
-  street.pick_up(each(Tool.slide, Tool.broom, Tool.call))
-  street.point_at(loose_edge)
-  street.press()
+  press(edit street, each(Tool.slide, Tool.broom, Tool.call), loose_edge)
   _ = street.advance(0.5)
   expect street.rockers.all(rocker => rocker == Rocker())
 }
 
 test "changing tools in the middle of a step lifts the boot, and doesn't move the cart" {
   var street = Street(channel())
-  street.point_at(loose_edge)
-  street.press()
+  press(edit street, :boot, loose_edge)
   _ = street.advance(0.1)
   street.pick_up(:cart)
   street.point_at(loose_edge)
@@ -131,8 +110,7 @@ test "changing tools in the middle of a step lifts the boot, and doesn't move th
 
 test "a push slides a whole line of slabs, which glide into place" {
   var street = Street(laying.lay(0))
-  street.pick_up(:slide)
-  tap(edit street, Vector { x: 2700.0, y: 900.0 })
+  tap(edit street, :slide, place(2700, 900))
   expect street.pavement.gap == 11
   expect street.pavement.slabs[18]?.id == 11 and street.pavement.slabs[25]?.id == 18
   expect street.rockers[25].shift == Vector { y: -600.0 }
@@ -151,9 +129,9 @@ test "a slab that's pushed back while it's still gliding turns round where it is
 // Where each slab is drawn, in the order that they were laid.
 fn places(street: Street) -> List<Vector> {
   var found = List.filled(cell_count, Vector {})
-  for cell, place in street.pavement.slabs {
-    laid = place else continue
-    found[laid.id] = Vector.at(grid.center_of(cell)) + street.rockers[cell].shift
+  for cell, contents in street.pavement.slabs {
+    laid = contents else continue
+    found[laid.id] = middle_of(cell) + street.rockers[cell].shift
   }
 
   found
@@ -164,26 +142,24 @@ test "however fast the pushes come, no slab jumps" (pushes: [(Bool, u8); 8]) {
   for (is_in_row, number) in pushes {
     (before, gap) = (places(street), street.pavement.gap)
     push(edit street, if is_in_row { gap / 7 * 7 + number % 7 } else { number % 4 * 7 + gap % 7 })
-    for id, place in places(street) { expect (place - before[id]).length() < 0.001 }
+    for id, now in places(street) { expect (now - before[id]).length() < 0.001 }
     _ = street.advance(0.1)
   }
 }
 
 test "water doesn't come up beyond a slab that has been slid out of its way" {
   var street = Street(laying.lay(0))
-  tap(edit street, Vector { x: 680.0, y: 1720.0 })
+  tap(edit street, :boot, place(680, 1720))
   _ = street.advance(0.1)
   expect not street.surges.is_empty()
-  street.pick_up(:slide)
-  tap(edit street, Vector { x: 2700.0, y: 900.0 })
+  tap(edit street, :slide, place(2700, 900))
   expect jets_in(street.advance(2.0)).is_empty()
 }
 
 test "a fountain stops when a slide cuts its joint off from the puddle" {
   var street = Street(channel())
   push(edit street, 13)
-  street.pick_up(:boot)
-  tap(edit street, loose_edge)
+  tap(edit street, :boot, loose_edge)
   _ = street.advance(0.55)
   expect street.spray.fountains.any(fountain => fountain.at.x >= 1800.0)
 
@@ -196,17 +172,15 @@ test "a fountain stops when a slide cuts its joint off from the puddle" {
 
 test "a slab can't be slid from under the cart" {
   var street = Street(channel())
-  street.pick_up(:cart)
-  tap(edit street, Vector { x: 3900.0, y: 900.0 })
+  tap(edit street, :cart, place(3900, 900))
   _ = street.advance(6.0)
-  street.pick_up(:slide)
-  tap(edit street, Vector { x: 3900.0, y: 300.0 })
+  tap(edit street, :slide, place(3900, 300))
   expect street.advance(0.0) == [:blocked_by_cart] and street.pavement.gap == 27
 }
 
 test "a slab can't be slid onto a wheel that's in the gap, though no wheel is on that slab" {
   var street = Street(channel())
-  park(edit street, Vector { x: 3900.0, y: 2100.0 })
+  park(edit street, place(3900, 2100))
   under_wheels = street.cart.wheels().filter_map(wheel => grid.cell_at(wheel.point()))
   expect under_wheels.has(27) and not under_wheels.any(cell => cell == 20 or cell == 13)
   _ = street.advance(2.0)
@@ -216,14 +190,14 @@ test "a slab can't be slid onto a wheel that's in the gap, though no wheel is on
 
 test "a wheel blocks only the slabs that would move" {
   var street = Street(channel())
-  park(edit street, Vector { x: 3900.0, y: 900.0 })
+  park(edit street, place(3900, 900))
   push(edit street, 20)
   expect street.pavement.gap == 20
 }
 
 test "one quick flick of the broom moves sand, but only while it's pressed" {
   var street = Street(channel())
-  tap(edit street, loose_edge)
+  tap(edit street, :boot, loose_edge)
   _ = street.advance(3.0)
   street.pick_up(:broom)
   grain = street.pavement.surface[0].at
@@ -329,13 +303,12 @@ test "where the player points between presses changes nothing on the sidewalk" (
   strokes: [(u8, u8, u8); 16],
 ) {
   var street = Street(laying.lay(seed))
-  street.pick_up(:call)
-  tap(edit street, Vector { x: 300.0, y: 1500.0 })
+  tap(edit street, :call, place(300, 1500))
   street.pick_up(:boot)
   _ = street.advance(1.0)
   var twin = copy street
   for i, (x, y, time) in strokes {
-    at = Vector { x: F64((Int(x) + i) * 457 % 4200), y: F64((Int(y) + i) * 331 % 2400) }
+    at = scatter(Int(x) + i, Int(y) + i)
     street.point_at(at)
 
     // Each press is dragged once and let go, and then the pointer moves twice.
@@ -357,14 +330,12 @@ test "the rules are kept with the cart on the move, and every slab comes to rest
 ) {
   set_time_limit(120s)
   var street = Street(laying.lay(seed))
-  street.pick_up(:cart)
-  tap(edit street, Vector { x: 3000.0, y: 1500.0 })
+  tap(edit street, :cart, place(3000, 1500))
   for turn in turns {
     gap = street.pavement.gap
     match turn {
       :stamp(x, y) | :drive(x, y) => {
-        street.pick_up(if turn is :stamp(_, _) { :boot } else { :cart })
-        tap(edit street, Vector { x: F64(Int(x) * 457 % 4200), y: F64(Int(y) * 331 % 2400) })
+        tap(edit street, if turn is :stamp(_, _) { :boot } else { :cart }, scatter(x, y))
       }
       :push_in_row(column) => push(edit street, gap / 7 * 7 + column % 7)
       :push_in_column(row) => push(edit street, row % 4 * 7 + gap % 7)
@@ -391,7 +362,7 @@ fn throw_at(edit street: Street, cell: Cell) -> Point {
   var rng = random.new(1)
   for _ in 0..1000 {
     thrown = street.pavement.surface.size
-    tap(edit street, Vector { x: rng.float() * 4200.0, y: rng.float() * 2400.0 })
+    tap(edit street, :boot, Vector { x: rng.float() * 4200.0, y: rng.float() * 2400.0 })
     _ = street.advance(0.1)
     fresh = street.pavement.surface[thrown..].map(grain => grain.at)
     if fresh.first_where(at => grid.cell_at(at) == cell) is some(at) { return at }
@@ -410,9 +381,7 @@ test "a grain that's still in the air isn't packed under a slab, and doesn't rid
 test "the broom passes under a grain that's still in the air" {
   var street = Street(laying.lay(0))
   at = throw_at(edit street, 18)
-  street.pick_up(:broom)
-  street.point_at(Vector.at(at))
-  street.press()
+  press(edit street, :broom, Vector.at(at))
   street.point_at(Vector {})
   expect street.pavement.surface.any(grain => grain.at == at)
 }
@@ -423,19 +392,16 @@ test "as the cart rolls, the arrows show just the slabs that a press would move"
 ) {
   var street = Street(laying.lay(seed))
   for (x, y) in stops {
-    street.pick_up(:cart)
-    tap(edit street, Vector { x: F64(Int(x) * 457 % 4200), y: F64(Int(y) * 331 % 2400) })
+    tap(edit street, :cart, scatter(x, y))
     for _ in 0..4 {
       _ = street.advance(0.4)
       for cell in 0..cell_count {
         var tried = copy street
         push(edit tried, cell)
-        moved = List
-          .filled_by(cell_count, other => other)
-          .filter(
-            other => street.pavement.slabs[other] is some(found)
-              and tried.pavement.slabs[other]?.id != found.id
-          )
+        moved = grid.cells().filter(
+          other => street.pavement.slabs[other] is some(found)
+            and tried.pavement.slabs[other]?.id != found.id
+        )
         expect street.pushed_from(cell).sorted() == moved
       }
     }
@@ -445,8 +411,8 @@ test "as the cart rolls, the arrows show just the slabs that a press would move"
 // The wet on each slab, in the order that they were laid.
 fn wet_by_slab(street: Street) -> List<List<Patch>> {
   var found = List.filled(cell_count, List<Patch>())
-  for cell, place in street.pavement.slabs {
-    if place is some(laid) { found[laid.id] = street.wet_on(cell) }
+  for cell, contents in street.pavement.slabs {
+    if contents is some(laid) { found[laid.id] = street.wet_on(cell) }
   }
 
   found
@@ -455,8 +421,8 @@ fn wet_by_slab(street: Street) -> List<List<Patch>> {
 // The cart's jets wet the gap and the slabs all round it, and it ends up out of the way.
 test "no push changes the wet on any slab" (seed: u8, pushes: [(Bool, u8); 8]) {
   var street = Street(laying.lay(seed))
-  park(edit street, Vector { x: 4000.0, y: 2100.0 })
-  park(edit street, Vector { x: 300.0, y: 300.0 })
+  park(edit street, place(4000, 2100))
+  park(edit street, place(300, 300))
   expect wet_by_slab(street).any(patches => not patches.is_empty())
   for (is_in_row, number) in pushes {
     (before, gap) = (wet_by_slab(street), street.pavement.gap)
@@ -470,8 +436,7 @@ test "no push changes the wet on any slab" (seed: u8, pushes: [(Bool, u8); 8]) {
 test "a droplet wets a gliding slab where that slab is, and not where it's going" {
   var street = Street(laying.lay(0)), checked = 0
   push(edit street, 4)
-  street.pick_up(:boot)
-  tap(edit street, Vector { x: 680.0, y: 1720.0 })
+  tap(edit street, :boot, place(680, 1720))
   _ = street.advance(0.9)
   for frame in 0..120 {
     if frame % 30 == 0 {
@@ -515,13 +480,12 @@ test "wherever the cart has got to, a press on the cobbles rolls every wheel off
 ) {
   set_time_limit(120s)
   var street = Street(channel())
-  street.pick_up(:cart)
   for (x, y, time) in stops {
-    tap(edit street, Vector { x: F64(Int(x) * 457 % 5000 - 800), y: F64(Int(y) * 331 % 2400) })
+    tap(edit street, :cart, scatter_with_cobbles(x, y))
     roll(edit street, Int(time) * 97 % 400)
   }
 
-  tap(edit street, Vector { x: -1.0 - 4.0 * F64(cobble.0), y: F64(Int(cobble.1) * 331 % 2400) })
+  tap(edit street, :cart, scatter(0, cobble.1) - place(1 + 4 * Int(cobble.0), 0))
   roll(edit street, 800)
   expect street.cart.goal is none and street.cart.wheels().all(wheel => wheel.point().x < 0)
   expect street.rockers.all(rocker => rocker.load == Point {})
@@ -530,19 +494,17 @@ test "wherever the cart has got to, a press on the cobbles rolls every wheel off
 test "only the cart's tool reaches the cobbles, even if the hand was there already" {
   var street = Street(channel())
   street.pick_up(:cart)
-  street.point_at(Vector { x: -900.0, y: 900.0 })
-  expect street.hand == Vector { x: -330.0, y: 900.0 } and street.cell_in_hand() == 7
+  street.point_at(place(-900, 900))
+  expect street.hand == place(-330, 900) and street.cell_in_hand() == 7
   street.pick_up(each(Tool.boot, Tool.slide, Tool.broom, Tool.call))
   expect street.hand == Vector { y: 900.0 }
-  street.point_at(Vector { x: -200.0, y: 1000.0 })
+  street.point_at(place(-200, 1000))
   expect street.hand == Vector { y: 1000.0 }
 }
 
 test "a cart that's dragged onto the cobbles parks, and one that's parked stays put" {
   var street = Street(channel())
-  street.pick_up(:cart)
-  street.point_at(Vector { x: 1500.0, y: 300.0 })
-  street.press()
+  press(edit street, :cart, place(1500, 300))
   roll(edit street, 200)
   for y in [300.0, 2000.0] {
     street.point_at(Vector { x: -50.0, y })
@@ -550,12 +512,6 @@ test "a cart that's dragged onto the cobbles parks, and one that's parked stays 
     expect street.cart.wheels().map(wheel => wheel.point())
       == Cart().wheels().map(wheel => wheel.point())
   }
-}
-
-fn hold_broom_at(edit street: Street, at: Vector) {
-  street.pick_up(:broom)
-  street.point_at(at)
-  street.press()
 }
 
 // The running count of each grain that went under a slab.
@@ -570,12 +526,12 @@ fn sanded(grains: Int) -> Street {
   Street(paved)
 }
 
-const on_sand = Vector { x: 900.0, y: 900.0 }
+const on_sand = place(900, 900)
 
 test "a held broom packs a slab grain by grain, and says nothing more once it has stopped" {
   (grains, packed) = each((3, 3), (20, 16))
   var street = sanded(grains)
-  hold_broom_at(edit street, on_sand)
+  press(edit street, :broom, on_sand)
   expect street.advance(0.99).is_empty()
   for count in 1..=packed { expect brushed_in(street.advance(0.1)) == [count] }
   expect street.advance(3.0).is_empty() and street.pavement.surface.size == grains - packed
@@ -583,7 +539,7 @@ test "a held broom packs a slab grain by grain, and says nothing more once it ha
 
 test "letting go, moving on or changing tools stops the sand, and the next hold counts afresh" {
   var street = sanded(20)
-  hold_broom_at(edit street, on_sand)
+  press(edit street, :broom, on_sand)
   expect brushed_in(street.advance(1.15)) == [1, 2]
   match each("let go", "move on", "change tools") {
     "let go" => street.release()
@@ -601,15 +557,13 @@ test "letting go, moving on or changing tools stops the sand, and the next hold 
 
 test "no other tool brushes sand in, however long it's held" {
   var street = sanded(20)
-  street.pick_up(each(Tool.boot, Tool.cart, Tool.slide, Tool.call))
-  street.point_at(on_sand)
-  street.press()
+  press(edit street, each(Tool.boot, Tool.cart, Tool.slide, Tool.call), on_sand)
   expect brushed_in(street.advance(2.0)).is_empty()
 }
 
 test "a hold that found no sand says so once, and doesn't start when a slip brings some in reach" {
   var street = sanded(3)
-  hold_broom_at(edit street, on_sand + Vector { x: 280.0 })
+  press(edit street, :broom, on_sand + Vector { x: 280.0 })
   expect street.advance(1.5) == [:no_sand_in_reach]
   street.point_at(on_sand + Vector { x: 240.0 })
   expect street.advance(1.5).is_empty()
@@ -620,11 +574,11 @@ test "a slab is mended under the cart, and comes level without pumping" {
   var paved = fixtures.pavement_with([(13, "### .#. ...")])
   pavement.spill(edit paved, 20, grid.center_of(13))
   var street = Street(paved)
-  park(edit street, Vector { x: 3800.0, y: 1250.0 })
+  park(edit street, place(3800, 1250))
   _ = street.advance(9.0)
   expect street.rockers[13].hinge is not none
   before = copy street.pavement
-  hold_broom_at(edit street, Vector.at(grid.center_of(13)))
+  press(edit street, :broom, middle_of(13))
   happenings = street.advance(5.0)
   expect brushed_in(happenings).size == before.slabs[13]?.shortfall()
   expect jets_in(happenings).is_empty()
@@ -639,10 +593,10 @@ test "a corner that comes up stops the water that ran past it, and no other" {
   var paved = fixtures.pavement_with([(7, ".#. .## .##"), (8, pipe), (9, pipe), (10, pipe)])
   pavement.spill(edit paved, 8, grid.center_of(9))
   var street = Street(paved)
-  tap(edit street, loose_edge)
+  tap(edit street, :boot, loose_edge)
   _ = street.advance(each(0.1, 0.55))
   before = flowing(street)
-  hold_broom_at(edit street, Vector.at(grid.center_of(9)))
+  press(edit street, :broom, middle_of(9))
   while street.pavement.slabs[9]?.is_hollow(:northwest) == true { expect street.brush_under(9) }
   expect flowing(street) == before.filter(outlet => outlet.cell() < 9)
   expect 0 < flowing(street).size < before.size
@@ -684,12 +638,9 @@ test "the rules are kept while sand is brushed under slabs that are being pumped
         at => grid.cell_at(at) is some(cell) and street.pavement.slabs[cell]?.is_wobbly() == true
       )
     at = Vector.at(sandy[Int(pick) * 37 % sandy.size])
-    for tool in [Tool.call, :cart] {
-      street.pick_up(tool)
-      tap(edit street, at)
-    }
+    for tool in [Tool.call, :cart] { tap(edit street, tool, at) }
 
-    hold_broom_at(edit street, Vector { ..at, x: 0.0 })
+    press(edit street, :broom, Vector { ..at, x: 0.0 })
     street.point_at(at)
     for _ in 0..330 {
       before = copy street
@@ -715,12 +666,12 @@ test "on the first sidewalk, a hold takes the nearest grains and raises one corn
   )
   var street = Street(laying.lay(0))
   for _ in 0..stamps {
-    tap(edit street, Vector { x: 680.0, y: 1720.0 })
+    tap(edit street, :boot, place(680, 1720))
     for _ in 0..30 { _ = street.advance(0.1) }
   }
 
   before = copy street.pavement
-  hold_broom_at(edit street, Vector.at(at))
+  press(edit street, :broom, Vector.at(at))
   _ = street.advance(3.0)
   expect before.slabs[cell]?.heap(spot) == heaps.0
   expect street.pavement.slabs[cell]?.heap(spot) == heaps.1

@@ -1,7 +1,9 @@
-fn cart_at(stops: [(Int, Int)]) -> Cart {
+import ./playing { place, scatter_with_cobbles }
+
+fn cart_at(stops: [Vector]) -> Cart {
   var cart = Cart()
-  for (x, y) in stops {
-    if x < 0 { cart.send_home() } else { cart.send_to(Vector.at(Point { x, y })) }
+  for stop in stops {
+    if stop.x < 0.0 { cart.send_home() } else { cart.send_to(stop) }
     while cart.goal is not none { cart.advance(0.02) }
   }
 
@@ -14,7 +16,7 @@ fn trail_of(steps: [Step]) -> List<Cell> {
 
 // The second cart has parked with its rear to the south.
 test "the parked cart is passed on the cobbles, so a clear row is walked straight" {
-  cart = cart_at(if each(false, true) { [(900, 2100), (-1, 0)] } else { [] })
+  cart = cart_at(if each(false, true) { [place(900, 2100), place(-1, 0)] } else { [] })
   (row, way) = (each(0..4), each(1, -1))
   course = Course { row, heading: if way == 1 { :east } else { :west } }
   expected = List.filled_by(14, i => Point {
@@ -27,16 +29,17 @@ test "the parked cart is passed on the cobbles, so a clear row is walked straigh
 
 test "a walk goes round the cart, and stops where the cart and the gap leave no way" {
   course = Course { row: 1, heading: :west }
-  expect trail_of(footprints(course, 25, cart_at([(500, 900), (2600, 900)])))
+  expect trail_of(footprints(course, 25, cart_at([place(500, 900), place(2600, 900)])))
     == [13, 12, 5, 4, 3, 2, 9, 8, 7]
-  expect trail_of(footprints(course, 25, cart_at([(2700, 2200), (2700, 900)]))) == [13, 12]
+  expect trail_of(footprints(course, 25, cart_at([place(2700, 2200), place(2700, 900)])))
+    == [13, 12]
 }
 
 test "wherever the cart and the gap are, a walk ends, and keeps off both" (
   gap: Cell,
   stops: [(u8, u8); 2],
 ) {
-  cart = cart_at(stops.map(((x, y)) => (Int(x) * 457 % 5000 - 800, Int(y) * 331 % 2400)))
+  cart = cart_at(stops.map(((x, y)) => scatter_with_cobbles(x, y)))
   for row in 0..4 {
     for heading in [Side.east, Side.west] {
       steps = footprints(Course { row, heading }, gap, cart)
@@ -56,7 +59,7 @@ test "wherever the cart and the gap are, a walk that gets across treads no slab 
   stops: [(u8, u8); 2],
 ) {
   set_time_limit(120s)
-  cart = cart_at(stops.map(((x, y)) => (Int(x) * 457 % 5000 - 800, Int(y) * 331 % 2400)))
+  cart = cart_at(stops.map(((x, y)) => scatter_with_cobbles(x, y)))
   for gap in grid.cells() {
     course = Course {
       row: grid.row_of(gap),

@@ -1,4 +1,5 @@
-// Slabs and sidewalks for tests, drawn by hand, and a plain way to tell whether a load is held.
+// Slabs, sidewalks and weights for tests, and a plain way to tell whether a load is held.
+import ./balance { Weight }
 import ./grid { Point, cell_count }
 import ./pavement { Pavement }
 import ./slab { Slab }
@@ -32,6 +33,9 @@ pub fn channel() -> Pavement {
   pipe = "### .#. ###"
   pavement_with([(7, ".## .#. .##"), (8, pipe), (9, pipe), (10, pipe), (0, "... .#. ###")])
 }
+
+// A boot alone on a slab, this far from its middle.
+pub fn boot_at(x: Int, y: Int) -> List<Weight> { [Weight { at: Point { x, y }, kilograms: 70 }] }
 
 fn turn(a: Point, b: Point, c: Point) -> Int {
   (b.x - a.x) * (c.y - a.y) - (b.y - a.y) * (c.x - a.x)

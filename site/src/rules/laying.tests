@@ -9,8 +9,8 @@ test "a new sidewalk lies level, is about half wobbly, and hides a long puddle" 
     if place is some(found) { expect balance.tip(found.supports(), Point {}) is none }
   }
 
-  cells = List.filled_by(cell_count, cell => cell)
-  expect cells.any(cell => puddle.routes_from(paved.slabs, cell).any(route => route.size > 5))
+  expect grid.cells()
+    .any(cell => puddle.routes_from(paved.slabs, cell).any(route => route.size > 5))
 }
 
 test "stamping spreads the wobbles gradually, and in the end to every slab" {

@@ -1,7 +1,5 @@
-import ./fixtures { channel, pavement_with, sidewalk_with, slab_on }
+import ./fixtures { boot_at, channel, pavement_with, sidewalk_with, slab_on }
 import ./puddle { Outlet }
-
-fn boot_at(x: Int, y: Int) -> List<Weight> { [Weight { at: Point { x, y }, kilograms: 70 }] }
 
 test "a sidewalk has to be exactly one slab short" {
   var slabs = sidewalk_with([])
@@ -65,14 +63,6 @@ test "a joint that's been washed clean gives no more sand" {
 
   // The joint is by the wall, but its grains aren't lined up against it.
   expect paved.surface.count(grain => grain.at.y == 0) < 8
-}
-
-// Washes grains out from under the top row, and puts them all in one place.
-pub fn spill(edit paved: Pavement, count: Int, at: Point) {
-  for i in 0..count {
-    grain = Grain { at, origin: at, thrown_at: 0.0, lands_at: 0.0 }
-    paved.wash_out(i % 7, if i % 2 == 0 { :north } else { :south }, grain)
-  }
 }
 
 test "only a slab beside the gap slides, and the sand on top rides along" {
