@@ -1,15 +1,12 @@
 import test_tabs { TestColor, css, wait }
+import ./play/playing { place, press }
 import ./play/street { Street }
 import ./play/vector { Vector }
-import ./player { Player }
-import ./rules/grid
+import ./player { Player, is_sand, is_water, is_yellow, untouched }
+import ./rules/grid { Cell }
 import ./rules/laying
 
 with test_tabs
-
-const untouched: List<Text> = ["3,188", "0", "15 of 27"]
-
-fn is_yellow(color: TestColor) -> Bool { color.r > 220 and color.g > 150 and color.b < 80 }
 
 // Slab 15 holds 120 drops, so a hard step makes three jets of 30, which carry five grains each.
 test "a step on a damp corner moves grains from under the slabs to the surface" {
@@ -56,9 +53,6 @@ test "the street is painted again to fill a window that has grown" {
   brick = player.tab.color_at(css("#backdrop"), 1890.0, 20.0)
   expect brick.a == 255 and brick.r > brick.b
 }
-
-fn is_sand(color: TestColor) -> Bool { color.r > 190 and color.r > color.b + 60 }
-fn is_water(color: TestColor) -> Bool { color.b > color.r + 50 }
 
 test "peeking shows the heaps, and lights up only the puddle that's pointed at" {
   player = Player()
@@ -224,7 +218,7 @@ test "once an Undo has lapsed, the next one doesn't go back that far" {
 }
 
 test "Undo's ten seconds run on in a hidden tab, and the new sidewalk then stays" {
-  player = Player(width: 1280, height: 800)
+  player = Player.wide()
   player.tap(680, 1720)
   wait(1s)
   player.tab.click("Lay a new sidewalk")
@@ -281,33 +275,32 @@ test "a jet is drawn at its puddle's joint, and its grains where they land" {
   wait(2s)
 
   var twin = Street(laying.lay(0))
-  twin.point_at(Vector { x: 5.0, y: 300.0 })
-  twin.press()
+  press(edit twin, :boot, place(5, 300))
   _ = twin.advance(0.3)
   expect player.washed_out() == 3 and twin.pavement.surface.size == 3
   for grain in twin.pavement.surface { expect is_sand(player.color(grain.at.x, grain.at.y)) }
 }
 
 // The cells that have an arrow of this color. Its tip is just past the slab's middle.
-fn arrows(player: Player, is_its_color: fn(TestColor) -> Bool, tip: Int) -> List<Int> {
+fn arrows(player: Player, is_its_color: fn(TestColor) -> Bool, tip: Int) -> List<Cell> {
   gap = grid.center_of(25)
-  List.filled_by(grid.cell_count, cell => cell).filter(cell => {
+  grid.cells().filter(cell => {
     center = grid.center_of(cell)
     at = center.plus(Vector.at(gap.minus(center)).with_length(F64(tip)).point())
     is_its_color(player.color(at.x, at.y))
   })
 }
 
-fn plain_arrows(player: Player) -> List<Int> {
+fn plain_arrows(player: Player) -> List<Cell> {
   arrows(player, color => min(color.r, color.b) > 245, 35)
 }
 
-fn bold_arrows(player: Player) -> List<Int> {
+fn bold_arrows(player: Player) -> List<Cell> {
   arrows(player, color => color == TestColor { r: 255, g: 204, b: 46, a: 255 }, 55)
 }
 
 test "the slabs that the cart blocks have no arrows, and pressing one says why" {
-  player = Player(width: 1280, height: 800)
+  player = Player.wide()
   player.tab.click("Cart")
   player.tap(1700, 2100)
   wait(5s)
@@ -328,7 +321,7 @@ test "the slabs that the cart blocks have no arrows, and pressing one says why" 
 // Two of slab 1's patches are at (985, 450) and (1083, 284), and slab 0 is dry at those places.
 test "wet patches ride with their slab, and then dry" {
   set_time_limit(120s)
-  player = Player(width: 1280, height: 800)
+  player = Player.wide()
   for _ in 0..2 {
     player.tap(680, 1720)
     wait(1500ms)
@@ -349,7 +342,7 @@ test "wet patches ride with their slab, and then dry" {
 
 test "a press on the cobbles takes the cart off the slabs, so that it blocks no push" {
   set_time_limit(120s)
-  player = Player(width: 1280, height: 800)
+  player = Player.wide()
   player.tab.click("Cart")
   player.tap(2900, 2100)
   wait(5s)
@@ -369,7 +362,7 @@ test "a press on the cobbles takes the cart off the slabs, so that it blocks no 
 }
 
 test "the duck is seen under a cart that stands over the gap, and not through its side" {
-  player = Player(width: 1280, height: 800)
+  player = Player.wide()
   head = player.color(2670, 2100, z: 75)
   expect head.g > head.b + 80
   player.tab.click("Cart")

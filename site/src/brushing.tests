@@ -1,6 +1,6 @@
 // Mending a slab with the broom, on the page.
-import test_tabs { TestColor, wait }
-import ./player { Player, sidewalk }
+import test_tabs { wait }
+import ./player { Player, is_sand, sidewalk }
 
 with test_tabs
 
@@ -25,8 +25,6 @@ fn hold_for(player: Player, x: Int, y: Int, time: Duration) {
   wait(time)
   player.tab.pointer_up()
 }
-
-fn is_sand(color: TestColor) -> Bool { color.r > 190 and color.r > color.b + 60 }
 
 // This first takes the broom out of the way. Each slab is drawn a little askew, with its grains.
 fn shows_sand(player: Player, places: [(Int, Int)]) -> List<Bool> {
@@ -82,7 +80,7 @@ test "one press sweeps up a pile and packs it, and the slab then holds the boot"
   wait(1s)
   expect player.caption().starts_with("That held") and player.washed_out() == 10
 
-  fresh = Player(width: 1280, height: 800)
+  fresh = Player.wide()
   fresh.tap(1880, 1120)
   wait(1s)
   expect fresh.washed_out() > 0
@@ -115,9 +113,9 @@ test "a hold that can pack nothing says why, except over the gap" {
 test "on a phone, a finger that slips a little keeps its hold" {
   set_time_limit(120s)
   player = after_stamps(1, width: 390)
-  (down, slipped) = (player.pixel(1240, 170), player.pixel(1260, 170))
-  player.tab.finger_down(sidewalk(), down.x, down.y)
+  player.touch(1240, 170)
   wait(500ms)
+  slipped = player.pixel(1260, 170)
   player.tab.finger_move(sidewalk(), slipped.x, slipped.y)
   wait(950ms)
   expect player.washed_out() == 11 and player.caption() == packed_four

@@ -1,5 +1,5 @@
 import test_tabs { css, open_blank_tab, wait }
-import ./player { Player, sidewalk }
+import ./player { Player, sidewalk, untouched }
 
 with test_tabs
 
@@ -27,10 +27,10 @@ fn start_again(player: Player) {
 }
 
 test "a reload lays the first sidewalk, and keeps the dares until they're started again" {
-  player = Player(width: 1280, height: 800)
+  player = Player.wide()
   do_squirt(player)
   player.reload()
-  expect player.dares() == "Dares: 1 of 11" and player.tally() == ["3,188", "0", "15 of 27"]
+  expect player.dares() == "Dares: 1 of 11" and player.tally() == untouched
   start_again(player)
   expect player.dares() == "Dares: 0 of 11"
   player.reload()
@@ -127,7 +127,7 @@ test "a tab that missed another's save doesn't write over it" {
 }
 
 test "the open card folds when the sidewalk is pressed, and the press still counts" {
-  player = Player(width: 1280, height: 800)
+  player = Player.wide()
   for is_by_key in [false, true] {
     player.tab.click(css("summary"))
     player.point(680, 1720)

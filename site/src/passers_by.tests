@@ -1,6 +1,6 @@
 import test_tabs { TestColor, becomes_true, css, open_blank_tab, wait }
 import ./play/playing { firm_row_pushes }
-import ./player { Player }
+import ./player { Player, is_water }
 import ./rules/grid
 
 with test_tabs
@@ -11,7 +11,7 @@ const courier = TestColor { r: 31, g: 116, b: 214, a: 255 }
 const child = TestColor { r: 76, g: 194, b: 74, a: 255 }
 
 fn caller() -> Player {
-  player = Player(width: 1280, height: 800)
+  player = Player.wide()
   player.tab.press("5")
   player
 }
@@ -43,7 +43,7 @@ test "pointing shows the footprints of the walk, from the nearer end and round t
 
 test "the footprints and the shopper keep out of a dead end between the gap and the cart" {
   set_time_limit(120s)
-  player = Player(width: 1280, height: 800)
+  player = Player.wide()
   player.tab.press("3")
   for x in [2700, 1500] { player.tap(x, 1500) }
   player.tab.press("2")
@@ -139,7 +139,7 @@ test "the slab that someone is on has no arrow and won't move, and they go round
   // The shopper's own jets don't cut this short.
   wait(1800ms)
   expect player.caption().ends_with("Someone is in the way.") and player.washed_out() > 0
-  expect player.color(2500, 2250).b > player.color(2500, 2250).r + 50
+  expect is_water(player.color(2500, 2250))
   wait(1500ms)
   expect is_at(player, shopper, 2700, 1500)
   wait(2s)

@@ -3,12 +3,21 @@ import test_tabs { BrowserTab, TestColor, css, open_blank_tab, wait }
 import ./picture/camera { Camera, Pixel }
 import ./play/vector { Vector }
 
+// The tally of the first sidewalk, as it's laid.
+pub const untouched: List<Text> = ["3,188", "0", "15 of 27"]
+
+pub fn is_sand(color: TestColor) -> Bool { color.r > 190 and color.r > color.b + 60 }
+pub fn is_water(color: TestColor) -> Bool { color.b > color.r + 50 }
+pub fn is_yellow(color: TestColor) -> Bool { color.r > 220 and color.g > 150 and color.b < 80 }
+
 pub data Player { tab: BrowserTab, camera: Camera }
 
 // The page always starts with the same sidewalk, which is the first plan in rules/laying.stet.
 pub fn Player.new(width: Int = 1000, height: Int = 700) -> Player {
   Player.in_tab(open_blank_tab(), width, height)
 }
+
+pub fn Player.wide() -> Player { Player(width: 1280, height: 800) }
 
 // For a blank tab whose storage the test has set up.
 pub fn Player.in_tab(tab: BrowserTab, width: Int, height: Int) -> Player {
@@ -46,14 +55,17 @@ pub fn Player.tap(self, x: Int, y: Int) {
   @tab.pointer_up()
 }
 
+pub fn Player.touch(self, x: Int, y: Int, finger: Int = 1) {
+  @tab.finger_down(sidewalk(), @pixel(x, y).x, @pixel(x, y).y, finger: finger)
+}
+
 pub fn Player.color(self, x: Int, y: Int, z: Int = 0) -> TestColor {
   @tab.color_at(sidewalk(), @pixel(x, y, z: z).x, @pixel(x, y, z: z).y)
 }
 
 pub fn Player.has_boot_at(self, x: Int, y: Int) -> Bool {
   ankle = @pixel(x, y, z: 220)
-  color = @tab.color_at(sidewalk(), ankle.x - 70.0 * @camera.scale, ankle.y)
-  color.r > 220 and color.g > 150 and color.b < 80
+  is_yellow(@tab.color_at(sidewalk(), ankle.x - 70.0 * @camera.scale, ankle.y))
 }
 
 // The grains under the slabs, those washed out, and the slabs that are wobbly.

@@ -6,8 +6,6 @@ with test_tabs
 
 const soaked = "The shopper is soaked!"
 
-fn fresh() -> Player { Player(width: 1280, height: 800) }
-
 fn call_at(player: Player, x: Int, y: Int) {
   player.tab.press("5")
   player.tap(x, y)
@@ -26,7 +24,7 @@ fn captions(player: Player, frames: Int) -> List<Text> {
 
 test "a refusal follows the name of someone who's soaked just after it" {
   set_time_limit(120s)
-  player = fresh()
+  player = Player.wide()
   call_at(player, 300, 2100)
   player.tab.press("3")
   wait(1s)
@@ -42,7 +40,7 @@ test "a refusal stays for two seconds while the cart pumps" {
     (300, 2100, "The cart is in the way."),
     (1500, 300, "Only a slab that's in line with the gap can slide."),
   )
-  player = fresh()
+  player = Player.wide()
   player.tab.press("2")
   player.tap(4000, 2100)
   wait(1700ms)
@@ -56,7 +54,7 @@ test "a refusal stays for two seconds while the cart pumps" {
 test "a call or a hold that's refused outlasts a soaking too" {
   set_time_limit(120s)
   is_call = each(true, false)
-  player = fresh()
+  player = Player.wide()
   for _ in 0..if is_call { 3 } else { 1 } { call_at(player, 3900, 900) }
   if not is_call {
     player.tab.press("4")
@@ -72,7 +70,7 @@ test "a call or a hold that's refused outlasts a soaking too" {
 
 test "what the player does replaces a refusal at once, and a jet does after two seconds" {
   set_time_limit(120s)
-  player = fresh()
+  player = Player.wide()
   player.tab.press("2")
   player.tap(4000, 300)
   player.tab.press("3")
@@ -85,7 +83,7 @@ test "what the player does replaces a refusal at once, and a jet does after two 
 }
 
 test "Peek has its own hint for the boot, and turning it off replaces a refusal at once" {
-  player = fresh()
+  player = Player.wide()
   player.tab.click("Peek under")
   expect player.caption()
     == "Press and drag. A slab tips when the dot, its load, leaves the outline of its supports."
@@ -98,7 +96,7 @@ test "Peek has its own hint for the boot, and turning it off replaces a refusal 
 }
 
 test "in a hidden tab a refusal runs out, but the name of someone soaked waits" {
-  player = fresh()
+  player = Player.wide()
   call_at(player, 300, 2100)
   player.tab.press("3")
   wait(1s)
@@ -114,7 +112,7 @@ test "in a hidden tab a refusal runs out, but the name of someone soaked waits" 
 
 test "a held broom's count follows the name of someone soaked, whichever came first" {
   set_time_limit(120s)
-  player = fresh()
+  player = Player.wide()
   player.tap(680, 1720)
   wait(3s)
   call_at(player, 300, 2100)

@@ -9,10 +9,6 @@ with test_tabs
 // A boot at (1100, 560) lifts slab 1's far edge above the back of the sidewalk.
 fn is_raised(player: Player) -> Bool { player.color(750, 20, z: 55).a == 255 }
 
-fn touch(player: Player, x: Int, y: Int, finger: Int) {
-  player.tab.finger_down(sidewalk(), player.pixel(x, y).x, player.pixel(x, y).y, finger: finger)
-}
-
 test "the arrow keys and Space work the boot" {
   player = Player()
   player.tab.focus(sidewalk())
@@ -64,8 +60,8 @@ test "a held Space is let go when the focus moves on" {
 
 test "a second finger neither moves nor lifts the boot, and a canceled touch lifts it" {
   player = Player()
-  touch(player, 1100, 560, 1)
-  touch(player, 3000, 2000, 2)
+  player.touch(1100, 560, finger: 1)
+  player.touch(3000, 2000, finger: 2)
   player.tab.finger_up(finger: 2)
   wait(2s)
   expect is_raised(player) and player.has_boot_at(1100, 560)
@@ -85,7 +81,7 @@ test "a right click doesn't step" {
 test "on a phone the sidewalk is turned, everything fits, and a finger finds its slab" {
   player = Player(width: 360, height: 740)
   expect player.camera.is_turned and not player.tab.overflows_horizontally(css("html"))
-  touch(player, 680, 1720, 1)
+  player.touch(680, 1720)
   player.tab.finger_up()
   wait(1s)
   expect player.washed_out() == 15
@@ -149,7 +145,7 @@ test "random clicks and keys break nothing" {
 }
 
 test "the street waits while its tab is hidden" {
-  player = Player(width: 1280, height: 800)
+  player = Player.wide()
   player.tab.click("Cart")
   player.tap(4000, 300)
   wait(300ms)
@@ -165,7 +161,7 @@ test "the street waits while its tab is hidden" {
 }
 
 test "leaving the window ends a press" {
-  player = Player(width: 1280, height: 800)
+  player = Player.wide()
   player.hold(300, 300)
   wait(300ms)
   expect_no_step_after_leaving(player)

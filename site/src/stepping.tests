@@ -4,8 +4,6 @@ import ./player { Player, sidewalk }
 
 with test_tabs
 
-fn fresh() -> Player { Player(width: 1280, height: 800) }
-
 fn expect_only_held(player: Player) {
   wait(2s)
   expect player.caption().starts_with("That held")
@@ -13,25 +11,25 @@ fn expect_only_held(player: Player) {
 }
 
 test "a tap on a firm slab doesn't tread on the loose one that's pointed at next" {
-  player = fresh()
+  player = Player.wide()
   player.tap(300, 300)
   player.point(680, 1720)
   expect_only_held(player)
 }
 
 test "a second finger that slips doesn't take the first one's step" {
-  player = fresh()
-  (first, second) = (player.pixel(300, 300), player.pixel(680, 1720))
-  player.tab.finger_down(sidewalk(), first.x, first.y, finger: 1)
+  player = Player.wide()
+  player.touch(300, 300, finger: 1)
   wait(100ms)
-  player.tab.finger_down(sidewalk(), second.x, second.y, finger: 2)
+  player.touch(680, 1720, finger: 2)
   player.tab.finger_up(finger: 1)
+  second = player.pixel(680, 1720)
   player.tab.finger_move(sidewalk(), second.x + 1.0, second.y, finger: 2)
   expect_only_held(player)
 }
 
 test "a tap on a loose corner isn't lost when the pointer or the arrow keys move on" {
-  player = fresh()
+  player = Player.wide()
   player.tap(680, 1720)
   if each("pointer", "keys") == "pointer" {
     player.point(900, 1500)
@@ -44,7 +42,7 @@ test "a tap on a loose corner isn't lost when the pointer or the arrow keys move
 }
 
 test "a boot that's dragged while it's pressed treads where it's taken" {
-  player = fresh()
+  player = Player.wide()
   player.hold(300, 300)
   wait(500ms)
   player.point(680, 1720)
@@ -53,7 +51,7 @@ test "a boot that's dragged while it's pressed treads where it's taken" {
 }
 
 test "the boot is drawn where it was let go until its step is over, and then follows" {
-  player = fresh()
+  player = Player.wide()
   player.tap(3900, 1500)
   player.point(1500, 900)
   wait(200ms)
@@ -63,7 +61,7 @@ test "the boot is drawn where it was let go until its step is over, and then fol
 }
 
 test "a tap in the gap squeaks the duck, and the hint is back after four seconds" {
-  player = fresh()
+  player = Player.wide()
   hint = player.caption()
   player.tap(2700, 2100)
   wait(300ms)
@@ -77,7 +75,7 @@ test "a tap in the gap squeaks the duck, and the hint is back after four seconds
 
 // The two pushes put the gap beside the only hollow of the northwest slab.
 test "a slab whose puddle has no way out tips, and the page says that no water came up" {
-  player = fresh()
+  player = Player.wide()
   player.tab.click("Slide")
   for x in [2700, 300] { player.tap(x, 900) }
   wait(1s)
@@ -88,7 +86,7 @@ test "a slab whose puddle has no way out tips, and the page says that no water c
 }
 
 test "a jet beside the pigeon gets it, which is a dare" {
-  player = fresh()
+  player = Player.wide()
   player.tap(3010, 300)
   wait(1s)
   expect player.caption() == "You got the pigeon!" and player.washed_out() == 3
