@@ -1,5 +1,5 @@
 // Mending a slab with the broom, on the page.
-import test_tabs { wait }
+import test_tabs { css, wait }
 import ./player { Player, is_sand, sidewalk }
 
 with test_tabs
@@ -131,4 +131,12 @@ test "Peek shows the heap come up while the broom is held" {
   expect player.washed_out() < 45 and not is_sand(player.color(1945, 455))
   wait(400ms)
   expect is_sand(player.color(1945, 455))
+}
+
+test "the broom's hint and the help tell of holding it still" {
+  player = Player()
+  player.tab.click("Broom")
+  expect player.caption().contains("hold still")
+  player.tab.click("How it works")
+  expect player.tab.has_text(css("dialog"), "hold the broom still")
 }

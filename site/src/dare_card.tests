@@ -26,6 +26,17 @@ fn start_again(player: Player) {
   wait(200ms)
 }
 
+test "dares are ticked off in any order, and the card shows the first that's left" {
+  player = Player()
+  player.tab.click("Slide")
+  player.tap(2100, 2100)
+  wait(200ms)
+  player.tab.click(css("summary"))
+  expect player.tab.texts(css("summary small")) == ["Dares: 1 of 11"]
+  expect player.tab.texts(css("summary strong")) == ["Make a joint squirt"]
+  expect player.tab.texts(css(".done .words")) == ["Slide a slab into the gap"]
+}
+
 test "a reload lays the first sidewalk, and keeps the dares until they're started again" {
   player = Player.wide()
   do_squirt(player)

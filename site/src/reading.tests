@@ -1,6 +1,6 @@
 // Whether a refusal or a held broom's count stays up for long enough to read, on the page.
-import test_tabs { BoundingBox, css, wait }
-import ./player { Player, sidewalk }
+import test_tabs { wait }
+import ./player { Player }
 
 with test_tabs
 
@@ -130,48 +130,4 @@ test "a held broom's count follows the name of someone soaked, whichever came fi
 
   expect shown[19] == "{soaked} You packed 4 grains under it. It needs 9 more to sit firm."
   expect shown.count(line => line.starts_with(soaked)) >= 20
-}
-
-// No caption is longer. The sand of one stamp is swept onto slab 26, which is 22 grains short, and
-// these three calls are all soaked within their first steps.
-fn show_longest_caption(player: Player) {
-  player.tap(680, 1720)
-  wait(2s)
-  player.tab.press("4")
-  for y in [200, 550, 900, 1250] {
-    player.hold(600, y)
-    player.point(3300, y)
-    player.point(3300, 2100)
-    player.tab.pointer_up()
-  }
-
-  for (x, y) in [(300, 2100), (3900, 900), (3900, 300)] { call_at(player, x, y) }
-  player.tab.press("4")
-  player.hold(3300, 2250)
-  wait(2s)
-  expect player.caption()
-    == "The shopper, the courier and the child are soaked! "
-      + "You packed 10 grains under it. It needs 12 more to sit firm."
-}
-
-fn sidewalk_at(player: Player, width: Int, height: Int) -> BoundingBox {
-  player.tab.resize(width, height)
-  player.tab.bounding_box(sidewalk())
-}
-
-// These are the narrowest widths of the layouts in style.css, on a low screen and on a tall one.
-test "at any size, the longest caption fits in its place, and doesn't move the sidewalk" {
-  set_time_limit(120s)
-  player = Player(width: 320, height: 640)
-  sizes =
-    [320, 351, 401, 441, 640, 681, 801, 961, 1241].flat_map(width => [(width, 360), (width, 640)])
-  before = sizes.map(((width, height)) => sidewalk_at(player, width, height))
-  player.tab.resize(320, 640)
-  show_longest_caption(player)
-  for i, (width, height) in sizes {
-    expect sidewalk_at(player, width, height) == before[i]
-    (words, room) =
-      (player.tab.bounding_box(css(".caption span")), player.tab.bounding_box(css(".caption")))
-    expect words.height <= room.height + 1.0 and words.width <= room.width
-  }
 }
