@@ -3,8 +3,9 @@ import storage
 import widgets/toasts
 import ./play/captions
 import ./play/dares { Dare, Progress }
+import ./play/happenings { Happening }
 import ./play/noises
-import ./play/street { Happening, Street, Tool }
+import ./play/street { Street, Tool }
 import ./play/vector { Vector }
 import ./rules/laying
 import ./speaker

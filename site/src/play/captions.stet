@@ -1,6 +1,7 @@
 // The line of words below the sidewalk.
 import ../rules/slab { Slab }
-import ./street { Happening, Tool }
+import ./happenings { Happening, Refusal }
+import ./street { Tool }
 import ./walker { Passerby, Walker }
 
 const naming_seconds = 2.0
@@ -22,13 +23,8 @@ pub fn caption(happening: Happening) -> Text? {
     :squirted(jet) => about_jet(jet.outlet.distance())
     :slid(before, after) => about_slide(before, after)
     :brushed(grains, after) => about_packing(grains, after)
-    :firm_already => "This slab is firm already."
-    :no_sand_in_reach => "Sweep some sand onto it first."
-    :out_of_line => "Only a slab that's in line with the gap can slide."
-    :blocked_by_cart => "The cart is in the way."
-    :blocked_by_person => "Someone is in the way."
     :called(who) => "Here comes the {who.name}."
-    :too_busy => "The sidewalk is busy enough."
+    :refused(refusal) => about_refusal(refusal)
     :soaked(who, _) => about_soaking([who])
     :crossed(crossing) if crossing.is_dry => "The {crossing.who.name} got across dry."
     :crossed(_) => none
@@ -55,11 +51,7 @@ pub fn line(walkers: [Walker], news: Happening?) -> Text? {
   about_soaking(soaked)
 }
 
-// These are the refusals, and a held broom's count.
-fn must_be_read(happening: Happening) -> Bool {
-  happening is :out_of_line | :blocked_by_cart | :blocked_by_person | :too_busy
-    or happening is :firm_already | :no_sand_in_reach | :brushed(_, _)
-}
+fn must_be_read(happening: Happening) -> Bool { happening is :refused(_) | :brushed(_, _) }
 
 // Whether the water, a bird or a passer-by brought it about, and not a press.
 fn is_unasked(happening: Happening) -> Bool {
@@ -70,6 +62,15 @@ fn is_unasked(happening: Happening) -> Bool {
 // what a held broom is doing meanwhile. Someone who's soaked is named all the same, by `line`.
 pub fn may_interrupt(next: Happening, news: Happening) -> Bool {
   not (must_be_read(news) and is_unasked(next))
+}
+
+table about_refusal(refusal: Refusal) -> Str {
+  :out_of_line       => "Only a slab that's in line with the gap can slide."
+  :blocked_by_cart   => "The cart is in the way."
+  :blocked_by_person => "Someone is in the way."
+  :too_busy          => "The sidewalk is busy enough."
+  :firm_already      => "This slab is firm already."
+  :no_sand_in_reach  => "Sweep some sand onto it first."
 }
 
 fn about_soaking(people: [Passerby]) -> Text {

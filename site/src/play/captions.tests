@@ -4,7 +4,6 @@ import ../rules/jets { Jet }
 import ../rules/laying
 import ../rules/puddle { Outlet }
 import ../rules/walking { Course }
-import ./noises
 import ./playing { firm_row_pushes, place, push, tap }
 import ./street { Street }
 
@@ -32,7 +31,8 @@ test "everyone who was soaked in the last two seconds is named, ahead of any oth
   people = [soaked(:shopper, 1.9), soaked(:courier, 2.0), soaked(:child, 0.0)]
   expect line(people, :soaked_pigeon) == "The shopper and the child are soaked!"
   expect line(people[..1], none) == "The shopper is soaked!"
-  expect line(people[1..], :too_busy) == "The child is soaked! The sidewalk is busy enough."
+  expect line(people[1..], :refused(:too_busy))
+    == "The child is soaked! The sidewalk is busy enough."
   expect line(people[1..2], :soaked_pigeon) == "You got the pigeon!"
   expect line(people[1..2], none) is none
 }
@@ -41,13 +41,14 @@ test "what a held broom says outlasts a jet, and its refusals follow the name of
   jet = Jet { outlet: Outlet { route: [7], side: :east, spot: :east }, drops: 9 }
   brushed = Happening.brushed(1, slab_on(".## ### ###"))
   expect caption(brushed) == "You packed 1 grain under it. It needs 8 more to sit firm."
-  for news in [brushed, :firm_already, :no_sand_in_reach] {
+  for news in [brushed, :refused(:firm_already), :refused(:no_sand_in_reach)] {
     expect not may_interrupt(:squirted(jet), news) and may_interrupt(brushed, news)
   }
 
   child = [soaked(:child, 0.0)]
-  expect line(child, :firm_already) == "The child is soaked! This slab is firm already."
-  expect line(child, :no_sand_in_reach) == "The child is soaked! Sweep some sand onto it first."
+  expect line(child, :refused(:firm_already)) == "The child is soaked! This slab is firm already."
+  expect line(child, :refused(:no_sand_in_reach))
+    == "The child is soaked! Sweep some sand onto it first."
 }
 
 // The news of a street that's left alone, once someone is coming along a firm row. If it's busy,
@@ -71,16 +72,18 @@ test "a street that's left alone has news of water, people and a bird" {
   expect unasked.any(news => news is :soaked(_, _)) and unasked.any(news => news is :crossed(_))
 }
 
-// A refusal is known here by its sound, so that one which is added later is tried too.
 test "a refusal or a broom's count outlasts all that happens by itself, and follows any names" (
-  news: Happening,
+  grains: Int,
+  after: Slab,
   is_busy: Bool,
   people: Set<Passerby>,
 ) {
   set_time_limit(120s)
-  if noises.of(news) != noises.of(:out_of_line) and news is not :brushed(_, _) { return }
-  for next in news_unasked(is_busy) { expect not may_interrupt(next, news) }
-
+  unasked = news_unasked(is_busy)
   walkers = Passerby.all.filter(who => people.has(who)).map(who => soaked(who, 0.0))
-  expect line(walkers, news) == [line(walkers, none), caption(news)].filter_map(it => it).join(" ")
+  for news in Refusal.all.map(why => Happening.refused(why)) + [Happening.brushed(grains, after)] {
+    for next in unasked { expect not may_interrupt(next, news) }
+    expect line(walkers, news)
+      == [line(walkers, none), caption(news)].filter_map(it => it).join(" ")
+  }
 }

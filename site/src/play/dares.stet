@@ -1,7 +1,8 @@
 // Things to try, in an order that shows off the sidewalk.
 import json { Json }
 import ../rules/grid
-import ./street { Happening, Street }
+import ./happenings { Happening }
+import ./street { Street }
 
 pub table Dare | text: Str {
   squirt       | "Make a joint squirt"

@@ -1,5 +1,5 @@
 // What each happening sounds like. There are no recordings, only tones and filtered hiss.
-import ./street { Happening }
+import ./happenings { Happening }
 
 pub type Voice = tone | hiss
 
@@ -14,7 +14,6 @@ fn hiss(from: F64, to: F64, seconds: F64, volume: F64, delay: F64 = 0.0) -> Nois
   Noise { voice: :hiss, from, to, seconds, volume, delay }
 }
 
-const refusal = tone(170.0, 150.0, 0.15, 0.2)
 pub const chime = [tone(784.0, 784.0, 0.5, 0.12), tone(1175.0, 1175.0, 0.8, 0.12, delay: 0.12)]
 
 pub fn of(happening: Happening) -> List<Noise> {
@@ -24,8 +23,7 @@ pub fn of(happening: Happening) -> List<Noise> {
     :squirted(jet) => squirt(F64(jet.outlet.cell()), min(F64(jet.drops) / 30.0, 1.0))
     :slid(_, _) => [hiss(330.0, 210.0, 0.6, 0.9), tone(150.0, 70.0, 0.12, 0.4, delay: 0.3)]
     :brushed(_, _) => [hiss(2600.0, 1700.0, 0.07, 0.25)]
-    :out_of_line | :blocked_by_cart | :blocked_by_person | :too_busy => [refusal]
-    :firm_already | :no_sand_in_reach => [refusal]
+    :refused(_) => [tone(170.0, 150.0, 0.15, 0.2)]
     :called(_) => [tone(900.0, 1500.0, 0.14, 0.1), tone(1500.0, 1000.0, 0.2, 0.1, delay: 0.14)]
     :soaked(who, _) => yelp(36000.0 / F64(who.kilograms))
     :crossed(_) => []

@@ -49,7 +49,7 @@ test "a slab can't be pushed from when someone steps toward it until they've lef
   _ = street.advance(seconds)
   expect street.pushed_from(26).is_empty() == is_held
   tap(edit street, :slide, place(3300, 2100))
-  expect street.advance(0.0).has(:blocked_by_person) == is_held
+  expect street.advance(0.0).has(:refused(:blocked_by_person)) == is_held
   expect (street.pavement.gap == 25) == is_held
 }
 
@@ -61,7 +61,7 @@ test "a push that both the cart and someone block is blamed on the cart" {
   _ = street.advance(1.2)
   expect street.crowd.holds(21)
   tap(edit street, :slide, place(300, 2100))
-  expect street.advance(0.0) == [:blocked_by_cart]
+  expect street.advance(0.0) == [:refused(:blocked_by_cart)]
 }
 
 test "the cart waits for someone in its way, and then rolls on" {

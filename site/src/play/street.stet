@@ -5,17 +5,16 @@ import ../rules/grid { Cell, Point, cell_count }
 import ../rules/jets { Jet }
 import ../rules/pavement { Pavement }
 import ../rules/puddle { Layout, Outlet }
-import ../rules/slab { Slab }
 import ../rules/walking { Course }
 import ./birds { Duck, Pigeon }
 import ./boot { Boot }
 import ./cart { Cart, has_wheel_in }
-import ./crowd { Crossing, Crowd, Ground }
+import ./crowd { Crowd, Ground }
+import ./happenings { Happening, Refusal }
 import ./hold { Hold }
 import ./rocker { Rocker }
 import ./spray { Patch, SlabPlace, Spray }
 import ./vector { Vector }
-import ./walker { Passerby }
 
 pub const gap_depth = 60.0
 const longest_step = 1.0 / 110.0
@@ -24,26 +23,6 @@ const seeps_a_second = 45.0
 const surge_slabs_a_second = 9.0
 
 pub type Tool = boot | cart | slide | broom | call
-
-// What the sounds and the captions are told about.
-pub type Happening =
-  | knocked(cell: Cell, speed: F64)
-  | stood_firm
-  | ran_dry
-  | squirted(Jet)
-  | slid(before: Slab, after: Slab)
-  | brushed(grains_so_far: Int, after: Slab)
-  | firm_already
-  | no_sand_in_reach
-  | out_of_line
-  | blocked_by_cart
-  | blocked_by_person
-  | called(Passerby)
-  | too_busy
-  | soaked(who: Passerby, is_by_boot: Bool)
-  | crossed(Crossing)
-  | soaked_pigeon
-  | squeaked_duck
 
 // Water on its way to a joint. `progress` counts the slabs that it has passed under, and
 // `is_by_boot` says that the slab which pumped it bore the boot and nothing else.
@@ -297,7 +276,7 @@ pub fn Street.course_in_hand(self) -> Course { Course.through(@cell_in_hand(), @
 
 fn Street.call_someone(edit self) {
   coming = @crowd.call(@course_in_hand(), @pavement.gap, @cart)
-  @happenings.push(if coming is some(who) { :called(who) } else { :too_busy })
+  @happenings.push(if coming is some(who) { :called(who) } else { :refused(:too_busy) })
 }
 
 // However fast the pointer moves, the broom covers all the ground between.
@@ -336,7 +315,7 @@ fn Street.hold_broom(edit self, seconds: F64) {
     @hold.count_grain()
     @happenings.push(:brushed(@hold.grains, found))
   } else if @hold.grains == 0 {
-    @happenings.push(if found.is_wobbly() { :no_sand_in_reach } else { :firm_already })
+    @happenings.push(:refused(if found.is_wobbly() { :no_sand_in_reach } else { :firm_already }))
   }
 
   if not has_brushed or not found.is_wobbly() { @hold.end() }
@@ -386,15 +365,17 @@ pub fn Street.pushed_from(self, pushed: Cell) -> List<Cell> {
   }
 
   line = @pavement.slabs_to_gap(pushed)
-  if @is_cart_in_way(line) or @is_anyone_on(line) { [] } else { line }
+  if @refusal_to_push(line) is none { line } else { [] }
 }
 
-fn Street.is_cart_in_way(self, line: [Cell]) -> Bool {
+// Why this line of slabs can't move toward the gap, or none if it can.
+fn Street.refusal_to_push(self, line: [Cell]) -> Refusal? {
+  if line.is_empty() { return :out_of_line }
   under_wheels = @cart.wheels().filter_map(wheel => grid.cell_at(wheel.point()))
-  under_wheels.any(cell => cell == @pavement.gap or line.has(cell))
+  if under_wheels.any(cell => cell == @pavement.gap or line.has(cell)) { return :blocked_by_cart }
+  if line.any(cell => @crowd.holds(cell)) { return :blocked_by_person }
+  none
 }
-
-fn Street.is_anyone_on(self, line: [Cell]) -> Bool { line.any(cell => @crowd.holds(cell)) }
 
 fn Street.push_slabs(edit self) {
   spec pushed = old @cell_in_hand()
@@ -413,17 +394,14 @@ fn Street.push_slabs(edit self) {
   claim lets_sand_fly(self, old self)
 
   (line, gap) = (@pavement.slabs_to_gap(@cell_in_hand()), @pavement.gap)
-  if line.is_empty() {
-    @happenings.push(:out_of_line)
-  } else if @is_cart_in_way(line) {
-    @happenings.push(:blocked_by_cart)
-  } else if @is_anyone_on(line) {
-    @happenings.push(:blocked_by_person)
-  } else {
-    before = @pavement.slabs[line[0]] else panic("only the gap is empty")
-    for cell in line { @slide(cell) }
-    @happenings.push(:slid(before, @pavement.slabs[gap] else panic("the gap was filled")))
+  if @refusal_to_push(line) is some(refusal) {
+    @happenings.push(:refused(refusal))
+    return
   }
+
+  before = @pavement.slabs[line[0]] else panic("only the gap is empty")
+  for cell in line { @slide(cell) }
+  @happenings.push(:slid(before, @pavement.slabs[gap] else panic("the gap was filled")))
 }
 
 fn Street.slide(edit self, cell: Cell) {

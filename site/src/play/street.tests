@@ -175,7 +175,7 @@ test "a slab can't be slid from under the cart" {
   tap(edit street, :cart, place(3900, 900))
   _ = street.advance(6.0)
   tap(edit street, :slide, place(3900, 300))
-  expect street.advance(0.0) == [:blocked_by_cart] and street.pavement.gap == 27
+  expect street.advance(0.0) == [:refused(:blocked_by_cart)] and street.pavement.gap == 27
 }
 
 test "a slab can't be slid onto a wheel that's in the gap, though no wheel is on that slab" {
@@ -185,7 +185,7 @@ test "a slab can't be slid onto a wheel that's in the gap, though no wheel is on
   expect under_wheels.has(27) and not under_wheels.any(cell => cell == 20 or cell == 13)
   _ = street.advance(2.0)
   push(edit street, each(20, 13))
-  expect street.advance(0.0) == [:blocked_by_cart] and street.pavement.gap == 27
+  expect street.advance(0.0) == [:refused(:blocked_by_cart)] and street.pavement.gap == 27
 }
 
 test "a wheel blocks only the slabs that would move" {
@@ -564,7 +564,7 @@ test "no other tool brushes sand in, however long it's held" {
 test "a hold that found no sand says so once, and doesn't start when a slip brings some in reach" {
   var street = sanded(3)
   press(edit street, :broom, on_sand + Vector { x: 280.0 })
-  expect street.advance(1.5) == [:no_sand_in_reach]
+  expect street.advance(1.5) == [:refused(:no_sand_in_reach)]
   street.point_at(on_sand + Vector { x: 240.0 })
   expect street.advance(1.5).is_empty()
 }
