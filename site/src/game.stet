@@ -1,9 +1,8 @@
 // The page's state, and all that the player can do to it.
 import storage
 import widgets/toasts
-import ./play/captions
+import ./play/captions { News }
 import ./play/dares { Dare, Progress }
-import ./play/happenings { Happening }
 import ./play/noises
 import ./play/street { Street, Tool }
 import ./play/vector { Vector }
@@ -15,8 +14,7 @@ const dares_key = "dares"
 pub var street = Street(laying.lay(0))
 pub var is_peeking = false
 var sidewalks_laid = 1
-var news: Happening? = none
-var is_news_fresh = false
+var news = News.nothing
 
 // What Undo would bring back, for as long as it's on offer.
 var replaced: Street? = none
@@ -27,8 +25,7 @@ live saved = storage.slot(dares_key, Progress {}, shows_notice: false)
 pub live done = @saved.value.done
 pub live tool = @street.tool
 
-pub live caption: Text =
-  captions.line(@street.crowd.walkers, @news) else captions.hint(@tool, @is_peeking)
+pub live caption = captions.line(@street, @news, @is_peeking)
 
 pub live buried = @street.pavement.buried()
 pub live washed_out = @street.pavement.surface.size
@@ -39,12 +36,7 @@ pub live dry = @street.crowd.dry
 pub fn advance(seconds: F64) {
   happenings = @street.advance(seconds)
   speaker.play(happenings.flat_map(noises.of))
-  for happening in happenings.filter(happening => captions.caption(happening) is not none) {
-    is_held_back =
-      @is_news_fresh and @news is some(news) and not captions.may_interrupt(happening, news)
-    if not is_held_back { announce(happening) }
-  }
-
+  if @news.hear(happenings) { age_news() }
   for dare in Dare.all {
     if not @done.has(dare) and dare.is_met(@street, happenings) {
       _ = @saved.change(progress => progress.done.add(dare))
@@ -61,15 +53,14 @@ pub fn start_dares_again() {
   if @saved.has_failed { _ = Storage.set(:local, dares_key, none) }
 }
 
-action announce(happening: Happening) {
+// This is the news's clock. What the caption says is all decided in captions.stet.
+action age_news() {
   restart if running
 
-  @news = happening
-  @is_news_fresh = true
-  await sleep(2s)
-  @is_news_fresh = false
-  await sleep(2s)
-  @news = none
+  while @news is not :nothing {
+    await sleep(captions.aging_time)
+    @news.age()
+  }
 }
 
 pub fn point_at(at: Vector) { @street.point_at(at) }
@@ -79,12 +70,12 @@ pub fn lift_boot() { @street.lift_boot() }
 
 pub fn pick_up(chosen: Tool) {
   @street.pick_up(chosen)
-  @news = none
+  @news = :nothing
 }
 
 pub fn toggle_peek() {
   @is_peeking = not @is_peeking
-  @news = none
+  @news = :nothing
 }
 
 // The dares that have been done stay done.

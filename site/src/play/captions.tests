@@ -29,12 +29,31 @@ fn soaked(who: Passerby, seconds_ago: F64) -> Walker {
 
 test "everyone who was soaked in the last two seconds is named, ahead of any other news" {
   people = [soaked(:shopper, 1.9), soaked(:courier, 2.0), soaked(:child, 0.0)]
-  expect line(people, :soaked_pigeon) == "The shopper and the child are soaked!"
-  expect line(people[..1], none) == "The shopper is soaked!"
-  expect line(people[1..], :refused(:too_busy))
+  expect names_and_news(people, :fresh(:soaked_pigeon)) == "The shopper and the child are soaked!"
+  expect names_and_news(people[..1], :nothing) == "The shopper is soaked!"
+  expect names_and_news(people[1..], :fresh(:refused(:too_busy)))
     == "The child is soaked! The sidewalk is busy enough."
-  expect line(people[1..2], :soaked_pigeon) == "You got the pigeon!"
-  expect line(people[1..2], none) is none
+  expect names_and_news(people[1..2], :fresh(:soaked_pigeon)) == "You got the pigeon!"
+  expect names_and_news(people[1..2], :nothing) is none
+}
+
+// Whether one happening takes the caption from another that's fresh.
+fn replaces(next: Happening, first: Happening) -> Bool {
+  var news = News.fresh(first)
+  is_replaced = news.hear([next])
+  expect news == :fresh(if is_replaced { next } else { first })
+  is_replaced
+}
+
+test "a refusal holds off the pigeon only while it's fresh, and then lingers until there's news" {
+  refusal = Happening.refused(:too_busy)
+  var news = News.nothing
+  expect news.hear([refusal, :soaked_pigeon]) and news == :fresh(refusal)
+  news.age()
+  expect not news.hear([:knocked(0, 900.0)]) and names_and_news([], news) == caption(refusal)
+  expect news.hear([:soaked_pigeon]) and news == :fresh(:soaked_pigeon)
+  for _ in 0..2 { news.age() }
+  expect news == :nothing
 }
 
 test "what a held broom says outlasts a jet, and its refusals follow the name of someone soaked" {
@@ -42,12 +61,13 @@ test "what a held broom says outlasts a jet, and its refusals follow the name of
   brushed = Happening.brushed(1, slab_on(".## ### ###"))
   expect caption(brushed) == "You packed 1 grain under it. It needs 8 more to sit firm."
   for news in [brushed, :refused(:firm_already), :refused(:no_sand_in_reach)] {
-    expect not may_interrupt(:squirted(jet), news) and may_interrupt(brushed, news)
+    expect not replaces(:squirted(jet), news) and replaces(brushed, news)
   }
 
   child = [soaked(:child, 0.0)]
-  expect line(child, :refused(:firm_already)) == "The child is soaked! This slab is firm already."
-  expect line(child, :refused(:no_sand_in_reach))
+  expect names_and_news(child, :fresh(:refused(:firm_already)))
+    == "The child is soaked! This slab is firm already."
+  expect names_and_news(child, :fresh(:refused(:no_sand_in_reach)))
     == "The child is soaked! Sweep some sand onto it first."
 }
 
@@ -82,8 +102,8 @@ test "a refusal or a broom's count outlasts all that happens by itself, and foll
   unasked = news_unasked(is_busy)
   walkers = Passerby.all.filter(who => people.has(who)).map(who => soaked(who, 0.0))
   for news in Refusal.all.map(why => Happening.refused(why)) + [Happening.brushed(grains, after)] {
-    for next in unasked { expect not may_interrupt(next, news) }
-    expect line(walkers, news)
-      == [line(walkers, none), caption(news)].filter_map(it => it).join(" ")
+    for next in unasked { expect not replaces(next, news) }
+    expect names_and_news(walkers, :fresh(news))
+      == [names_and_news(walkers, :nothing), caption(news)].filter_map(it => it).join(" ")
   }
 }
