@@ -1,12 +1,8 @@
 // People on the whole street, among the cart, the pushes and the water.
-import random
-import ../rules/grid { Cell, Point }
-import ../rules/laying
-import ./playing { place, tap }
-import ./street { Street }
-import ./vector { Vector }
-import ./walker { Passerby, Walker }
-import ./wayfinding
+import ../../rules/laying
+import ../playing { place, tap }
+import ../walker { Passerby, Walker }
+import ../wayfinding
 
 fn foot(street: Street) -> (Int, Int) {
   (street.crowd.walkers[0].last.at.x, street.crowd.walkers[0].last.at.y)

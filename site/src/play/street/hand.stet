@@ -1,0 +1,73 @@
+// The player's hand, which passes each press on to the tool that it holds.
+part of street
+
+pub type Tool = boot | cart | slide | broom | call
+
+// Every tool reaches the whole sidewalk, and the cart's also reaches the cobbles at the west end.
+fn Tool.nearest_in_reach(self, at: Vector) -> Vector {
+  nearest = Vector.at(grid.nearest_on_sidewalk(at.point()))
+  if self != :cart or at.point().x >= 0 { return nearest }
+  Vector { ..nearest, x: max(at.x.round(), cart.parking_x) }
+}
+
+// The cell that's nearest to the hand.
+pub fn Street.cell_in_hand(self) -> Cell {
+  grid.cell_at(grid.nearest_on_sidewalk(@hand.point())) else panic("that's on the sidewalk")
+}
+
+// Changing tools ends the press that the last one was making.
+pub fn Street.pick_up(edit self, tool: Tool) {
+  claim identical(@pavement, old @pavement) and has_no_new_water(self, old self)
+
+  @tool = tool
+  @hand = tool.nearest_in_reach(@hand)
+  @is_pressing = false
+  @lift_boot()
+}
+
+pub fn Street.point_at(edit self, at: Vector) {
+  claim @pavement.slabs == old @pavement.slabs and @pavement.sand == old @pavement.sand
+  claim has_no_new_water(self, old self)
+  claim lets_sand_fly(self, old self)
+
+  goal = @tool.nearest_in_reach(at)
+  if @is_pressing and @tool == :broom { @sweep_to(goal) }
+  @hand = goal
+  if @is_pressing { @pressed_at = goal }
+  if @is_pressing and @tool == :cart { @lead_cart() }
+}
+
+pub fn Street.press(edit self) {
+  // No slab is ever pulled from under a wheel, or pushed onto one that's in the gap.
+  claim every wheel in old @cart.wheels() {
+    if grid.cell_at(wheel.point()) is some(cell) {
+      @pavement.slabs[cell] == (old @pavement.slabs)[cell]
+    }
+  }
+
+  // Nor is one pulled from under a foot, or from where a foot is about to come down.
+  claim every cell in 0..cell_count {
+    if old @crowd.holds(cell) { @pavement.slabs[cell] == (old @pavement.slabs)[cell] }
+  }
+
+  claim @pavement.sand == old @pavement.sand and has_no_new_water(self, old self)
+  claim lets_sand_fly(self, old self)
+
+  @is_pressing = true
+  @pressed_at = @hand
+  @was_played_on = true
+  @last_played_at = @time
+  match @tool {
+    :boot => @stamp()
+    :cart => @lead_cart()
+    :slide => @push_slabs()
+    :broom => @hold = Hold(@hand.point())
+    :call => @call_someone()
+  }
+}
+
+pub fn Street.release(edit self) {
+  claim identical(@pavement, old @pavement) and has_no_new_water(self, old self)
+
+  @is_pressing = false
+}
