@@ -46,7 +46,7 @@ type Figure = tool | cart | duck | pigeon | person(Int)
 
 fn Figure.place(self, seen_by: Camera, street: Street) -> Vector {
   match self {
-    :tool => street.tool_place()
+    :tool => tools.place(street)
     :cart => (street.cart.front + street.cart.rear) / 2.0
     :duck => street.duck.trip.position()
     :pigeon => street.pigeon.trip.position()

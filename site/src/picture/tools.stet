@@ -12,6 +12,11 @@ const sole = "M-98-26 H168 Q172 6 150 6 H-8 L-20-8 H-34 V6 H-92 Q-100 0-98-26"
 const upper = "M-96-22 Q-104-90-88-140 L-104-350 H52 L40-160 Q50-116 112-104 Q172-92 166-22 Z"
 const shading = "M-96-22 Q-104-90-88-140 L-104-350 H-62 L-52-130 Q-60-50 20-46 H166 V-22 Z"
 
+// The boot finishes its step where it was let go, and only then follows the hand.
+pub fn place(street: Street) -> Vector {
+  if street.boot.is_stepping() { street.boot.at } else { street.hand }
+}
+
 pub fn draw(paint: Painter, street: Street) {
   if street.tool == :boot { draw_boot(paint, street) }
   if street.tool == :broom { draw_broom(paint, street) }
@@ -35,7 +40,7 @@ fn draw_target(paint: Painter, street: Street) {
 // A yellow rain boot, which lifts its toe while it's in the air.
 fn draw_boot(paint: Painter, street: Street) {
   height = street.boot.height
-  paint.standing(street.ground(street.tool_place()), () => {
+  paint.standing(street.ground(place(street)), () => {
     paint.oval("#101a2c55", 0.0, 4.0, 135.0 - height * 0.45, 42.0 - height * 0.1)
     paint.pen.translate(-32, -height)
     paint.pen.rotate(-height / 620.0)

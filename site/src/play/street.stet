@@ -33,8 +33,6 @@ pub type Street {
   pub readonly time: F64 = 0.0,
   // Where on the ground the player is pointing. Only the cart's tool reaches off the sidewalk.
   pub readonly hand: Vector = Vector { x: 750.0, y: 1750.0 },
-  // Where the player is pressing, or last was. The boot's weight goes here, and nowhere else.
-  pub readonly pressed_at: Vector = Vector {},
   pub readonly is_pressing: Bool = false,
   pub readonly was_played_on: Bool = false,
   pub readonly tool: Tool = :boot,
@@ -63,9 +61,11 @@ pub type Street {
         and balance.separates(hinge, found.supports(), @rockers[cell].load)
     }
   }
-  // So that the boot treads only where it was pressed, that place moves just with a pressed hand.
-  claim if @is_pressing { identical(@pressed_at, @hand) }
-  claim every method { @is_pressing or identical(@pressed_at, old @pressed_at) }
+  // The boot treads where the hand is pressing it, and nothing else moves it.
+  claim if @is_pressing and @tool == :boot { identical(@boot.at, @hand) }
+  claim every method {
+    (@is_pressing and @tool == :boot) or identical(@boot.at, old @boot.at)
+  }
 
 pub fn Street.new(take pavement: Pavement) -> Street {
   Street { duck: Duck(pavement.gap), pavement }

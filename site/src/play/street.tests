@@ -53,7 +53,7 @@ fn plain_wheels(street: Street) -> List<Vector> {
 // Where a slab's load is, worked out without the street's list of weights or the rules' sums.
 fn plain_load(street: Street, cell: Int) -> Vector {
   var feet = plain_wheels(street).map(wheel => (wheel, 45.0))
-  if street.boot.height == 0.0 { feet.push((street.tool_place(), 70.0)) }
+  if street.boot.height == 0.0 { feet.push((street.boot.at, 70.0)) }
   for person in street.crowd.walkers {
     feet.push((Vector.at(person.last.at), [60.0, 90.0, 30.0][Int(person.who)]))
   }

@@ -3,12 +3,14 @@ part of street
 
 const broom_stroke = 50.0
 
+fn Street.begin_hold(edit self) { @hold = Hold(@hand.point()) }
+
 // However fast the pointer moves, the broom covers all the ground between.
-fn Street.sweep_to(edit self, goal: Vector) {
-  if @hand != goal { @hold.move_to(goal.point()) }
-  var at = @hand
-  while at != goal {
-    next = at.toward(goal, broom_stroke)
+fn Street.sweep_from(edit self, from: Vector) {
+  if from != @hand { @hold.move_to(@hand.point()) }
+  var at = from
+  while at != @hand {
+    next = at.toward(@hand, broom_stroke)
     @pavement.sweep(at.point(), next.point(), @time)
     at = next
   }

@@ -34,30 +34,13 @@ fn Street.step(edit self, seconds: F64) {
   seeps_before = (@time * seeps_a_second).floor()
   @time += seconds
   if (@time * seeps_a_second).floor() > seeps_before { @pavement.seep() }
-  if @is_pressing and @tool == :broom { @hold_broom(seconds) }
 
-  (was_down, surges_before) = (@boot.is_down(), @surges.size)
-  @boot.advance(seconds, @is_pressing and @tool == :boot)
+  was_down = @boot.is_down()
+  @advance_tool(seconds)
   @move_traffic(seconds)
   weights = @weights()
-  for cell in 0..cell_count {
-    invariant every done in 0..cell { is_weighed(self, done, weights) }
-    invariant every outlet: Outlet {
-      if is_flowing(self, outlet) and not is_flowing(old self, outlet) {
-        outlet.route[0] < cell and @rockers[outlet.route[0]].hinge is not none
-      }
-    }
-
-    invariant every other in 0..cell_count {
-      (other < cell and @rockers[other].hinge is not none)
-        or jets_from(self, other) <= jets_from(old self, other)
-    }
-
-    @load_slab(cell, weights)
-    if @rockers[cell].advance(seconds) is some(speed) { @happenings.push(:knocked(cell, speed)) }
-  }
-
-  if @boot.is_down() and not was_down and @surges.size == surges_before { @explain_dud() }
+  has_pumped = @rock_slabs(seconds, weights)
+  if @boot.is_down() and not was_down and not has_pumped { @explain_dud() }
   @advance_surges(seconds)
   @spray.advance(seconds, @slab_places(), edit @rng)
   @duck.advance(seconds)
@@ -86,13 +69,43 @@ fn Street.weights(self) -> List<Weight> {
 
   var weights = @cart.wheels().map(at => Weight { at: at.point(), kilograms: cart.wheel_kilograms })
   if @boot.is_down() {
-    weights.push(Weight { at: @pressed_at.point(), kilograms: boot.kilograms })
+    weights.push(Weight { at: @boot.at.point(), kilograms: boot.kilograms })
   }
 
   weights + @crowd.weights()
 }
 
-fn Street.load_slab(edit self, cell: Cell, all_weights: [Weight]) {
+// Each slab takes its load, and moves under it. Returns true if any of them pumped water.
+fn Street.rock_slabs(edit self, seconds: F64, weights: [Weight]) -> Bool {
+  claim every cell in 0..cell_count { is_weighed(self, cell, weights) }
+  claim stands_as(self, old self) and is_only_pumped(self, old self)
+  claim every cell in 0..cell_count {
+    @rockers[cell].hinge is not none or jets_from(self, cell) <= jets_from(old self, cell)
+  }
+
+  var has_pumped = false
+  for cell in 0..cell_count {
+    invariant every done in 0..cell { is_weighed(self, done, weights) }
+    invariant every outlet: Outlet {
+      if is_flowing(self, outlet) and not is_flowing(old self, outlet) {
+        outlet.route[0] < cell and @rockers[outlet.route[0]].hinge is not none
+      }
+    }
+
+    invariant every other in 0..cell_count {
+      (other < cell and @rockers[other].hinge is not none)
+        or jets_from(self, other) <= jets_from(old self, other)
+    }
+
+    if @load_slab(cell, weights) { has_pumped = true }
+    if @rockers[cell].advance(seconds) is some(speed) { @happenings.push(:knocked(cell, speed)) }
+  }
+
+  has_pumped
+}
+
+// Returns true if the slab pumped water.
+fn Street.load_slab(edit self, cell: Cell, all_weights: [Weight]) -> Bool {
   claim is_weighed(self, cell, all_weights) and stands_as(self, old self)
   claim every outlet: Outlet {
     if is_flowing(self, outlet) and not is_flowing(old self, outlet) {
@@ -114,13 +127,12 @@ fn Street.load_slab(edit self, cell: Cell, all_weights: [Weight]) {
     .map(weight => Weight { ..weight, at: weight.at.minus(grid.center_of(cell)) })
 
   // A bare slab rests on its middle heap, which no jet can reach, so it needs no weighing again.
-  if weights.is_empty() and @rockers[cell].load == Point {} { return }
+  if weights.is_empty() and @rockers[cell].load == Point {} { return false }
 
-  supports = @pavement.slabs[cell]?.supports() else return
-  if @rockers[cell].bear(supports, weights) {
-    is_by_boot = weights.size == 1 and @boot.is_down() and grid.cell_at(@pressed_at.point()) == cell
-    for jet in @pavement.squeeze(cell, weights, edit @rng) {
-      @surges.push(Surge { jet, is_by_boot })
-    }
-  }
+  supports = @pavement.slabs[cell]?.supports() else return false
+  if not @rockers[cell].bear(supports, weights) { return false }
+  is_by_boot = weights.size == 1 and @boot.is_down() and grid.cell_at(@boot.at.point()) == cell
+  pumped = @pavement.squeeze(cell, weights, edit @rng)
+  for jet in pumped { @surges.push(Surge { jet, is_by_boot }) }
+  not pumped.is_empty()
 }

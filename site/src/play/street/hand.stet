@@ -1,4 +1,5 @@
-// The player's hand, which passes each press on to the tool that it holds.
+// The player's hand. It passes each press, drag and hold on to its tool, and nothing else in the
+// street asks which tool that is.
 part of street
 
 pub type Tool = boot | cart | slide | broom | call
@@ -25,18 +26,6 @@ pub fn Street.pick_up(edit self, tool: Tool) {
   @lift_boot()
 }
 
-pub fn Street.point_at(edit self, at: Vector) {
-  claim @pavement.slabs == old @pavement.slabs and @pavement.sand == old @pavement.sand
-  claim has_no_new_water(self, old self)
-  claim lets_sand_fly(self, old self)
-
-  goal = @tool.nearest_in_reach(at)
-  if @is_pressing and @tool == :broom { @sweep_to(goal) }
-  @hand = goal
-  if @is_pressing { @pressed_at = goal }
-  if @is_pressing and @tool == :cart { @lead_cart() }
-}
-
 pub fn Street.press(edit self) {
   // No slab is ever pulled from under a wheel, or pushed onto one that's in the gap.
   claim every wheel in old @cart.wheels() {
@@ -54,16 +43,41 @@ pub fn Street.press(edit self) {
   claim lets_sand_fly(self, old self)
 
   @is_pressing = true
-  @pressed_at = @hand
   @was_played_on = true
   @last_played_at = @time
   match @tool {
-    :boot => @stamp()
+    :boot => {
+      @boot.stamp(@hand)
+      @startle_duck()
+    }
     :cart => @lead_cart()
     :slide => @push_slabs()
-    :broom => @hold = Hold(@hand.point())
+    :broom => @begin_hold()
     :call => @call_someone()
   }
+}
+
+// If the hand is pressing, this drags its tool.
+pub fn Street.point_at(edit self, at: Vector) {
+  claim @pavement.slabs == old @pavement.slabs and @pavement.sand == old @pavement.sand
+  claim has_no_new_water(self, old self)
+  claim lets_sand_fly(self, old self)
+
+  from = replace(edit @hand, @tool.nearest_in_reach(at))
+  if not @is_pressing { return }
+  match @tool {
+    :boot => @boot.drag_to(@hand)
+    :cart => @lead_cart()
+    :broom => @sweep_from(from)
+    :slide | :call => {}
+  }
+}
+
+// Time passes for the boot whether or not it's pressed, since it has to come up again.
+fn Street.advance_tool(edit self, seconds: F64) {
+  pressed = if @is_pressing { some(@tool) } else { none }
+  if pressed == :broom { @hold_broom(seconds) }
+  @boot.advance(seconds, pressed == :boot)
 }
 
 pub fn Street.release(edit self) {

@@ -40,6 +40,7 @@ fn Street.push_slabs(edit self) {
   claim lets_sand_fly(self, old self)
 
   (line, gap) = (@pavement.slabs_to_gap(@cell_in_hand()), @pavement.gap)
+  prove (@refusal_to_push(line) is none) == (pushed != gap and is_clear_to_push(self, pushed))
   if @refusal_to_push(line) is some(refusal) {
     @happenings.push(:refused(refusal))
     return

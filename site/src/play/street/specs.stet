@@ -41,7 +41,7 @@ spec fn lets_sand_fly(now: Street, before: Street) -> Bool {
 spec fn standing(street: Street) -> [Weight] {
   wheels = street.cart.wheels().map(wheel => Weight { at: wheel.point(), kilograms: 45 })
   boots = if street.boot.is_down() {
-    [Weight { at: street.pressed_at.point(), kilograms: 70 }]
+    [Weight { at: street.boot.at.point(), kilograms: 70 }]
   } else {
     []
   }
@@ -68,7 +68,7 @@ spec fn is_all_weighed(street: Street) -> Bool {
 
 // The boot, the cart, the people and the gap haven't moved, and the crew has brought no more sand.
 spec fn stands_as(now: Street, before: Street) -> Bool {
-  identical((now.cart, now.boot, now.pressed_at), (before.cart, before.boot, before.pressed_at))
+  identical((now.cart, now.boot), (before.cart, before.boot))
     and crowd.stands_as(now.crowd, before.crowd)
     and now.pavement.gap == before.pavement.gap
     and now.pavement.sand == before.pavement.sand
