@@ -11,7 +11,7 @@ import ./sand
 // The puddle under the player's hand is brighter than the rest, to show how far it reaches.
 pub fn draw(paint: Painter, street: Street, heaps: [HTMLCanvasElement]) {
   layout = street.pavement.slabs
-  reached = puddle.routes_from(layout, street.cell_in_hand()).map(puddle.end_of)
+  reached = puddle.routes_from(layout, street.cell_in_hand()).map(grid.end_of)
   paint.on(Plane { origin: Vector {} }, () => {
     paint.block("#40342b", 0.0, 0.0, F64(grid.width), F64(grid.depth))
     for cell in 0..cell_count {

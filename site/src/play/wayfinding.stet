@@ -1,7 +1,7 @@
 // Where a passer-by would like to step next. Off the sidewalk they keep to a lane that runs
 // straight out from its edge, and a lane's *threshold* is its last place before the slabs.
 import ../rules/grid { Cell, Point, Side }
-import ../rules/walking { Course }
+import ../rules/walking { Course, Obstacles }
 import ./cart { Cart }
 import ./vector { Vector }
 import ./walker { Passerby, Step, Walker }
@@ -33,12 +33,13 @@ fn threshold_of(at: Point, edge: Side) -> Point {
   }
 }
 
-// All the thresholds along an edge, starting with the nearest.
-fn thresholds_near(at: Point, edge: Side) -> List<Point> {
+fn thresholds_along(edge: Side) -> List<Point> {
   length = if edge.dx == 0 { grid.width } else { grid.depth }
-  List
-    .filled_by(length / 100 + 1, i => threshold_of(Point { x: i * 100, y: i * 100 }, edge))
-    .sorted_by(threshold => threshold.minus(at).dot(threshold.minus(at)))
+  List.filled_by(length / 100 + 1, i => threshold_of(Point { x: i * 100, y: i * 100 }, edge))
+}
+
+fn nearest_first(places: [Point], to: Point) -> List<Point> {
+  places.sorted_by(place => place.minus(to).dot(place.minus(to)))
 }
 
 // Places along a lane, as far out as the cart can get.
@@ -86,16 +87,16 @@ fn is_crowded(places: [Vector], people: [Walker]) -> Bool {
   places.any(place => taken.any(other => (place - other).length() < personal_space))
 }
 
-fn Surroundings.is_lane_free(self, threshold: Point, edge: Side) -> Bool {
+fn Surroundings.is_lane_free(self, threshold: Point, edge: Side, people: [Walker]) -> Bool {
   lane = lane_from(threshold, edge)
-  @clears_cart(lane, elbow_room) and not is_crowded(lane, @others())
+  @clears_cart(lane, elbow_room) and not is_crowded(lane, people)
 }
 
-fn Surroundings.step_off(self, from: Point, edge: Side) -> Step? {
-  at = try thresholds_near(from, edge).first_where(
-    threshold => threshold.minus(from).length() <= longest_stride
-      and @is_lane_free(threshold, edge)
-      and @is_stride_clear(from, threshold)
+// A step off this edge that keeps clear of the cart and these people.
+fn Surroundings.step_off(self, from: Point, edge: Side, people: [Walker]) -> Step? {
+  in_reach = thresholds_along(edge).filter(at => at.minus(from).length() <= longest_stride)
+  at = try nearest_first(in_reach, from).first_where(
+    threshold => @is_lane_free(threshold, edge, people) and @is_stride_clear(from, threshold)
   )
   Step { at, facing: edge, stage: :leaving }
 }
@@ -107,7 +108,7 @@ pub fn Surroundings.arrival(self, who: Passerby, course: Course) -> Walker {
   cell = course.entrances(@blocked()).first() else course.first_cell()
   first_step = walking.footprint(cell, course.heading, :left)
   leavers = @others().filter(other => other.latest().stage == :leaving)
-  best = thresholds_near(first_step, edge).min_by(
+  best = nearest_first(thresholds_along(edge), first_step).min_by(
     threshold => (
       not @clears_cart(lane_from(threshold, edge), elbow_room),
       is_crowded(lane_from(threshold, edge), leavers),
@@ -134,7 +135,7 @@ pub fn Surroundings.next_step(self, walker: Walker) -> Step? {
   }
 
   side = try @way_from(cell, walker)
-  next = grid.neighbor(cell, side) else return @step_off(last.at, side)
+  next = grid.neighbor(cell, side) else return @step_off(last.at, side, @others())
   step_on(next, side, :left)
 }
 
@@ -148,31 +149,32 @@ fn Surroundings.way_from(self, cell: Cell, walker: Walker) -> Side? {
     return course.way_out(
       cell,
       blocked + slabs_of(@others()),
-      (end, edge) => @is_free_edge(end, edge, walker),
+      (end, edge) => @is_free_edge(end, edge, walker, @others()),
     )
   }
 
   // Nobody waits behind someone later who's standing still, so two never wait for each other.
   in_way = @ahead.filter(other => not can_follow(walker, other))
     + @behind.filter(other => not can_follow(walker, other) or other.next is none)
-  alone = Surroundings { gap: @gap, cart: @cart }
-  course.way_on(
-    cell,
-    blocked,
-    slabs_of(in_way),
-    (end, edge) => @is_free_edge(end, edge, walker),
-    end => alone.is_free_edge(end, course.heading, walker),
-  )
+  shut = course.far_end().filter(end => not @is_free_edge(end, course.heading, walker, []))
+  obstacles = Obstacles { blocked, shut, people: slabs_of(in_way) }
+  course.way_on(cell, obstacles, (end, edge) => @is_free_edge(end, edge, walker, @others()))
 }
 
 fn can_follow(walker: Walker, other: Walker) -> Bool {
   other.course.heading == walker.course.heading and not other.is_stuck() and not other.has_given_up
 }
 
-fn Surroundings.is_free_edge(self, cell: Cell, edge: Side, walker: Walker) -> Bool {
+fn Surroundings.is_free_edge(
+  self,
+  cell: Cell,
+  edge: Side,
+  walker: Walker,
+  people: [Walker],
+) -> Bool {
   is_there = walker.last.stage == :crossing(:right) and grid.cell_at(walker.last.at) == cell
   from = if is_there { walker.last.at } else { walking.footprint(cell, edge, :right) }
-  @step_off(from, edge) is not none
+  @step_off(from, edge, people) is not none
 }
 
 fn Surroundings.step_in(self, walker: Walker) -> Step? {
@@ -183,7 +185,7 @@ fn Surroundings.step_in(self, walker: Walker) -> Step? {
   }
 
   if walker.has_given_up {
-    return @step_off(last.at, edge) else Step { ..last, facing: edge, stage: :leaving }
+    return @step_off(last.at, edge, @others()) else Step { ..last, facing: edge, stage: :leaving }
   }
 
   for cell in walker.course.entrances(
@@ -195,7 +197,7 @@ fn Surroundings.step_in(self, walker: Walker) -> Step? {
 
     // The slab that they came for has been blocked, so they walk along the edge to another.
     aside = moved(last.at, if step.at.y < last.at.y { :north } else { :south }, stride)
-    if @is_lane_free(aside, edge) { return Step { ..last, at: aside } }
+    if @is_lane_free(aside, edge, @others()) { return Step { ..last, at: aside } }
   }
 
   none

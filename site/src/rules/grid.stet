@@ -77,3 +77,8 @@ pub fn neighbor(cell: Cell, side: Side) -> Cell? {
   (column, row) = (column_of(cell) + side.dx, row_of(cell) + side.dy)
   if 0 <= column < columns and 0 <= row < rows { row * columns + column } else { none }
 }
+
+// The cells that water or a passer-by goes through, from the first to the last.
+pub type Route = List<Cell> where it.size > 0
+
+pub fn end_of(route: Route) -> Cell { route[route.size - 1] }

@@ -1,6 +1,6 @@
 // Where the water under a slab can get to. The hollows of one slab are all one pool, and water
 // crosses a joint wherever two hollows face each other.
-import ./grid { Cell, Point, Side, cell_count, column_of, row_of }
+import ./grid { Cell, Point, Route, Side, cell_count, column_of, end_of, row_of }
 import ./slab { Slab, Spot }
 
 // What's in each cell.
@@ -45,9 +45,6 @@ fn flows_to(layout: Layout, from: Cell, side: Side) -> Cell? {
   to = try grid.neighbor(from, side)
   if is_open(layout, from, side, to) { to } else { none }
 }
-
-// The cells that water passes under, from the first to the last.
-pub type Route = List<Cell> where it.size > 0
 
 spec fn is_passable(layout: Layout, source: Cell, route: Route) -> Bool {
   route[0] == source and every i in 1..route.size {
@@ -99,8 +96,6 @@ spec fn is_explored(layout: Layout, routes: [Route], cell: Cell) -> Bool {
     }
   }
 }
-
-pub fn end_of(route: Route) -> Cell { route[route.size - 1] }
 
 // A place where water can come up: the stretch of a joint beside a hollow at the end of a route.
 pub data Outlet { route: Route, side: Side, spot: Spot }

@@ -17,10 +17,11 @@ test "a walk starts from the nearer end, or the east on a tie" {
 fn walk(row: Int, heading: Side, blocked: [Cell], shut: Cell? = none) -> (List<Cell>, Bool) {
   var course = Course { row, heading }
   var cells: List<Cell> = [course.entrances(blocked).first() else return ([], false)]
+  obstacles = Obstacles { blocked, shut: course.far_end().filter(end => end == shut) }
   loop {
     expect cells.size < 28
     course.reach(end_of(cells))
-    way = course.way_on(end_of(cells), blocked, [], (end, _) => end != shut, end => end != shut)
+    way = course.way_on(end_of(cells), obstacles, (end, _) => end != shut)
     side = way else return (cells, false)
     cells.push(grid.neighbor(end_of(cells), side) else return (cells, side == heading))
   }
