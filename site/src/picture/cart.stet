@@ -1,15 +1,15 @@
-// The cart, which pitches and rolls with the slabs under its wheels.
+// The cart, which pitches and rolls with the slabs under its wheels. Its outline is in
+// play/cart.stet, and this adds the heights.
 import browser
 import math { pi }
+import ../play/cart { handle, tray, wheel_radius }
 import ../play/street { Street }
 import ../play/vector { Vector }
 import ./painter { Painter, Plane }
 
-const wheel_radius = 105.0
 const tray_height = 320.0
 const tray_depth = 150.0
-const tray_half_length = 350.0
-const tray_half_width = 160.0
+const grip_height = 150.0
 const top_of_load = 530.0
 const half_bird = 130.0
 
@@ -20,10 +20,7 @@ const pumpkins = [
 
 // Whether any of a bird at this place is within the tray's outline, and not flying over it.
 pub fn stands_over(street: Street, bird: Vector) -> Bool {
-  (forward, offset) = (street.cart.forward(), bird - (street.cart.front + street.cart.rear) / 2.0)
-  (offset.x * forward.x + offset.y * forward.y).abs() < tray_half_length + half_bird
-    and (offset.x * forward.y - offset.y * forward.x).abs() < tray_half_width + half_bird
-    and bird.z < top_of_load
+  tray.contains(street.cart.locate(bird), half_bird) and bird.z < top_of_load
 }
 
 pub fn draw(paint: Painter, street: Street) {
@@ -34,32 +31,32 @@ pub fn draw(paint: Painter, street: Street) {
     down: (wheels[1] + wheels[2] - wheels[0] - wheels[3]).with_length(1.0),
   }
 
-  tray = Plane { ..chassis, origin: chassis.origin.raised(tray_height) }
+  top = Plane { ..chassis, origin: chassis.origin.raised(tray_height) }
   paint.on(chassis, () => paint.block("#101a2c50", -380.0, -220.0, 760.0, 440.0, round: 90.0))
 
   (left, right) = ([wheels[0], wheels[3]], [wheels[1], wheels[2]])
-  (far, near) = if paint.camera.nearness(tray.down) > 0.0 { (left, right) } else { (right, left) }
-  is_approaching = paint.camera.nearness(tray.across) > 0.0
+  (far, near) = if paint.camera.nearness(top.down) > 0.0 { (left, right) } else { (right, left) }
+  is_approaching = paint.camera.nearness(top.across) > 0.0
   for wheel in far {
     draw_wheel(paint, wheel, street.cart.forward(), street.cart.rolled)
   }
 
-  if not is_approaching { draw_handle(paint, tray) }
-  draw_tray(paint, tray)
+  if not is_approaching { draw_handle(paint, top) }
+  draw_tray(paint, top)
   for wheel in near {
     draw_wheel(paint, wheel, street.cart.forward(), street.cart.rolled)
   }
 
-  if is_approaching { draw_handle(paint, tray) }
+  if is_approaching { draw_handle(paint, top) }
 }
 
-fn draw_tray(paint: Painter, tray: Plane) {
-  rim = tray.corners(tray_half_length, tray_half_width)
+fn draw_tray(paint: Painter, top: Plane) {
+  rim = top.corners(tray.front, tray.half_width)
   paint.sides("4 72%", 48.0, rim, tray_depth)
   paint.face("#6e1d19", rim)
   paint.rod("#f2695a", 22.0, rim + [rim[0]])
-  for (x, y, radius) in pumpkins.sorted_by(((x, y, _)) => paint.camera.nearness(tray.at(x, y))) {
-    paint.standing(tray.at(x, y).raised(radius * 0.5), () => draw_pumpkin(paint, radius))
+  for (x, y, radius) in pumpkins.sorted_by(((x, y, _)) => paint.camera.nearness(top.at(x, y))) {
+    paint.standing(top.at(x, y).raised(radius * 0.5), () => draw_pumpkin(paint, radius))
   }
 }
 
@@ -85,13 +82,9 @@ fn draw_wheel(paint: Painter, foot: Vector, forward: Vector, rolled: F64) {
   paint.rod("#22252c", 36.0, tire.map(at => hub.at(at.x, at.y)))
 }
 
-fn draw_handle(paint: Painter, tray: Plane) {
-  paint.rod("#22252c", 20.0, [
-    tray.at(350.0, 0.0).raised(-tray_depth),
-    tray.at(560.0, 0.0).raised(150.0),
-  ])
-  paint.rod("#d9a05b", 34.0, [
-    tray.at(560.0, -70.0).raised(150.0),
-    tray.at(560.0, 70.0).raised(150.0),
-  ])
+fn draw_handle(paint: Painter, top: Plane) {
+  shaft = [top.at(tray.front, 0.0).raised(-tray_depth), top.at(handle.front, 0.0).raised(grip_height)]
+  grip = [-handle.half_width, handle.half_width].map(y => top.at(handle.front, y).raised(grip_height))
+  paint.rod("#22252c", 20.0, shaft)
+  paint.rod("#d9a05b", 34.0, grip)
 }

@@ -47,25 +47,36 @@ type Figure = tool | cart | duck | pigeon | person(Int)
 fn Figure.place(self, seen_by: Camera, street: Street) -> Vector {
   match self {
     :tool => tools.place(street)
-    :cart => (street.cart.front + street.cart.rear) / 2.0
+    :cart => street.cart.middle()
     :duck => street.duck.trip.position()
     :pigeon => street.pigeon.trip.position()
     :person(i) => people.place(seen_by, street, street.crowd.walkers[i])
   }
 }
 
-// The figures are painted in order of this. A bird that's under the cart goes before it, even if
-// it's nearer than the cart's middle, and someone who's beside it goes by the part that's closest.
+// The figures are painted in order of this. The cart's is that of its middle, which is too rough a
+// guide for a figure that's close to it.
 fn Figure.nearness(self, seen_by: Camera, street: Street) -> F64 {
   at = @place(seen_by, street)
-  (own, carts) = (seen_by.nearness(at), seen_by.nearness(Figure.cart.place(seen_by, street)))
+  (own, carts) = (seen_by.nearness(at), seen_by.nearness(street.cart.middle()))
+  match @layer(seen_by, street, at) {
+    :behind_cart => min(own, carts - 1.0)
+    :before_cart => max(own, carts + 1.0)
+    :clear_of_cart => own
+  }
+}
+
+type Layer = behind_cart | before_cart | clear_of_cart
+
+// A bird can get under the cart. Someone beside it goes by the part of it that's closest to them.
+fn Figure.layer(self, seen_by: Camera, street: Street, at: Vector) -> Layer {
   match self {
-    :duck | :pigeon if cart.stands_over(street, at) => min(own, carts - 1.0)
+    :duck | :pigeon if cart.stands_over(street, at) => :behind_cart
     :person(_) if street.cart.distance_to(at) < beside_cart => {
-      is_behind = seen_by.nearness(street.cart.nearest_to(at)) >= own
-      if is_behind { min(own, carts - 1.0) } else { max(own, carts + 1.0) }
+      is_behind = seen_by.nearness(street.cart.nearest_to(at)) >= seen_by.nearness(at)
+      if is_behind { :behind_cart } else { :before_cart }
     }
-    else => own
+    else => :clear_of_cart
   }
 }
 

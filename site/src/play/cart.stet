@@ -4,16 +4,28 @@ import ../rules/grid { Cell }
 import ./vector { Vector }
 
 pub const wheel_kilograms: u8 = 45
+pub const wheel_radius = 105.0
 const wheelbase = 500.0
 const half_track = 190.0
 const top_speed = 1250.0
 const radians_a_second = 3.0
 
-// Seen from above, the cart is a box that takes in its tray and wheels, and a handle ahead of that.
-const half_length = 355.0
-const half_width = 200.0
-const handle_reach = 560.0
-const half_handle = 70.0
+// A part of the cart, seen from above. It's measured from the cart's middle, as `Cart.locate` is.
+pub data Rectangle { back: F64, front: F64, half_width: F64 }
+
+pub const tray = Rectangle { back: -350.0, front: 350.0, half_width: 160.0 }
+pub const handle = Rectangle { back: 0.0, front: 560.0, half_width: 70.0 }
+
+// This takes in the tray and the wheels.
+const body = Rectangle { back: -355.0, front: 355.0, half_width: 200.0 }
+
+fn Rectangle.nearest_to(self, at: Vector) -> Vector {
+  Vector { x: at.x.clamp(@back, @front), y: at.y.clamp(-@half_width, @half_width) }
+}
+
+pub fn Rectangle.contains(self, at: Vector, margin: F64) -> Bool {
+  @back - margin < at.x < @front + margin and at.y.abs() < @half_width + margin
+}
 
 // With the cart this far from the middle of a slab, there's room to walk across it and on.
 const slab_clearance = 330.0
@@ -35,6 +47,7 @@ pub type Cart {
 }
 
 pub fn Cart.new() -> Cart { Cart {} }
+pub fn Cart.middle(self) -> Vector { (@front + @rear) / 2.0 }
 pub fn Cart.forward(self) -> Vector { (@front - @rear).with_length(1.0) }
 pub fn Cart.send_to(edit self, goal: Vector) { @goal = clear_of_edges(goal) }
 pub fn Cart.send_home(edit self) { @goal = parked_front }
@@ -43,24 +56,29 @@ pub fn Cart.send_home(edit self) { @goal = parked_front }
 pub fn Cart.wheels(self) -> List<Vector> {
   claim result.size == 4
 
-  right = Vector { x: -@forward().y, y: @forward().x } * half_track
+  right = @forward().to_right() * half_track
   [@front - right, @front + right, @rear + right, @rear - right]
 }
 
+// Where a place is from the cart's middle, with x ahead and y to its right.
+pub fn Cart.locate(self, at: Vector) -> Vector { (at - @middle()).measured_along(@forward()) }
+
 // The nearest place that the cart stands over.
 pub fn Cart.nearest_to(self, at: Vector) -> Vector {
-  (middle, forward) = ((@front + @rear) / 2.0, @forward())
-  (right, offset) = (Vector { x: -forward.y, y: forward.x }, at - middle)
-  (along, across) = (offset.dot(forward), offset.dot(right))
-  on_box =
-    forward * along.clamp(-half_length, half_length) + right * across.clamp(-half_width, half_width)
-  on_handle =
-    forward * along.clamp(0.0, handle_reach) + right * across.clamp(-half_handle, half_handle)
-  middle
-    + if (on_box - offset).length() < (on_handle - offset).length() { on_box } else { on_handle }
+  (middle, forward) = (@middle(), @forward())
+  own = (at - middle).measured_along(forward)
+  (on_body, on_handle) = (body.nearest_to(own), handle.nearest_to(own))
+  nearest = if (on_body - own).length() < (on_handle - own).length() { on_body } else { on_handle }
+  middle + (forward * nearest.x + forward.to_right() * nearest.y)
 }
 
 pub fn Cart.distance_to(self, at: Vector) -> F64 { (@nearest_to(at) - at).length() }
+
+// A walk asks this of many places, and most are too far from the cart to be worth measuring.
+pub fn Cart.comes_within(self, distance: F64, at: Vector) -> Bool {
+  (at - @middle()).length() < handle.front + handle.half_width + distance
+    and @distance_to(at) < distance
+}
 
 pub spec fn has_wheel_in(cart: Cart, cell: Cell) -> Bool {
   any wheel in cart.wheels() { grid.cell_at(wheel.point()) == cell }
@@ -71,7 +89,7 @@ pub fn Cart.covers(self, cell: Cell) -> Bool {
   claim if has_wheel_in(self, cell) { result }
 
   @wheels().any(wheel => grid.cell_at(wheel.point()) == cell)
-    or @distance_to(Vector.at(grid.center_of(cell))) < slab_clearance
+    or @comes_within(slab_clearance, Vector.at(grid.center_of(cell)))
 }
 
 pub fn Cart.advance(edit self, seconds: F64) {

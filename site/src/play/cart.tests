@@ -1,4 +1,5 @@
 import ../rules/grid { Point }
+import ./playing { scatter }
 
 // A wheel that's in no cell weighs on nothing, which is only right on the cobbles at the west end.
 fn is_on_paving(wheel: Point) -> Bool {
@@ -96,4 +97,17 @@ test "the cart covers the slabs under its wheels and its handle, and none while 
   expect cart.distance_to(Vector { x: 3300.0, y: 900.0 }).is_near(0.0, 0.001)
   expect cart.distance_to(Vector { x: 3300.0, y: 1500.0 }).is_near(400.0, 1.0)
   expect cart.distance_to(Vector { x: 4000.0, y: 900.0 }).is_near(190.0, 1.0)
+}
+
+test "the cart comes within a distance of just the places that it's nearer to than that" (
+  stop: (u8, u8),
+) {
+  var cart = Cart()
+  drive(edit cart, scatter(stop.0, stop.1))
+  for i in 0..400 {
+    at = cart.middle() + Vector.heading(F64(i)) * (2.5 * F64(i))
+    for distance in [100.0, 330.0] {
+      expect cart.comes_within(distance, at) == (cart.distance_to(at) < distance)
+    }
+  }
 }

@@ -14,6 +14,14 @@ pub fn Vector.dot(self, other: Vector) -> F64 { @x * other.x + @y * other.y + @z
 pub fn Vector.angle(self) -> F64 { @y.atan2(@x) }
 pub fn Vector.raised(self, height: F64) -> Vector { Vector { x: @x, y: @y, z: @z + height } }
 
+// A quarter turn clockwise, as seen from above.
+pub fn Vector.to_right(self) -> Vector { Vector { x: -@y, y: @x } }
+
+// How far this goes along a direction of length 1, and how far to the right of that.
+pub fn Vector.measured_along(self, direction: Vector) -> Vector {
+  Vector { x: @dot(direction), y: @dot(direction.to_right()) }
+}
+
 // The same direction at another length. A vector of zero has no direction, and stays zero.
 pub fn Vector.with_length(self, length: F64) -> Vector {
   if @length() == 0.0 { self } else { self * (length / @length()) }

@@ -74,7 +74,7 @@ fn slabs_of(people: [Walker]) -> List<Cell> {
 }
 
 fn Surroundings.clears_cart(self, places: [Vector], room: F64) -> Bool {
-  places.all(place => @cart.distance_to(place) >= room)
+  not places.any(place => @cart.comes_within(room, place))
 }
 
 fn Surroundings.is_stride_clear(self, from: Point, to: Point) -> Bool {
