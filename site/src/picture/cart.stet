@@ -83,8 +83,12 @@ fn draw_wheel(paint: Painter, foot: Vector, forward: Vector, rolled: F64) {
 }
 
 fn draw_handle(paint: Painter, top: Plane) {
-  shaft = [top.at(tray.front, 0.0).raised(-tray_depth), top.at(handle.front, 0.0).raised(grip_height)]
-  grip = [-handle.half_width, handle.half_width].map(y => top.at(handle.front, y).raised(grip_height))
+  shaft = [
+    top.at(tray.front, 0.0).raised(-tray_depth),
+    top.at(handle.front, 0.0).raised(grip_height),
+  ]
+  grip =
+    [-handle.half_width, handle.half_width].map(y => top.at(handle.front, y).raised(grip_height))
   paint.rod("#22252c", 20.0, shaft)
   paint.rod("#d9a05b", 34.0, grip)
 }

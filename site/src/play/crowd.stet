@@ -124,8 +124,10 @@ pub fn Crowd.is_in_way(self, before: Cart, after: Cart) -> Bool {
     if @holds(cell) and after.covers(cell) { return true }
   }
 
-  @walkers.flat_map(wayfinding.room_for)
-    .any(at => after.distance_to(at) < min(before.distance_to(at), wayfinding.elbow_room))
+  @walkers.flat_map(wayfinding.room_for).any(
+    at => after.comes_within(wayfinding.elbow_room, at)
+      and after.distance_to(at) < before.distance_to(at)
+  )
 }
 
 // Returns those whom a jet at this place soaks.

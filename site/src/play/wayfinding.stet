@@ -38,8 +38,9 @@ fn thresholds_along(edge: Side) -> List<Point> {
   List.filled_by(length / 100 + 1, i => threshold_of(Point { x: i * 100, y: i * 100 }, edge))
 }
 
-fn nearest_first(places: [Point], to: Point) -> List<Point> {
-  places.sorted_by(place => place.minus(to).dot(place.minus(to)))
+// The same, starting with the nearest.
+fn thresholds_near(at: Point, edge: Side) -> List<Point> {
+  thresholds_along(edge).sorted_by(threshold => threshold.minus(at).dot(threshold.minus(at)))
 }
 
 // Places along a lane, as far out as the cart can get.
@@ -92,12 +93,22 @@ fn Surroundings.is_lane_free(self, threshold: Point, edge: Side, people: [Walker
   @clears_cart(lane, elbow_room) and not is_crowded(lane, people)
 }
 
-// A step off this edge that keeps clear of the cart and these people.
-fn Surroundings.step_off(self, from: Point, edge: Side, people: [Walker]) -> Step? {
-  in_reach = thresholds_along(edge).filter(at => at.minus(from).length() <= longest_stride)
-  at = try nearest_first(in_reach, from).first_where(
-    threshold => @is_lane_free(threshold, edge, people) and @is_stride_clear(from, threshold)
-  )
+// Whether one stride reaches this threshold, and keeps clear of the cart and of these people.
+fn Surroundings.can_step_off(
+  self,
+  from: Point,
+  threshold: Point,
+  edge: Side,
+  people: [Walker],
+) -> Bool {
+  threshold.minus(from).length() <= longest_stride
+    and @is_lane_free(threshold, edge, people)
+    and @is_stride_clear(from, threshold)
+}
+
+fn Surroundings.step_off(self, from: Point, edge: Side) -> Step? {
+  others = @others()
+  at = try thresholds_near(from, edge).first_where(at => @can_step_off(from, at, edge, others))
   Step { at, facing: edge, stage: :leaving }
 }
 
@@ -108,7 +119,7 @@ pub fn Surroundings.arrival(self, who: Passerby, course: Course) -> Walker {
   cell = course.entrances(@blocked()).first() else course.first_cell()
   first_step = walking.footprint(cell, course.heading, :left)
   leavers = @others().filter(other => other.latest().stage == :leaving)
-  best = nearest_first(thresholds_along(edge), first_step).min_by(
+  best = thresholds_near(first_step, edge).min_by(
     threshold => (
       not @clears_cart(lane_from(threshold, edge), elbow_room),
       is_crowded(lane_from(threshold, edge), leavers),
@@ -135,7 +146,7 @@ pub fn Surroundings.next_step(self, walker: Walker) -> Step? {
   }
 
   side = try @way_from(cell, walker)
-  next = grid.neighbor(cell, side) else return @step_off(last.at, side, @others())
+  next = grid.neighbor(cell, side) else return @step_off(last.at, side)
   step_on(next, side, :left)
 }
 
@@ -174,7 +185,7 @@ fn Surroundings.is_free_edge(
 ) -> Bool {
   is_there = walker.last.stage == :crossing(:right) and grid.cell_at(walker.last.at) == cell
   from = if is_there { walker.last.at } else { walking.footprint(cell, edge, :right) }
-  @step_off(from, edge, people) is not none
+  thresholds_along(edge).any(at => @can_step_off(from, at, edge, people))
 }
 
 fn Surroundings.step_in(self, walker: Walker) -> Step? {
@@ -185,7 +196,7 @@ fn Surroundings.step_in(self, walker: Walker) -> Step? {
   }
 
   if walker.has_given_up {
-    return @step_off(last.at, edge, @others()) else Step { ..last, facing: edge, stage: :leaving }
+    return @step_off(last.at, edge) else Step { ..last, facing: edge, stage: :leaving }
   }
 
   for cell in walker.course.entrances(
