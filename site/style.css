@@ -58,8 +58,13 @@ h1 {
 .tools button { flex: 1; height: 2.9rem; padding-inline: 0.8rem; font-size: 1rem; font-weight: 600 }
 .tools button[aria-pressed="true"] { border-color: #ffcc2e; background: #ffcc2e; color: #2a2105 }
 
-/* Its height is fixed, so that a long caption never moves the sidewalk. */
 .caption { grid-area: caption; display: grid; place-content: center; height: 1lh; max-width: none; margin: 0; font-size: 1.05rem; text-align: center }
+
+/* The caption's height is fixed, so that it never moves the sidewalk. It has the one, two or three
+   lines that the longest needs, which is three names and a count of grains. That goes by ems and
+   not by the layout, so that enlarged text gets its lines sooner. */
+@media (25em < width <= 50em), (50em < width <= 60em) and (height >= 501px) { .caption { height: 2lh } }
+@media (width <= 25em) { .caption { height: 3lh } }
 
 /* The dares are a paper note, taped to the wall. */
 .dares {
@@ -89,6 +94,7 @@ h1 {
 .dares .done { color: #27734a; text-decoration: line-through }
 
 @keyframes arrive { from { opacity: 0; translate: 0 0.6rem; color: #27734a } }
+@media (prefers-reduced-motion: reduce) { .dares summary span { animation: none } }
 
 #sidewalk { cursor: pointer; outline-offset: -3px; -webkit-tap-highlight-color: transparent }
 
@@ -107,11 +113,20 @@ h1 {
 dialog { bottom: var(--notice-height); max-height: calc(100dvh - var(--notice-height) - 1rem) }
 dialog h2:focus { outline: none }
 
-@media (max-width: 1240px) {
-  .dock { grid-template: "caption caption" "tools tools" "tally options" / 1fr auto }
-}
+/* The layouts. Every window has exactly one, and gets the blocks below that name it. The rules above
+   are all that the wide one needs. src/layout.tests lists the narrowest width of each.
 
-@media (max-width: 680px), (max-height: 500px) {
+   Layout    Width in pixels   Height      The tools, the counts and the options
+   wide      over 1240         over 500    share one row
+   medium    681 to 1240       over 500    take two rows
+   narrow    441 to 680        over 500    take two rows
+             441 to 639        up to 500
+   phone     up to 440         any         take a row each
+   low       over 900          up to 500   share one row
+   cramped   640 to 900        up to 500   share one row, which has no room to center the tools */
+
+/* Narrow, phone, low and cramped: everything is smaller. */
+@media (width <= 680px), (height <= 500px) {
   h1 { top: 0.6rem; left: 0.6rem; width: 8.4rem; font-size: 0.9rem; padding-inline: 0.6em; text-align: center }
   .dares { top: 0.6rem; right: 0.6rem; width: min(100% - 10.4rem, 14rem); font-size: 0.78rem }
   .dares summary { padding: 0.35rem 0.6rem }
@@ -127,44 +142,32 @@ dialog h2:focus { outline: none }
   .tally dd { font-size: 0.95rem }
 }
 
-/* Five tools only fit here with each one's icon above its name. */
-@media (max-width: 440px), (min-width: 640px) and (max-width: 900px) and (max-height: 500px) {
+/* Phone and cramped: five tools only fit with each one's icon above its name. */
+@media (width <= 440px), (640px <= width <= 900px) and (height <= 500px) {
   .tools { gap: 0.2rem }
   .tools button { flex-direction: column; justify-content: center; gap: 0; min-width: 2.7rem; padding: 0; font-size: 0.75rem; line-height: 1.2 }
   .options button { width: 2rem }
   .tally { gap: 0.4rem }
 }
 
-/* And here the five counts need a row to themselves. */
-@media (max-width: 440px) {
-  .dock { grid-template: "caption" "tools" "tally" "options" / minmax(0, 1fr); gap: 0.3rem }
-  .tally { justify-content: space-between }
-  .options button { flex: 1; height: 2rem; min-height: 0 }
+/* Medium and narrow. */
+@media (440px < width <= 1240px) and (height > 500px), (440px < width < 640px) {
+  .dock { grid-template: "caption caption" "tools tools" "tally options" / 1fr auto }
 }
 
-@media (max-width: 350px) {
-  .caption { font-size: 0.82rem }
-  .toast { font-size: 0.78rem }
-}
-
-/* The longest caption, of three names and a count of grains, needs two lines here, and then three.
-   These widths are in ems, so that enlarged text gets its lines sooner. */
-@media (max-width: 50em), (max-width: 60em) and (min-height: 501px) {
-  .caption { height: 2lh }
-}
-
-@media (max-width: 25em) {
-  .caption { height: 3lh }
-}
-
-@media (min-width: 640px) and (max-height: 500px) {
-  .dock { grid-template: "caption caption caption" "tally tools options" / 1fr auto 1fr }
-}
-
-@media (min-width: 640px) and (max-width: 900px) and (max-height: 500px) {
+/* Cramped. */
+@media (640px <= width <= 900px) and (height <= 500px) {
   .dock { grid-template-columns: auto auto auto }
 }
 
-@media (prefers-reduced-motion: reduce) {
-  .dares summary span { animation: none }
+/* Phone. The smallest phones have smaller print too. */
+@media (width <= 440px) {
+  .dock { grid-template: "caption" "tools" "tally" "options" / minmax(0, 1fr); gap: 0.3rem }
+  .tally { justify-content: space-between }
+  .options button { flex: 1; height: 2rem; min-height: 0 }
+
+  @media (width <= 350px) {
+    .caption { font-size: 0.82rem }
+    .toast { font-size: 0.78rem }
+  }
 }

@@ -6,14 +6,21 @@ import ./player { Player, sidewalk }
 
 with test_tabs
 
+// The narrowest width of each layout in style.css, and of each size of caption.
+const narrowest_widths: List<Int> = [320, 351, 401, 441, 640, 681, 801, 901, 961, 1241]
+
+// Those, with a common phone, a small laptop and a larger one.
+const widths = narrowest_widths + [390, 1121, 1280]
+
 test "the page fits a phone that's 320 pixels wide" {
   expect not Player(width: 320, height: 568).tab.overflows_horizontally(css("html"))
 }
 
-// These are the narrowest widths of the layouts in style.css, on a low screen and on a tall one.
+// Each width is tried on a low screen and on a tall one.
 test "every layout keeps its buttons on the screen" {
+  set_time_limit(120s)
   player = Player()
-  for width in [320, 351, 441, 640, 681, 801, 901, 1121, 1241] {
+  for width in widths {
     for height in [320, 700] {
       player.tab.resize(width, height)
       for label in ["Boot", "Broom", "Call", "Peek under", "How it works"] {
@@ -65,12 +72,12 @@ fn expect_notice_clear(player: Player, others: Str) {
   for box in player.tab.bounding_boxes(css(others)) { expect not notice.overlaps(box) }
 }
 
-// These are the ticket's sizes, the narrowest of each layout, and some that are smaller still.
+// This also tries a width and a height that are smaller than any phone's.
 test "at any size, the notice covers no slab and no button, and moves no slab" {
   set_time_limit(120s)
   player = Player()
   player.tab.click(css("summary"))
-  width = each(280, 320, 351, 390, 441, 640, 681, 801, 901, 1121, 1241, 1280)
+  width = each(widths + [280])
   for height in [260, 320, 501, 640, 800] {
     player.tab.resize(width, height)
     before = player.tab.bounding_box(sidewalk())
@@ -115,12 +122,11 @@ fn sidewalk_at(player: Player, width: Int, height: Int) -> BoundingBox {
   player.tab.bounding_box(sidewalk())
 }
 
-// These are the narrowest widths of the layouts in style.css, on a low screen and on a tall one.
+// Each width is tried on a low screen and on a tall one.
 test "at any size, the longest caption fits in its place, and doesn't move the sidewalk" {
   set_time_limit(120s)
   player = Player(width: 320, height: 640)
-  sizes =
-    [320, 351, 401, 441, 640, 681, 801, 961, 1241].flat_map(width => [(width, 360), (width, 640)])
+  sizes = widths.flat_map(width => [(width, 360), (width, 640)])
   before = sizes.map(((width, height)) => sidewalk_at(player, width, height))
   player.tab.resize(320, 640)
   show_longest_caption(player)
