@@ -2,7 +2,7 @@
 import browser
 import ../play/street { Street, gap_depth }
 import ../play/vector { Vector }
-import ../rules/grid { Cell, Point, cell_count }
+import ../rules/grid { Cell, Point }
 import ../rules/slab { Slab, Spot }
 import ./painter { Painter, Plane }
 import ./sand
@@ -25,9 +25,8 @@ pub fn draw(paint: Painter, street: Street, stones: Stones, opacity: F64) {
   })
 }
 
-fn back_to_front(paint: Painter) -> List<Int> {
-  cells = List.filled_by(cell_count, cell => cell)
-  cells.sorted_by(cell => paint.camera.nearness(Vector.at(grid.center_of(cell))))
+fn back_to_front(paint: Painter) -> List<Cell> {
+  grid.cells().sorted_by(cell => paint.camera.nearness(Vector.at(grid.center_of(cell))))
 }
 
 // As the slabs fade, the gap comes up level with the plan of what's under them.

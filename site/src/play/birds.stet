@@ -41,7 +41,7 @@ pub type Pigeon {
 
 pub fn Pigeon.new() -> Pigeon { Pigeon {} }
 
-// `feet` are the places where a boot or a wheel is on the ground.
+// `feet` are the places where the boot, a wheel or someone's foot is on the ground.
 pub fn Pigeon.advance(edit self, seconds: F64, gap: Cell, feet: [Vector]) {
   @trip.age += seconds
   at = @trip.position()

@@ -10,7 +10,7 @@ const most_at_once = 3
 
 // People who keep dodging each other are never stuck, and might go on for ever. So this long after
 // the player last did anything, they give up, which leaves them time to be gone within 30 seconds.
-const last_call_seconds = 20.0
+const longest_stay_seconds = 20.0
 
 // What the people need to know about the street.
 pub data Ground {
@@ -155,7 +155,7 @@ pub fn Crowd.advance(edit self, seconds: F64, ground: Ground) -> List<Crossing> 
   for i in 0..@walkers.size {
     @walkers[i].feel(ground.tipped)
     if @walk_on(i, seconds) is some(crossing) { crossings.push(crossing) }
-    if ground.seconds_left_alone >= last_call_seconds { @walkers[i].give_up() }
+    if ground.seconds_left_alone >= longest_stay_seconds { @walkers[i].give_up() }
     if @walkers[i].next is none { @choose_step(i, seconds, ground) }
   }
 

@@ -167,6 +167,8 @@ fn Surroundings.way_from(self, cell: Cell, walker: Walker) -> Side? {
   // Nobody waits behind someone later who's standing still, so two never wait for each other.
   in_way = @ahead.filter(other => not can_follow(walker, other))
     + @behind.filter(other => not can_follow(walker, other) or other.next is none)
+
+  // Only the cart can shut an exit, so nobody else is minded for that.
   shut = course.far_end().filter(end => not @is_free_edge(end, course.heading, walker, []))
   obstacles = Obstacles { blocked, shut, people: slabs_of(in_way) }
   course.way_on(cell, obstacles, (end, edge) => @is_free_edge(end, edge, walker, @others()))

@@ -3,7 +3,7 @@ import ./grid { Point }
 
 const slab_kilograms = 30
 
-// A boot or a wheel that stands on a slab.
+// The boot, a wheel or someone's foot, standing on a slab.
 pub data Weight { at: Point, kilograms: u8 }
 
 // Where the slab's own weight and all that stands on it come down together.

@@ -118,7 +118,7 @@ test "a corner that comes up stops the water that ran past it, and no other" {
   expect 0 < flowing(street).size < before.size
 }
 
-// The grain that the ticket's words pick, worked out without the rules' search.
+// The nearest landed grain on the broom's slab and in reach, found without the rules' search.
 fn plain_pick(street: Street, time: F64) -> Point? {
   (x, y) = (street.hand.point().x, street.hand.point().y)
   street.pavement.surface
