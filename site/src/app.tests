@@ -1,8 +1,22 @@
 // The page as a whole. Each tool has its own file of page tests beside this one.
-import test_tabs { css }
-import ./player { Player, sidewalk }
+import test_tabs { css, wait }
+import ./player { Player, sidewalk, untouched }
 
 with test_tabs
+
+test "the example in README.md goes as it says" {
+  player = Player.wide()
+  expect player.tally() == untouched
+  if each("click", "keys") == "click" {
+    player.tap(750, 1750)
+  } else {
+    for key in ["tab", "space"] { player.tab.press(key) }
+  }
+
+  wait(1s)
+  expect player.caption() == "That came up 4 slabs along the puddle."
+  expect player.tally() == ["3,173", "15", "15 of 27"]
+}
 
 test "the help opens and closes" {
   player = Player()
